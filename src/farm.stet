@@ -1,0 +1,51 @@
+// The farm file, in which the grower says what to water.
+import json { Json }
+
+// Names travel as single words in the gateway's lines.
+pub type Name = Text where is_name(it), "must be ASCII letters, digits, '-', '_' or '.'"
+pub type Liters = Int where it >= 0
+
+// In liters a minute. The upper end is far beyond any pipe, and keeps a farm's total in range.
+pub type Flow = Int where 1 <= it <= 1_000_000_000
+
+pub data ZonePlan {
+  name: Name,
+  volume: Liters,
+  flow: Flow,
+  priority: Int,       // The highest goes first.
+  alarms: List<Name>,  // A leak at any of these stops the zone.
+}
+
+pub data Farm {
+  round: Text,  // A new name starts every zone's volume over.
+  budget: Flow,
+  zones: List<ZonePlan>,
+}
+
+pub Farm is Json
+
+pub type FarmError = repeated_zone(Name) | over_budget(Name)
+
+pub FarmError is Shown {
+  fn text(self) -> LogLine {
+    match self {
+      :repeated_zone(name) => "there are two zones named {name}"
+      :over_budget(name) => "zone {name} could never open, since its flow is over the budget"
+    }
+  }
+}
+
+fn is_name(text: Str) -> Bool {
+  not text.is_empty() and text.bytes.all(b => b.is_letter() or b.is_digit() or b is '-' | '_' | '.')
+}
+
+pub fn parse(source: [u8]) -> Farm {
+  farm = json.decode_strict<Farm>(source)
+  var names = Set<Text>()
+  for zone in farm.zones {
+    if not names.add(zone.name) { fail FarmError.repeated_zone(zone.name) }
+    if zone.flow > farm.budget { fail FarmError.over_budget(zone.name) }
+  }
+
+  farm
+}
