@@ -1,0 +1,38 @@
+// What a zone's flow meter has recorded in this round.
+//
+// A meter reports a running total, like an odometer. So a report that's lost or repeated does no
+// harm, and water that flows while the worker is down is counted when it's back.
+import ./farm { Liters }
+
+// The meter's first total in this round, and its highest since.
+pub data Readings { first: Liters, latest: Liters } where first <= latest
+
+// Returns the readings after the meter has reported this total. One that's lower than the latest
+// changes nothing. If it were taken for a reset, a single bad report would count as a flood.
+pub fn record(readings: Readings?, total: Liters) -> Readings {
+  // The first report only says where the meter stands.
+  claim if readings is none { result.first == total and result.latest == total }
+  claim if readings is some(earlier) {
+    result.first == earlier.first and result.latest == max(earlier.latest, total)
+  }
+
+  earlier = readings else return Readings { first: total, latest: total }
+  Readings { first: earlier.first, latest: max(earlier.latest, total) }
+}
+
+pub fn owed(volume: Liters, readings: Readings?) -> Liters {
+  claim if readings is none { result == volume }
+  claim if readings is some(known) { result == max(volume - (known.latest - known.first), 0) }
+
+  known = readings else return volume
+  recorded = known.latest - known.first
+  if recorded >= volume { 0 } else { volume - recorded }
+}
+
+// No report gets a zone watered twice, or credits it with more than its meter has moved.
+pub proof fn a_report_is_counted_once(volume: Liters, readings: Readings, total: Liters) {
+  spec once = record(readings, total)
+  claim owed(volume, once) <= owed(volume, readings)
+  claim owed(volume, readings) - owed(volume, once) <= max(total - readings.latest, 0)
+  claim record(once, total) == once
+}
