@@ -1,0 +1,170 @@
+// One zone: what's known of its valve and its meter, and what to ask of the valve next.
+//
+// Times here are how long the worker has been running, so setting the date changes nothing.
+import ./farm { Liters, ZonePlan }
+import ./meter { Readings }
+
+pub data Timing { valve_timeout: Duration = 10s, meter_timeout: Duration = 2m, rest: Duration = 1m }
+
+// Each opening of a valve is a turn, with a higher number than the last. Commands and confirmations
+// name their turn, so that one which arrives late can't be taken for a later turn's.
+pub const max_turn = (1 << 53) - 1  // The largest integer that any JSON reader keeps exactly.
+pub type Turn = Int where 0 <= it <= max_turn
+pub type Command = open(Turn) | close(Turn)
+
+pub const max_attempts = 3
+const max_rest_doublings = 6
+
+// A command that the valve hasn't confirmed. It has no deadline while it's waiting to be sent.
+pub data Pending { timeouts: Timeouts = 0, deadline: Duration? = none }
+pub type Timeouts = Int where 0 <= it <= max_attempts
+
+pub type Valve = closed | opening(Pending) | open(dry_at: Duration) | closing(Pending)
+pub type Fault = silent_valve | valve_closed_itself | no_flow
+
+// What the meter has said since the valve last confirmed closing.
+pub type MeterState = awaited | reported | went_back
+
+// A zone that has had a fault gives up its place for a while, so that others can use the flow.
+pub data Rest { fault: Fault, until: Duration }
+type Doublings = Int where 0 <= it <= max_rest_doublings
+
+pub type Zone {
+  pub readonly plan: ZonePlan,
+  pub readonly turn: Turn,
+  pub readonly readings: Readings?,
+  pub readonly valve: Valve,
+  pub readonly meter_state: MeterState = :awaited,
+  pub readonly rest: Rest? = none,
+  rest_doublings: Doublings = 0,
+}
+  // A zone that has had its volume is never left watering.
+  claim if @is_watering() { @owed() > 0 }
+  // Nothing but the valve's own confirmation makes it count as closed.
+  claim every method except [hear_closed] {
+    if (old self).counts_as_open() { @counts_as_open() }
+  }
+  // Nothing but the meter changes what's owed.
+  claim every method except [hear_meter] { @owed() == (old self).owed() }
+
+// An earlier run may have left the valve open, so a zone starts by closing it.
+pub fn Zone.new(take plan: ZonePlan, turn: Turn = 0, readings: Readings? = none) -> Zone {
+  claim result.counts_as_open() and not result.is_watering()
+
+  Zone { plan, turn, readings, valve: :closing(Pending {}) }
+}
+
+pub fn Zone.owed(self) -> Liters { meter.owed(@plan.volume, @readings) }
+
+pub fn Zone.counts_as_open(self) -> Bool { @valve is not :closed }
+
+// Whether the worker wants the valve open.
+pub fn Zone.is_watering(self) -> Bool { @valve is :opening(_) | :open(_) }
+
+// Whether the valve has ignored so many commands to close that its flow may never be freed.
+pub fn Zone.is_stuck(self) -> Bool {
+  @valve is :closing(pending) and pending.timeouts == max_attempts
+}
+
+// Whether the zone would take a turn, as far as its own valve and meter go.
+pub fn Zone.wants_water(self) -> Bool {
+  @valve is :closed and @owed() > 0 and @rest is none and @turn < max_turn
+}
+
+pub fn Zone.open(edit self) {
+  require @wants_water()
+  claim @turn == old @turn + 1
+
+  @turn += 1
+  @valve = :opening(Pending {})
+}
+
+pub fn Zone.close(edit self) {
+  if @is_watering() { @valve = :closing(Pending {}) }
+}
+
+// Closes the valve and rests the zone, for twice as long at each fault in a row. Otherwise a meter
+// that's stuck would let a field flood.
+fn Zone.give_up(edit self, fault: Fault, now: Duration, timing: Timing) {
+  @rest = Rest { fault, until: now + timing.rest * (1 << @rest_doublings) }
+  if @rest_doublings < max_rest_doublings { @rest_doublings += 1 }
+  @close()
+}
+
+pub fn Zone.hear_opened(edit self, turn: Turn, now: Duration, timing: Timing) {
+  if turn > @turn {
+    // Someone opened it by hand, or the record of its turns was lost.
+    @turn = turn
+    @valve = :closing(Pending {})
+  } else if turn == @turn and @valve is :opening(_) {
+    @valve = :open(now + timing.meter_timeout)
+  }
+}
+
+pub fn Zone.hear_closed(edit self, turn: Turn, now: Duration, timing: Timing) {
+  // A late confirmation from an earlier turn frees nothing.
+  claim if turn < old @turn { identical(self, old self) } else { not @counts_as_open() }
+  claim @owed() == (old self).owed()
+
+  if turn < @turn or (turn == @turn and @valve is :closed) { return }
+  if @is_watering() { @give_up(:valve_closed_itself, now, timing) }
+  @turn = turn
+  @valve = :closed
+  @meter_state = :awaited  // Water may have flowed since its last report.
+}
+
+pub fn Zone.hear_meter(edit self, total: Liters, now: Duration, timing: Timing) {
+  claim @readings == meter.record(old @readings, total) and @plan == old @plan
+
+  readings = meter.record(@readings, total)
+  has_moved = @readings != readings
+  if meter.owed(@plan.volume, readings) == 0 { @close() }
+  @readings = readings
+  @meter_state = if total < readings.latest { :went_back } else { :reported }
+  if has_moved and @valve is :open(_) {
+    @valve = :open(now + timing.meter_timeout)
+    @rest_doublings = 0
+  }
+}
+
+fn Pending.is_overdue(self, now: Duration) -> Bool { @deadline is some(due) and now >= due }
+
+fn Pending.retry(self) -> Pending { Pending { timeouts: min(@timeouts + 1, max_attempts) } }
+
+pub fn Zone.check_timeouts(edit self, now: Duration, timing: Timing) {
+  if @rest is some(rest) and now >= rest.until { @rest = none }
+  match @valve {
+    :closed => {}
+    :opening(pending) => if pending.is_overdue(now) {
+      retry = pending.retry()
+
+      // The valve may have opened without saying so, so giving up means closing it.
+      if retry.timeouts == max_attempts {
+        @give_up(:silent_valve, now, timing)
+      } else {
+        @valve = :opening(retry)
+      }
+    }
+    :open(dry_at) => if now >= dry_at { @give_up(:no_flow, now, timing) }
+    :closing(pending) => if pending.is_overdue(now) { @valve = :closing(pending.retry()) }
+  }
+}
+
+// Returns the command that's waiting to be sent, if any, and starts its timeout.
+pub fn Zone.next_command(edit self, now: Duration, timing: Timing) -> Command? {
+  claim if result is some(:open(turn)) { @is_watering() and turn == @turn }
+  claim (result == :close(@turn)) == (old @valve is :closing(pending) and pending.deadline is none)
+
+  deadline = now + timing.valve_timeout
+  match @valve {
+    :opening(pending) if pending.deadline is none => {
+      @valve = :opening(Pending { ..pending, deadline })
+      :open(@turn)
+    }
+    :closing(pending) if pending.deadline is none => {
+      @valve = :closing(Pending { ..pending, deadline })
+      :close(@turn)
+    }
+    else => none
+  }
+}

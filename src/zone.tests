@@ -1,0 +1,99 @@
+const timing = Timing {}
+
+fn new_zone() -> Zone {
+  Zone.new(ZonePlan { name: "vines", volume: 100, flow: 60, priority: 1, alarms: [] })
+}
+
+fn opening_zone() -> Zone {
+  var zone = new_zone()
+  zone.hear_closed(0, 0s, timing)
+  zone.hear_meter(5000, 0s, timing)
+  zone.open()
+  zone
+}
+
+fn open_zone() -> Zone {
+  var zone = opening_zone()
+  zone.hear_opened(1, 0s, timing)
+  zone
+}
+
+// Lets each of these seconds pass, and returns the commands that were sent, with their times.
+fn Zone.run(edit self, from: Int, to: Int) -> List<(Int, Command)> {
+  var sent = List<(Int, Command)>()
+  for second in from..=to {
+    @check_timeouts(1s * second, timing)
+    if @next_command(1s * second, timing) is some(command) { sent.push((second, command)) }
+  }
+
+  sent
+}
+
+test "a silent valve is told to close for as long as it takes, and counts as open" {
+  var zone = new_zone()
+  expect zone.run(0, 29) == [(0, :close(0)), (10, :close(0)), (20, :close(0))]
+  expect not zone.is_stuck()
+  expect zone.run(30, 999).size == 97 and zone.is_stuck() and zone.counts_as_open()
+  zone.hear_closed(0, 1000s, timing)
+  expect zone.wants_water() and zone.run(1000, 1100) == []
+}
+
+test "a silent valve is told to open three times, and then to close" {
+  var zone = opening_zone()
+  expect zone.run(0, 30) == [(0, :open(1)), (10, :open(1)), (20, :open(1)), (30, :close(1))]
+  zone.hear_opened(1, 31s, timing)
+  expect zone.counts_as_open() and not zone.is_watering()
+
+  zone.hear_closed(1, 32s, timing)
+  expect zone.run(32, 89) == [] and zone.rest == Rest { fault: :silent_valve, until: 90s }
+  expect zone.run(90, 90) == [] and zone.wants_water()
+}
+
+test "a confirmation from an earlier turn is ignored" {
+  var zone = opening_zone()
+  zone.hear_closed(0, 0s, timing)
+  zone.hear_opened(0, 0s, timing)
+  expect zone.valve is :opening(_)
+}
+
+test "a valve that was opened by someone else is closed" {
+  var zone = new_zone()
+  zone.hear_closed(0, 0s, timing)
+  zone.hear_opened(7, 0s, timing)
+  expect zone.counts_as_open() and zone.run(0, 0) == [(0, :close(7))]
+}
+
+test "the valve is closed when the meter has recorded the volume" {
+  var zone = open_zone()
+  zone.hear_meter(5099, 1s, timing)
+  expect zone.run(1, 1) == [] and zone.owed() == 1
+  zone.hear_meter(5100, 2s, timing)
+  expect zone.run(2, 2) == [(2, :close(1))]
+  zone.hear_closed(1, 3s, timing)
+  expect not zone.wants_water()
+}
+
+test "a zone is closed when its meter stops moving, or goes back" {
+  var zone = open_zone()
+  zone.hear_meter(5010, 100s, timing)
+  zone.hear_meter(each(5010, 3), 200s, timing)
+  zone.hear_opened(1, 200s, timing)
+  expect zone.run(200, 220) == [(220, :close(1))]
+  expect zone.owed() == 90 and zone.rest?.fault == :no_flow
+}
+
+test "rests double with each fault in a row, and start over once water flows" {
+  var zone = open_zone(), now = 0s, minutes = List<Int>()
+  for fault_number in 0..9 {
+    if fault_number == 8 { zone.hear_meter(5001, now, timing) }
+    zone.hear_closed(zone.turn, now, timing)
+    until = zone.rest?.until else panic("a valve that closes itself is rested")
+    minutes.push((until - now) / 1m)
+    now = until
+    zone.check_timeouts(now, timing)
+    zone.open()
+    zone.hear_opened(zone.turn, now, timing)
+  }
+
+  expect minutes == [1, 2, 4, 8, 16, 32, 64, 64, 1]
+}
