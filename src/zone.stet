@@ -22,8 +22,8 @@ pub type Timeouts = Int where 0 <= it <= max_attempts
 pub type Valve = closed | opening(Pending) | open(dry_at: Duration) | closing(Pending)
 pub type Fault = silent_valve | valve_closed_itself | no_flow
 
-// What the meter has said since the valve last confirmed closing.
-pub type MeterState = awaited | reported | went_back
+// What the meter has said since the valve last confirmed closing. It's due to report by a deadline.
+pub type MeterState = awaited(deadline: Duration) | reported | went_back
 
 // A zone that has had a fault gives up its place for a while, so that others can use the flow.
 pub data Rest { fault: Fault, until: Duration }
@@ -34,7 +34,7 @@ pub type Zone {
   pub readonly turn: Turn,
   pub readonly readings: Readings?,
   pub readonly valve: Valve,
-  pub readonly meter_state: MeterState = :awaited,
+  pub readonly meter_state: MeterState = :awaited(0s),
   pub readonly rest: Rest? = none,
   rest_doublings: Doublings = 0,
 }
@@ -110,7 +110,7 @@ pub fn Zone.hear_closed(edit self, turn: Turn, now: Duration, timing: Timing) {
   if @is_watering() { @give_up(:valve_closed_itself, now, timing) }
   @turn = turn
   @valve = :closed
-  @meter_state = :awaited  // Water may have flowed since its last report.
+  @meter_state = :awaited(now + timing.valve_timeout)  // Water may have flowed since it reported.
 }
 
 pub fn Zone.hear_meter(edit self, total: Liters, now: Duration, timing: Timing) {

@@ -1,0 +1,106 @@
+// Decides which zones water. It's given what the devices report and the time, and returns the
+// commands to send, so it uses no ports.
+import ./farm { Flow, Liters, Name }
+import ./zone { Command, Timing, Turn, Zone }
+
+pub type Event = opened(Name, Turn) | closed(Name, Turn) | meter(Name, Liters)
+
+pub data Order { zone: Name, command: Command }
+
+pub type Scheduler {
+  pub readonly budget: Flow,
+  pub readonly timing: Timing,
+  pub readonly zones: List<Zone>,  // in the farm file's order
+  positions: Map<Text, Size>,
+}
+
+pub fn flow_in_use(zones: [Zone]) -> Int {
+  zones.sum(zone => if zone.valve is :closed { 0 } else { Int(zone.plan.flow) })
+}
+
+pub fn Scheduler.new(budget: Flow, timing: Timing, take zones: List<Zone>) -> Scheduler {
+  require zones.all(zone => not zone.is_watering())
+
+  var positions = Map<Text, Size>()
+  for at, zone in zones { positions[zone.plan.name] = at }
+  Scheduler { budget, timing, zones, positions }
+}
+
+// The gateway may serve zones that aren't in the farm file, and their reports are ignored.
+pub fn Scheduler.hear(edit self, event: Event, now: Duration) {
+  match event {
+    :opened(name, turn) => if @positions.get(name) is some(at) {
+      was_closed = not @zones[at].counts_as_open()
+      @zones[at].hear_opened(turn, now, @timing)
+      if was_closed and flow_in_use(@zones) > @budget { close_all(edit @zones) }
+    }
+    :closed(name, turn) => if @positions.get(name) is some(at) {
+      @zones[at].hear_closed(turn, now, @timing)
+    }
+    :meter(name, total) => if @positions.get(name) is some(at) {
+      @zones[at].hear_meter(total, now, @timing)
+    }
+  }
+}
+
+fn close_all(edit zones: List<Zone>) {
+  for edit zone in zones { zone.close() }
+}
+
+// Whether the zone's devices have said all that's needed to open it.
+fn Scheduler.is_ready(self, zone: Zone) -> Bool { zone.meter_state is :reported }
+
+// A zone keeps its place while its devices still have time to report. Otherwise the order of their
+// reports would choose the next zone, and not its priority.
+fn Scheduler.is_expected(self, zone: Zone, now: Duration) -> Bool {
+  zone.meter_state is :awaited(deadline) and now < deadline
+}
+
+// The flow that would be free if every valve that still answers were closed.
+fn Scheduler.reachable_flow(self) -> Int {
+  @budget - @zones.sum(zone => if zone.is_stuck() { Int(zone.plan.flow) } else { 0 })
+}
+
+fn Scheduler.is_in_line(self, zone: Zone, reachable_flow: Int, now: Duration) -> Bool {
+  zone.wants_water()
+    and zone.plan.flow <= reachable_flow
+    and (@is_ready(zone) or @is_expected(zone, now))
+}
+
+// Returns the position of the zone that gets the next flow to free up.
+fn Scheduler.first_in_line(self, now: Duration) -> Size? {
+  reachable_flow = @reachable_flow()
+  var first: Size? = none
+  for at, zone in @zones {
+    if not @is_in_line(zone, reachable_flow, now) { continue }
+    if first is some(best) and @zones[best].plan.priority >= zone.plan.priority { continue }
+    first = at
+  }
+
+  first
+}
+
+// Opens the first zone in line if it can. No smaller zone fills in while that one waits for room,
+// since a string of them could keep it waiting all day.
+fn Scheduler.open_next(edit self, now: Duration) -> Bool {
+  at = @first_in_line(now) else return false
+  if not @is_ready(@zones[at]) { return false }
+  if flow_in_use(@zones) + @zones[at].plan.flow > @budget { return false }
+  @zones[at].open()
+  true
+}
+
+// Acts on all that has been heard, and on the timeouts that have passed. Returns what to send.
+pub fn Scheduler.advance(edit self, now: Duration) -> List<Order> {
+  for edit zone in @zones { zone.check_timeouts(now, @timing) }
+  while @open_next(now) {}
+
+  var orders = List<Order>()
+  for edit zone in @zones {
+    if zone.next_command(now, @timing) is some(command) {
+      orders.push(Order { zone: zone.plan.name, command })
+    }
+  }
+
+  orders
+}

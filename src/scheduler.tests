@@ -1,0 +1,92 @@
+import ./farm { ZonePlan }
+
+fn plan(name: Name, flow: Flow, priority: Int) -> ZonePlan {
+  ZonePlan { name, volume: 100, flow, priority, alarms: [] }
+}
+
+// Returns a scheduler with a budget of 100, which has yet to hear from any device.
+fn starting(plans: [ZonePlan]) -> Scheduler {
+  Scheduler.new(100, Timing {}, plans.map(each_plan => Zone.new(each_plan)))
+}
+
+fn all_closed(plans: [ZonePlan]) -> Scheduler {
+  var scheduler = starting(plans)
+  for each_plan in plans {
+    scheduler.hear(:closed(each_plan.name, 0), 0s)
+    scheduler.hear(:meter(each_plan.name, 0), 0s)
+  }
+
+  scheduler
+}
+
+// Hears the events, and returns the orders that follow, as in "open a, close b".
+fn Scheduler.step(edit self, now: Duration, events: [Event] = []) -> Text {
+  for event in events { @hear(event, now) }
+  @advance(now)
+    .map(order => match order.command {
+      :open(_) => "open {order.zone}"
+      :close(_) => "close {order.zone}"
+    })
+    .join(", ")
+}
+
+test "zones open together, by priority, up to exactly the budget" {
+  var scheduler = all_closed([plan("low", 1, -1), plan("middle", 40, 2), plan("high", 60, 3)])
+  expect scheduler.step(0s) == "open middle, open high"
+}
+
+test "a tie goes to the zone that's listed first" {
+  var scheduler = all_closed([plan("b", 60, 1), plan("a", 60, 1)])
+  expect scheduler.step(0s) == "open b"
+}
+
+test "a small zone doesn't pass a more urgent one that's waiting for room" {
+  var scheduler = all_closed([plan("a", 60, 3), plan("b", 60, 2), plan("small", 10, 1)])
+  expect scheduler.step(0s) == "open a"
+  expect scheduler.step(1s, [:opened("a", 1), :meter("a", 100)]) == "close a"
+  expect scheduler.step(2s, [:closed("a", 1)]) == "open b, open small"
+}
+
+test "flow isn't freed until the valve confirms closing this turn" {
+  var scheduler = all_closed([plan("a", 60, 2), plan("b", 60, 1)])
+  expect scheduler.step(0s) == "open a"
+  expect scheduler.step(1s, [:meter("a", 100)]) == "close a"
+  expect scheduler.step(24h, [:closed("a", 0), :closed("other", 1)]) == "close a"
+  expect scheduler.step(24h, [:closed("a", 1)]) == "open b"
+}
+
+test "at the start, every valve counts as open" {
+  var scheduler = starting([plan("a", 60, 1), plan("b", 60, 2)])
+  expect scheduler.step(0s, [:closed("b", 0), :meter("b", 0)]) == "close a"
+  expect scheduler.step(1s, [:closed("a", 0)]) == "open b"
+}
+
+test "a zone keeps its place until its meter's report is overdue" {
+  var scheduler = starting([plan("high", 60, 2), plan("low", 60, 1)])
+  expect scheduler.step(0s, [:closed("high", 0), :closed("low", 0), :meter("low", 0)]) == ""
+  if each(true, false) {
+    expect scheduler.step(9s, [:meter("high", 0)]) == "open high"
+  } else {
+    expect scheduler.step(10s) == "open low"
+  }
+}
+
+test "a stuck valve keeps its flow, and the zones that fit beside it go on" {
+  var scheduler = starting([plan("stuck", 60, 1), plan("large", 41, 3), plan("small", 40, 2)])
+  reports: List<Event> = [
+    :closed("large", 0),
+    :meter("large", 0),
+    :closed("small", 0),
+    :meter("small", 0),
+  ]
+  expect scheduler.step(0s, reports) == "close stuck"
+  expect scheduler.step(10s) == "close stuck" and scheduler.step(20s) == "close stuck"
+  expect scheduler.step(30s) == "close stuck, open small"
+}
+
+test "a valve that's opened by hand is closed, along with the rest if it breaks the budget" {
+  (flow, orders) = each((40, "close by-hand"), (41, "close a, close by-hand"))
+  var scheduler = all_closed([plan("a", 60, 3), plan("b", 60, 2), plan("by-hand", flow, 1)])
+  expect scheduler.step(0s) == "open a"
+  expect scheduler.step(1s, [:opened("by-hand", 1)]) == orders
+}
