@@ -3,7 +3,16 @@
 import ./farm { Flow, Liters, Name }
 import ./zone { Command, Timing, Turn, Zone }
 
-pub type Event = opened(Name, Turn) | closed(Name, Turn) | meter(Name, Liters)
+pub type Event =
+  | opened(Name, Turn)
+  | closed(Name, Turn)
+  | meter(Name, Liters)
+  | alarm(Name, Alarm)
+  | connected
+  | disconnected
+  | shutdown
+
+pub type Alarm = leak | clear
 
 pub data Order { zone: Name, command: Command }
 
@@ -11,7 +20,11 @@ pub type Scheduler {
   pub readonly budget: Flow,
   pub readonly timing: Timing,
   pub readonly zones: List<Zone>,  // in the farm file's order
+  pub readonly is_stopping: Bool = false,
+  pub readonly connected_at: Duration? = none,
   positions: Map<Text, Size>,
+  // What each alarm last said on this connection. One that hasn't spoken can't be taken as clear.
+  alarms: Map<Text, Alarm> = Map(),
 }
 
 pub fn flow_in_use(zones: [Zone]) -> Int {
@@ -40,20 +53,53 @@ pub fn Scheduler.hear(edit self, event: Event, now: Duration) {
     :meter(name, total) => if @positions.get(name) is some(at) {
       @zones[at].hear_meter(total, now, @timing)
     }
+    :alarm(name, alarm) => @hear_alarm(name, alarm)
+    :connected => {
+      @connected_at = now
+      for edit zone in @zones { zone.restart_closing() }
+    }
+    :disconnected => {
+      // A leak could now go unheard. The valves are closed as soon as they can be reached.
+      close_all(edit @zones)
+      @connected_at = none
+      @alarms.clear()
+    }
+    :shutdown => {
+      close_all(edit @zones)
+      @is_stopping = true
+    }
   }
+}
+
+fn Scheduler.hear_alarm(edit self, name: Name, alarm: Alarm) {
+  if @alarms.get(name) == alarm { return }  // Every poll repeats it.
+  if alarm is :leak {
+    for edit zone in @zones {
+      if zone.plan.alarms.has(name) { zone.close() }
+    }
+  }
+
+  @alarms[name] = alarm
 }
 
 fn close_all(edit zones: List<Zone>) {
   for edit zone in zones { zone.close() }
 }
 
+pub fn Scheduler.has_leak(self, zone: Zone) -> Bool {
+  zone.plan.alarms.any(name => @alarms.get(name) == :leak)
+}
+
 // Whether the zone's devices have said all that's needed to open it.
-fn Scheduler.is_ready(self, zone: Zone) -> Bool { zone.meter_state is :reported }
+fn Scheduler.is_ready(self, zone: Zone) -> Bool {
+  zone.meter_state is :reported and zone.plan.alarms.all(name => @alarms.get(name) == :clear)
+}
 
 // A zone keeps its place while its devices still have time to report. Otherwise the order of their
 // reports would choose the next zone, and not its priority.
 fn Scheduler.is_expected(self, zone: Zone, now: Duration) -> Bool {
-  zone.meter_state is :awaited(deadline) and now < deadline
+  (zone.meter_state is :awaited(deadline) and now < deadline)
+    or (@connected_at is some(since) and now < since + @timing.valve_timeout)
 }
 
 // The flow that would be free if every valve that still answers were closed.
@@ -63,6 +109,7 @@ fn Scheduler.reachable_flow(self) -> Int {
 
 fn Scheduler.is_in_line(self, zone: Zone, reachable_flow: Int, now: Duration) -> Bool {
   zone.wants_water()
+    and not @has_leak(zone)
     and zone.plan.flow <= reachable_flow
     and (@is_ready(zone) or @is_expected(zone, now))
 }
@@ -83,6 +130,7 @@ fn Scheduler.first_in_line(self, now: Duration) -> Size? {
 // Opens the first zone in line if it can. No smaller zone fills in while that one waits for room,
 // since a string of them could keep it waiting all day.
 fn Scheduler.open_next(edit self, now: Duration) -> Bool {
+  if @is_stopping or @connected_at is none { return false }
   at = @first_in_line(now) else return false
   if not @is_ready(@zones[at]) { return false }
   if flow_in_use(@zones) + @zones[at].plan.flow > @budget { return false }
@@ -103,4 +151,12 @@ pub fn Scheduler.advance(edit self, now: Duration) -> List<Order> {
   }
 
   orders
+}
+
+// Whether the run is over. Each meter has until its deadline to give a last report.
+pub fn Scheduler.is_finished(self, now: Duration) -> Bool {
+  @zones.all(zone => {
+    is_measured = not (zone.meter_state is :awaited(deadline) and now < deadline)
+    not zone.counts_as_open() and is_measured and (@is_stopping or zone.owed() == 0)
+  })
 }

@@ -1,12 +1,14 @@
 import ./farm { ZonePlan }
 
-fn plan(name: Name, flow: Flow, priority: Int) -> ZonePlan {
-  ZonePlan { name, volume: 100, flow, priority, alarms: [] }
+fn plan(name: Name, flow: Flow, priority: Int, alarms: [Name] = []) -> ZonePlan {
+  ZonePlan { name, volume: 100, flow, priority, alarms }
 }
 
 // Returns a scheduler with a budget of 100, which has yet to hear from any device.
 fn starting(plans: [ZonePlan]) -> Scheduler {
-  Scheduler.new(100, Timing {}, plans.map(each_plan => Zone.new(each_plan)))
+  var scheduler = Scheduler.new(100, Timing {}, plans.map(each_plan => Zone.new(each_plan)))
+  scheduler.hear(:connected, 0s)
+  scheduler
 }
 
 fn all_closed(plans: [ZonePlan]) -> Scheduler {
@@ -14,6 +16,7 @@ fn all_closed(plans: [ZonePlan]) -> Scheduler {
   for each_plan in plans {
     scheduler.hear(:closed(each_plan.name, 0), 0s)
     scheduler.hear(:meter(each_plan.name, 0), 0s)
+    for alarm in each_plan.alarms { scheduler.hear(:alarm(alarm, :clear), 0s) }
   }
 
   scheduler
@@ -89,4 +92,72 @@ test "a valve that's opened by hand is closed, along with the rest if it breaks 
   var scheduler = all_closed([plan("a", 60, 3), plan("b", 60, 2), plan("by-hand", flow, 1)])
   expect scheduler.step(0s) == "open a"
   expect scheduler.step(1s, [:opened("by-hand", 1)]) == orders
+}
+
+test "a leak closes just the zones that list its alarm, until all of theirs are clear" {
+  var scheduler =
+    all_closed([plan("a", 30, 1, ["main", "east"]), plan("b", 30, 1, ["east"]), plan("c", 30, 1)])
+  expect scheduler.step(0s) == "open a, open b, open c"
+  expect scheduler.step(1s, [:opened("c", 1), :alarm("east", :leak)]) == "close a, close b"
+  expect scheduler.step(2s, [:closed("a", 1), :meter("a", 5), :closed("b", 1), :meter("b", 5)])
+    == ""
+  expect scheduler.step(3s, [:alarm("main", :leak), :alarm("east", :clear)]) == "open b"
+  expect scheduler.step(4s, [:alarm("main", :clear)]) == "open a"
+}
+
+test "a leak that clears at once still ends the turn, and the zone keeps its place" {
+  var scheduler = all_closed([plan("high", 60, 2, ["east"]), plan("low", 60, 1)])
+  expect scheduler.step(1m) == "open high"
+  expect scheduler.step(1m, [:alarm("east", :leak), :alarm("east", :clear)]) == "close high"
+  expect scheduler.step(1m, [:closed("high", 1)]) == ""
+  expect scheduler.step(1m, [:meter("high", 10)]) == "open high"
+}
+
+test "a month of waiting earns a zone neither water nor priority" {
+  var scheduler = all_closed([
+    plan("patient", 60, 1, ["west"]),
+    plan("urgent", 60, 3, ["east"]),
+    plan("filler", 60, 2),
+  ])
+  month = 24h * 30
+  expect scheduler.step(0s, [:alarm("east", :leak)]) == "open filler"
+  expect scheduler.step(1s, [:opened("filler", 1), :meter("patient", 30)]) == ""
+
+  // The urgent zone has only just come back, and it doesn't take the flow from one that's watering.
+  expect scheduler.step(month, [:meter("filler", 99), :alarm("east", :clear)]) == ""
+  expect scheduler.step(month, [:meter("filler", 100), :closed("filler", 1)]) == "open urgent"
+  expect scheduler.zones.map(zone => zone.owed()) == [70, 100, 0]
+}
+
+test "a zone whose alarm has never spoken stays closed" {
+  var scheduler = starting([plan("a", 60, 2, ["misspelled"]), plan("b", 60, 1)])
+  expect scheduler.step(0s, [:closed("a", 0), :meter("a", 0), :closed("b", 0), :meter("b", 0)])
+    == ""
+  expect scheduler.step(10s) == "open b"
+}
+
+test "after a lost connection, valves are closed and alarms are heard again" {
+  var scheduler = all_closed([plan("a", 60, 2, ["east"]), plan("b", 60, 1)])
+  expect scheduler.step(0s) == "open a"
+  expect scheduler.step(1s, [:disconnected]) == "close a"
+  expect scheduler.step(2s, [:connected]) == "close a"
+  expect scheduler.step(3s, [:closed("a", 1), :meter("a", 10)]) == ""
+  expect scheduler.step(4s, [:alarm("east", :clear)]) == "open a"
+}
+
+test "shutting down closes every valve, opens none, and waits for the last readings" {
+  var scheduler = all_closed([plan("a", 50, 3), plan("b", 50, 2), plan("c", 50, 1)])
+  expect scheduler.step(0s) == "open a, open b"
+  expect scheduler.step(1s, [:opened("a", 1), :shutdown]) == "close a, close b"
+  expect scheduler.step(2s, [:closed("a", 1), :meter("a", 10)]) == ""
+  expect not scheduler.is_finished(24h)
+  expect scheduler.step(3s, [:closed("b", 1)]) == ""
+  expect not scheduler.is_finished(12s) and scheduler.is_finished(13s)
+}
+
+test "the run is finished once every zone has its volume and is closed" {
+  var scheduler = all_closed([plan("a", 50, 1)])
+  expect not scheduler.is_finished(24h) and scheduler.step(0s) == "open a"
+  expect scheduler.step(1s, [:meter("a", 100)]) == "close a" and not scheduler.is_finished(1s)
+  expect scheduler.step(2s, [:closed("a", 1), :meter("a", 101)]) == "" and scheduler.is_finished(2s)
 }

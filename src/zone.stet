@@ -83,6 +83,11 @@ pub fn Zone.close(edit self) {
   if @is_watering() { @valve = :closing(Pending {}) }
 }
 
+// Forgets the attempts to close the valve, since they were made on a connection that's gone.
+pub fn Zone.restart_closing(edit self) {
+  if @valve is :closing(_) { @valve = :closing(Pending {}) }
+}
+
 // Closes the valve and rests the zone, for twice as long at each fault in a row. Otherwise a meter
 // that's stuck would let a field flood.
 fn Zone.give_up(edit self, fault: Fault, now: Duration, timing: Timing) {
