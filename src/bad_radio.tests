@@ -1,0 +1,136 @@
+// Runs the scheduler against the fake field, over a radio that loses, delays, repeats and reorders
+// what the valves are told and what they answer.
+import ./farm
+import ./field { Field }
+import ./protocol
+import ./scheduler { Event, Scheduler }
+import ./zone { Timing, Zone }
+
+type Seconds = Int where 1 <= it <= 12
+type AlarmName = main | east
+
+type Step =
+  | pass(Seconds)  // Commands go out, but nothing arrives.
+  | work(Seconds)  // Every new command and its reply arrive at once.
+  | deliver(u8)    // Any command that was ever sent arrives, perhaps again.
+  | replay(u8)     // So does any reply.
+  | poll
+  | toggle_leak(AlarmName)
+  | reconnect
+
+type World {
+  scheduler: Scheduler,
+  field: Field = Field.new(),
+  now: Duration = 0s,
+  commands: List<Text> = [],
+  replies: List<Text> = [],
+  heard_totals: Map<Text, (Int, Int)> = Map(),  // each meter's first and last
+  heard_leaks: Set<Text> = Set(),
+}
+
+fn World.new() -> World {
+  plan = farm.parse(field.farm_file) catch e { panic("{e}") }
+  zones = plan.zones.map(zone_plan => Zone.new(zone_plan))
+  var world = World { scheduler: Scheduler.new(plan.budget, Timing {}, zones) }
+  world.scheduler.hear(:connected, 0s)
+  world
+}
+
+fn World.hear(edit self, report: Str) {
+  event = protocol.decode(report) else panic("not a report: {report}")
+  match event {
+    :meter(name, total) => @heard_totals.get_or_insert(name, (total, total)).1 = total
+    :alarm(name, :leak) => @heard_leaks.add(name)
+    :alarm(name, :clear) => @heard_leaks.swap_remove(name)
+    else => {}
+  }
+
+  @scheduler.hear(event, @now)
+}
+
+fn World.poll(edit self) {
+  for report in @field.receive("poll") { @hear(report) }
+}
+
+fn World.run(edit self, seconds: Int, is_working: Bool) {
+  for _ in 0..seconds {
+    if is_working { @poll() }
+    for order in @scheduler.advance(@now) {
+      command = copy protocol.encode(order).trim()
+      if command.starts_with("open") {
+        expect not @heard_leaks.has("main")
+        expect not (@heard_leaks.has("east") and order.zone == "vines")
+      }
+
+      @commands.push(command)
+      if not is_working { continue }
+      for reply in @field.receive(command) {
+        @hear(reply)
+        @replies.push(reply)
+      }
+    }
+
+    @field.run_for_a_second()
+    @now += 1s
+  }
+}
+
+fn pick(lines: [Text], from_end: u8) -> Text? {
+  if lines.is_empty() { none } else { lines[lines.size - 1 - from_end % lines.size] }
+}
+
+fn World.take_step(edit self, step: Step) {
+  match step {
+    :pass(seconds) => @run(seconds, false)
+    :work(seconds) => @run(seconds, true)
+    :deliver(which) => if pick(@commands, which) is some(command) {
+      @replies.append(@field.receive(command))
+    }
+    :replay(which) => if pick(@replies, which) is some(reply) { @hear(reply) }
+    :poll => @poll()
+    :toggle_leak(alarm) => if not @field.leaks.add(alarm.name) {
+      @field.leaks.swap_remove(alarm.name)
+    }
+    :reconnect => {
+      @scheduler.hear(:disconnected, @now)
+      @scheduler.hear(:connected, @now)
+    }
+  }
+
+  for each_zone in @scheduler.zones {
+    name = each_zone.plan.name
+    (first, last) = @heard_totals.get(name) else (0, 0)
+    expect each_zone.owed() == max(field.volume - (last - first), 0)
+    if @field.patches[name].is_open { expect each_zone.counts_as_open() }
+  }
+}
+
+test "the rules hold over a bad radio, and every zone is watered once it mends" (
+  steps: List<Step>,
+) {
+  var world = World.new()
+  for step in steps { world.take_step(step) }
+
+  world.field.leaks.clear()
+  deadline = world.now + 2h
+  while not world.scheduler.is_finished(world.now) {
+    expect world.now < deadline
+    world.take_step(:work(1))
+  }
+
+  expect world.field.open_zones() == ""
+  for name in ["hay", "beans", "vines"] { expect world.field.delivered(name) >= field.volume }
+}
+
+test "no late command opens a valve after a shutdown has finished" (steps: List<Step>) {
+  var world = World.new()
+  for step in steps { world.take_step(step) }
+
+  world.scheduler.hear(:shutdown, world.now)
+  world.run(12, true)
+  expect world.scheduler.is_finished(world.now)
+  for command in copy world.commands {
+    _ = world.field.receive(command)
+    expect world.field.open_zones() == ""
+  }
+}

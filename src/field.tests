@@ -1,0 +1,83 @@
+// A fake field for the tests: valves, meters and alarms that behave as README.md says. It's written
+// from that description, and uses none of the worker's code.
+
+pub const budget = 180
+
+// A valve and its meter. Each flow is a whole number of liters a second.
+pub data Patch {
+  flow: Int,
+  total: Int,
+  turn: Int = 0,
+  is_open: Bool = false,
+  is_deaf: Bool = false,  // The valve neither acts nor reports.
+}
+
+pub const volume = 60
+const first_total = 5000
+
+// Vines and beans fill the budget, and hay fits only beside beans.
+pub const farm_file = """
+  \{"round": "monday", "budget": 180, "zones": [
+    \{"name": "hay", "volume": 60, "flow": 120, "priority": 1, "alarms": ["main"]},
+    \{"name": "beans", "volume": 60, "flow": 60, "priority": 2, "alarms": ["main"]},
+    \{"name": "vines", "volume": 60, "flow": 120, "priority": 3, "alarms": ["main", "east"]}
+  ]}
+  """
+
+pub data Field { patches: Map<Text, Patch>, leaks: Set<Text> = Set(), openings: List<Text> = [] }
+
+pub fn Field.new() -> Field {
+  flows = [("hay", 120), ("beans", 60), ("vines", 120)]
+  Field {
+    patches: Map.of(flows, ((name, flow)) => (copy name, Patch { flow, total: first_total })),
+  }
+}
+
+pub fn Field.delivered(self, name: Str) -> Int { @patches[name].total - first_total }
+
+pub fn Field.open_zones(self) -> Text {
+  @patches.filter_map((name, patch) => if patch.is_open { name } else { none }).join(" ")
+}
+
+pub fn Field.run_for_a_second(edit self) {
+  for _, edit patch in @patches {
+    if patch.is_open { patch.total += patch.flow / 60 }
+  }
+}
+
+// Acts on a line from the worker, and returns the replies.
+pub fn Field.receive(edit self, line: Str) -> List<Text> {
+  if line == "poll" { return @report_all() }
+  [verb, name, digits] = line.words().list() else panic("not a command: {line}")
+  turn = digits.to_int() else panic("not a turn: {line}")
+  edit patch = @patches[name]
+  if patch.is_deaf { return [] }
+  if verb == "open" and turn > patch.turn {
+    patch = Patch { ..patch, turn, is_open: true }
+    @openings.push(name)
+  } else if verb == "close" and turn >= patch.turn {
+    patch = Patch { ..patch, turn, is_open: false }
+  }
+
+  // Every test that uses the field checks the budget, at each command.
+  expect @patches.values().sum(other => if other.is_open { other.flow } else { 0 }) <= budget
+  [valve_report(name, @patches[name])]
+}
+
+fn valve_report(name: Str, patch: Patch) -> Text {
+  if patch.is_open { "opened {name} {patch.turn}" } else { "closed {name} {patch.turn}" }
+}
+
+fn Field.report_all(self) -> List<Text> {
+  var reports = List<Text>()
+  for name, patch in @patches {
+    if not patch.is_deaf { reports.push(valve_report(name, patch)) }
+    reports.push("meter {name} {patch.total}")
+  }
+
+  for alarm in ["main", "east"] {
+    reports.push(if @leaks.has(alarm) { "leak {alarm}" } else { "clear {alarm}" })
+  }
+
+  reports
+}
