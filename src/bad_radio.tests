@@ -2,9 +2,10 @@
 // what the valves are told and what they answer.
 import ./farm
 import ./field { Field }
+import ./progress { Progress }
 import ./protocol
 import ./scheduler { Event, Scheduler }
-import ./zone { Timing, Zone }
+import ./zone { Timing }
 
 type Seconds = Int where 1 <= it <= 12
 type AlarmName = main | east
@@ -17,9 +18,11 @@ type Step =
   | poll
   | toggle_leak(AlarmName)
   | reconnect
+  | restart
 
 type World {
   scheduler: Scheduler,
+  saved: Progress,
   field: Field = Field.new(),
   now: Duration = 0s,
   commands: List<Text> = [],
@@ -28,12 +31,16 @@ type World {
   heard_leaks: Set<Text> = Set(),
 }
 
-fn World.new() -> World {
+fn start(saved: Progress, now: Duration) -> Scheduler {
   plan = farm.parse(field.farm_file) catch e { panic("{e}") }
-  zones = plan.zones.map(zone_plan => Zone.new(zone_plan))
-  var world = World { scheduler: Scheduler.new(plan.budget, Timing {}, zones) }
-  world.scheduler.hear(:connected, 0s)
-  world
+  var started = Scheduler.new(plan.budget, Timing {}, saved.restore(plan))
+  started.hear(:connected, now)
+  started
+}
+
+fn World.new() -> World {
+  saved = Progress { round: "monday", zones: Map() }
+  World { scheduler: start(saved, 0s), saved }
 }
 
 fn World.hear(edit self, report: Str) {
@@ -94,6 +101,10 @@ fn World.take_step(edit self, step: Step) {
     :reconnect => {
       @scheduler.hear(:disconnected, @now)
       @scheduler.hear(:connected, @now)
+    }
+    :restart => {
+      _ = @saved.update(@scheduler.zones)
+      @scheduler = start(@saved, @now)
     }
   }
 

@@ -1,0 +1,61 @@
+import system { Disks, FakeDisk }
+import ./farm { ZonePlan }
+import ./zone { Timing }
+
+with Fs, Disk, Disks, FileInfo, FileControl = FakeDisk.new()
+
+fn farm_of(round: Str, names: [Name]) -> Farm {
+  zones = names.map(name => ZonePlan { name, volume: 100, flow: 60, priority: 1, alarms: [] })
+  Farm { round, budget: 60, zones }
+}
+
+// Saves a Monday on which the vines got 30 L in their first turn.
+fn save_monday(is_closed: Bool) {
+  monday = farm_of("monday", ["vines"])
+  var progress = load("progress.json", monday)
+  var zones = progress.restore(monday)
+  zones[0].hear_meter(5000, 0s, Timing {})
+  zones[0].hear_opened(1, 0s, Timing {})
+  zones[0].hear_meter(5030, 0s, Timing {})
+  if is_closed { zones[0].hear_closed(1, 0s, Timing {}) }
+  expect progress.update(zones)
+  expect not progress.update(zones)
+  progress.save("progress.json")
+}
+
+fn turns_and_owed(farm: Farm) -> List<(Int, Int)> {
+  load("progress.json", farm).restore(farm).map(zone => (Int(zone.turn), Int(zone.owed())))
+}
+
+test "the next run carries on, and a zone that's new starts from nothing" {
+  save_monday(each(true, false))
+  expect turns_and_owed(farm_of("monday", ["hay", "vines"])) == [(0, 100), (1, 70)]
+}
+
+test "a new round owes the whole volume again, and keeps counting turns" {
+  save_monday(true)
+  expect turns_and_owed(farm_of("tuesday", ["vines"])) == [(1, 100)]
+}
+
+test "a zone that's removed and put back is still owed the same" {
+  save_monday(true)
+  without = farm_of("monday", ["hay"])
+  var progress = load("progress.json", without)
+  expect progress.update(progress.restore(without))
+  progress.save("progress.json")
+  expect turns_and_owed(farm_of("monday", ["vines", "hay"])) == [(1, 70), (0, 100)]
+}
+
+test "a zone that may be open can't be removed" {
+  save_monday(false)
+  expect load("progress.json", farm_of(each("monday", "tuesday"), ["hay"])) fails RemovedWhileOpen {
+    zone: "vines",
+  }
+}
+
+test "a damaged file isn't taken for a fresh start" {
+  save_monday(true)
+  text = io.read_text("progress.json")
+  io.save("progress.json", each("", text.first_bytes(40), text.replace("5030", "4000")))
+  expect load("progress.json", farm_of("monday", ["vines"])) fails json.Error { .. }
+}
