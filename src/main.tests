@@ -1,12 +1,109 @@
-// These tests run the real main on a simulated machine.
-import server/scenarios { CommandResult, run_command }
+// These tests run the real main against the fake field, with a simulated network, disk and clock.
+// The field itself checks the flow budget at every command.
+import fake_net
+import server/scenarios {
+  HostProcess, becomes_true, consistently, run_command, start_command, wait, write_file,
+}
+import ./field
+import ./gateway { Ground, Land }
 
-test "a farm file that's missing or wrong is reported" with scenarios {
-  wrong = `{"round":"monday","budget":0,"zones":[]}`
-  scenarios.run(main, autostart: false, files: [("wrong.json", wrong)], () => {
-    expect run_command("farm.json")
-      == CommandResult { exit_code: 2, stderr: "irrigate: \"farm.json\": no such file or folder\n" }
-    result = run_command("wrong.json")
-    expect result.exit_code == 2 and result.stderr.contains("budget")
+with scenarios, Land = Ground {}
+
+const arguments = "farm.json --gateway 127.0.0.1:7400"
+
+fn on_the_farm(scene: fn()) {
+  files: [(Str, [u8])] = [("farm.json", field.farm_file)]
+  scenarios.run(main, autostart: false, files: files, beside: gateway.serve, scene)
+}
+
+fn opens(zones: Str, within: Duration = 5s) -> Bool {
+  becomes_true(within, () => Land.look().open_zones() == zones)
+}
+
+fn stays_open(zones: Str, time: Duration) -> Bool {
+  consistently(time, () => Land.look().open_zones() == zones)
+}
+
+// Starts the worker, and returns once its first zones have watered for a few seconds.
+fn start_watering() -> HostProcess {
+  process = start_command(arguments)
+  expect opens("beans vines")
+  wait(5s)
+  process
+}
+
+// A zone may get two seconds' more than its volume, as its meter is read once a second.
+fn expect_all_watered(process: HostProcess) {
+  expect process.wait_for_exit(5m) == 0
+  land = Land.look()
+  expect land.open_zones() == ""
+  for name, patch in land.patches {
+    expect field.volume <= land.delivered(name) <= field.volume + 2 * patch.flow / 60
+  }
+}
+
+test "a mistake in the arguments or the farm file is reported before anything opens" {
+  on_the_farm(() => {
+    expect run_command("farm.json").exit_code == 2
+    expect run_command("{arguments} --valve-timeout 1s").stderr.contains("at least 2s")
+    expect run_command("no-{arguments}").stderr
+      == "irrigate: \"no-farm.json\": no such file or folder\n"
+
+    write_file("farm.json", field.farm_file.replace("180", "100"))
+    result = run_command(arguments)
+    expect result.exit_code == 2 and result.stderr.contains("zone hay could never open")
+    expect Land.look().openings == []
+  })
+}
+
+test "zones are watered together, by priority, until each has its volume" {
+  on_the_farm(() => {
+    process = start_watering()
+    expect opens("hay beans", 30s)
+    expect_all_watered(process)
+    expect Land.look().openings.size == 3
+  })
+}
+
+test "a leak gives a zone's flow to the next, and it resumes for just what it's owed" {
+  on_the_farm(() => {
+    process = start_watering()
+    Land.set_leak("east", true)
+    expect opens("hay beans", 2s)
+    Land.set_leak("east", false)
+    expect stays_open("hay beans", 20s) and opens("beans vines", 15s)
+    expect_all_watered(process)
+  })
+}
+
+test "a leak on the main stops everything, and the most urgent zones resume" {
+  on_the_farm(() => {
+    process = start_watering()
+    Land.set_leak("main", true)
+    expect opens("", 2s) and stays_open("", 2m)
+    Land.set_leak("main", false)
+    expect opens("beans vines", 2s)
+    expect_all_watered(process)
+  })
+}
+
+test "a valve that doesn't confirm closing keeps its flow until it does" {
+  on_the_farm(() => {
+    _ = start_watering()
+    Land.set_deaf("vines", true)
+    expect opens("vines", 1m) and stays_open("vines", 2m)
+    Land.set_deaf("vines", false)
+    expect opens("hay", 12s)
+  })
+}
+
+test "a connection that goes silent is replaced" {
+  on_the_farm(() => {
+    process = start_watering()
+    expect fake_net.silence_connections(gateway.port) == 1
+    Land.set_leak("main", true)
+    expect opens("", 13s)
+    Land.set_leak("main", false)
+    expect_all_watered(process)
   })
 }

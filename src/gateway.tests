@@ -1,0 +1,43 @@
+// Serves the fake field on a simulated socket, and lets its water flow as simulated time passes.
+import net
+import streams
+import tasks
+import ./field { Field }
+
+pub const port = 7400
+
+pub shared port Land = Ground { look, receive, run_for_a_second, set_leak, set_deaf }
+
+pub data Ground { field: Field = Field.new() }
+
+pub fn Ground.look(self) -> Field { @field }
+
+pub fn Ground.receive(edit self, line: Text) -> List<Text> { @field.receive(line) }
+
+pub fn Ground.run_for_a_second(edit self) { @field.run_for_a_second() }
+
+pub fn Ground.set_leak(edit self, alarm: Text, is_leaking: Bool) {
+  if is_leaking { @field.leaks.add(alarm) } else { @field.leaks.swap_remove(alarm) }
+}
+
+pub fn Ground.set_deaf(edit self, zone: Text, is_deaf: Bool) {
+  @field.patches[zone].is_deaf = is_deaf
+}
+
+fn answer(client: net.Conn) {
+  var lines = streams.LineReader.new(100)
+  while client.next_line(edit lines) {
+    replies = Land.receive(lines.line().utf8_lossy())
+    client.add(replies.map(reply => "{reply}\n").join(""))
+  }
+}
+
+pub fn serve() {
+  listener = net.listen("127.0.0.1", port) catch e { panic("{e}") }
+  _ = tasks.all(
+    () => tasks.workers(() => listener.next_client(), client => answer(client) catch _ {}),
+    () => {
+      while tasks.sleep(1s) is :woke { Land.run_for_a_second() }
+    },
+  )
+}

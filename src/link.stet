@@ -1,0 +1,92 @@
+// The connection to the gateway. It runs in tasks of its own, so a gateway that's slow or away
+// never holds up the worker's timeouts.
+import error
+import net
+import queue { Queue }
+import settings
+import streams
+import system
+import tasks
+import ./protocol
+import ./scheduler { Event, Order }
+
+const poll_interval = 1s
+const reconnect_delay = 1s
+pub const queue_size = 4096
+
+pub shared port Inbox = Queue<Event> { handle }
+pub shared port Outbox = Queue<Text> { handle }
+
+fn inbox(take request: queue.Request<Event>) -> queue.Response<Event> { Inbox.handle(request) }
+
+fn outbox(take request: queue.Request<Text>) -> queue.Response<Text> { Outbox.handle(request) }
+
+// Passes an event to the worker.
+pub fn post(take event: Event) { _ = queue.put(inbox, event) }
+
+// Returns the events that have arrived, after waiting up to this long for the first.
+pub fn receive(wait: Duration) -> List<Event> {
+  next = tasks.limit_waits(wait, () => queue.pop_many(inbox, queue_size))
+  if take next is :ok(events) { events } else { [] }
+}
+
+// Never waits. Orders may be lost here as on the wire, and the scheduler repeats them.
+pub fn send(orders: [Order]) {
+  if orders.is_empty() { return }
+  _ = queue.try_put(outbox, orders.map(order => protocol.encode(order)).join(""))
+}
+
+// Keeps a connection up until the task is canceled. One that's silent for `timeout` is replaced.
+pub fn maintain(gateway: settings.Peer, timeout: Duration) {
+  var last_failure = ""
+  loop {
+    {
+      connection = net.connect_within(gateway.host, gateway.port, timeout)
+      Log.line("gateway connected")
+      last_failure = ""
+      talk(connection, timeout)
+    } catch e {
+      if tasks.is_canceled() { return }
+      if "{e}" != last_failure { Log.line("gateway lost: {e}") }
+      last_failure = "{e}"
+    }
+
+    if tasks.sleep(reconnect_delay) is not :woke { return }
+  }
+}
+
+fn talk(connection: net.Conn, timeout: Duration) {
+  _ = queue.drain(outbox)  // An order to open mustn't outlive the readings that it was based on.
+  post(:connected)
+
+  // The first of these to fail cancels the others.
+  _ = tasks.all(
+    () => read_reports(connection, timeout),
+    () => write_lines(connection, timeout),
+    () => poll_forever(),
+  ) catch e {
+    post(:disconnected)
+    fail e
+  }
+}
+
+fn read_reports(connection: net.Conn, timeout: Duration) {
+  var lines = streams.LineReader.new(system.no_limit)
+  while tasks.limit_waits(timeout, () => connection.next_line(edit lines)) {
+    if protocol.decode(lines.line()) is some(event) {
+      post(event)
+    } else {
+      Log.line("ignored a line from the gateway: {lines.line().utf8_lossy()}")
+    }
+  }
+
+  fail error.other("it closed the connection")
+}
+
+fn write_lines(connection: net.Conn, timeout: Duration) {
+  while queue.pop(outbox) is :ok(lines) { tasks.limit_waits(timeout, () => connection.add(lines)) }
+}
+
+fn poll_forever() {
+  while queue.put(outbox, protocol.poll) and tasks.sleep(poll_interval) is :woke {}
+}
