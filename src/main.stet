@@ -3,6 +3,7 @@ import cli
 import io
 import queue { Queue }
 import settings
+import sockets
 import tasks
 import ./farm
 import ./link { Inbox, Outbox }
@@ -23,11 +24,24 @@ type Timeout = Duration where it >= 2s, "must be at least 2s, since devices are 
 
 Options is cli.Cli { farm as "FARM", gateway as "--gateway HOST:PORT" }
 
-fn water(take scheduler: Scheduler, gateway: settings.Peer) {
+// A signal is an event like any other, and cancels nothing, since closing the valves still takes
+// the link and the worker.
+fn water(take scheduler: Scheduler, gateway: settings.Peer) -> u8 {
   timeout = scheduler.timing.valve_timeout
   with Inbox = Queue<Event>.new(link.queue_size), Outbox = Queue<Text>.new(link.queue_size) {
-    tasks.cancel_when(() => worker.run(scheduler), () => link.maintain(gateway, timeout))
+    sockets.receive_signals([:int, :term, :hup, :quit], signals => {
+      tasks.cancel_when(
+        () => worker.run(scheduler),
+        () => {
+          _ = tasks.all(() => link.maintain(gateway, timeout), () => forward_signals(signals))
+        },
+      )
+    })
   }
+}
+
+fn forward_signals(signals: sockets.SignalQueue) {
+  while signals.next() is not none { link.post(:shutdown) }
 }
 
 fn main() -> u8 {
@@ -41,5 +55,4 @@ fn main() -> u8 {
   }
 
   water(Scheduler.new(plan.budget, timing, plan.zones.map(zone => Zone.new(zone))), options.gateway)
-  0
 }

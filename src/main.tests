@@ -107,3 +107,56 @@ test "a connection that goes silent is replaced" {
     expect_all_watered(process)
   })
 }
+
+test "a signal closes every valve, and opens none in their place" {
+  on_the_farm(() => {
+    process = start_watering()
+    process.signal(each(:term, :int, :hup, :quit))
+    expect process.wait_for_exit(2s) == 0
+    expect Land.look().open_zones() == "" and Land.look().openings.size == 2
+    expect process.stderr().contains("every valve is closed; zones still owed water: 3")
+  })
+}
+
+test "a shutdown keeps asking a silent valve, even after a second signal" {
+  on_the_farm(() => {
+    process = start_watering()
+    Land.set_deaf("vines", true)
+    process.signal(:int)
+    wait(15s)
+    process.signal(:int)
+    Land.set_deaf("vines", false)
+    expect process.wait_for_exit(8s) == 0 and Land.look().open_zones() == ""
+  })
+}
+
+test "a shutdown reconnects to close the valves" {
+  on_the_farm(() => {
+    process = start_watering()
+    expect fake_net.silence_connections(gateway.port) == 1
+    process.signal(:term)
+    expect process.wait_for_exit(15s) == 0 and Land.look().open_zones() == ""
+  })
+}
+
+test "a shutdown that can't close a valve names it and fails" {
+  on_the_farm(() => {
+    process = start_watering()
+    Land.set_deaf("vines", true)
+    process.signal(:term)
+    expect process.wait_for_exit(32s) == 1 and Land.look().open_zones() == "vines"
+    expect process.stderr().count("MAY STILL BE OPEN") == 1
+    expect process.stderr().contains("vines: MAY STILL BE OPEN")
+  })
+}
+
+test "a gateway that's down is reported once, and its valves count as open" {
+  on_the_farm(() => {
+    process = start_command("farm.json --gateway 127.0.0.1:7401")
+    wait(1m)
+    process.signal(:term)
+    expect process.wait_for_exit(32s) == 1
+    expect process.stderr().count("gateway lost") == 1
+    expect process.stderr().count("MAY STILL BE OPEN") == 3
+  })
+}
