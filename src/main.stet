@@ -1,5 +1,6 @@
-// irrigate FARM --gateway HOST:PORT
+// irrigate FARM --gateway HOST:PORT --state FOLDER
 import cli
+import error
 import io
 import queue { Queue }
 import settings
@@ -7,14 +8,16 @@ import sockets
 import tasks
 import ./farm
 import ./link { Inbox, Outbox }
+import ./progress { Progress }
 import ./scheduler { Event, Scheduler }
 import ./worker
-import ./zone { Timing, Zone }
+import ./zone { Timing }
 
 // Waters a farm's zones within its flow budget.
 data Options {
   farm: cli.File,                // the JSON file that lists the zones
   gateway: settings.Peer,        // where the valves, meters and alarms are reached
+  state: cli.File,               // the folder in which progress is kept
   valve_timeout: Timeout = 10s,  // how long a device may take to answer
   meter_timeout: Timeout = 2m,   // how long an open zone's meter may stand still
   rest: Timeout = 1m,            // how long a zone rests after its first fault
@@ -22,16 +25,23 @@ data Options {
 
 type Timeout = Duration where it >= 2s, "must be at least 2s, since devices are polled each second"
 
-Options is cli.Cli { farm as "FARM", gateway as "--gateway HOST:PORT" }
+Options is cli.Cli {
+  farm as "FARM", gateway as "--gateway HOST:PORT", state as "--state FOLDER"
+}
 
 // A signal is an event like any other, and cancels nothing, since closing the valves still takes
 // the link and the worker.
-fn water(take scheduler: Scheduler, gateway: settings.Peer) -> u8 {
+fn water(
+  take scheduler: Scheduler,
+  take saved: Progress,
+  take file: Path,
+  gateway: settings.Peer,
+) -> u8 {
   timeout = scheduler.timing.valve_timeout
   with Inbox = Queue<Event>.new(link.queue_size), Outbox = Queue<Text>.new(link.queue_size) {
     sockets.receive_signals([:int, :term, :hup, :quit], signals => {
       tasks.cancel_when(
-        () => worker.run(scheduler),
+        () => worker.run(scheduler, saved, file),
         () => {
           _ = tasks.all(() => link.maintain(gateway, timeout), () => forward_signals(signals))
         },
@@ -44,15 +54,30 @@ fn forward_signals(signals: sockets.SignalQueue) {
   while signals.next() is not none { link.post(:shutdown) }
 }
 
+// Two workers would each spend the whole budget.
+fn lock_state(folder: Path) -> io.Lock {
+  io.make_folders(folder)
+  io.lock("{folder}/", 0s) catch io.Error { reason: :busy, .. } {
+    fail error.other("another worker is using the state folder")
+  }
+}
+
 fn main() -> u8 {
   options = cli.read<Options>("irrigate") catch e { return cli.report(e) }
   source = io.read(options.farm.path()) catch e { return io.report(2, "irrigate: {e}") }
   plan = farm.parse(source) catch e { return io.report(2, "irrigate: {options.farm}: {e}") }
+
+  _lock = lock_state(options.state.path()) catch e { return io.report(2, "irrigate: {e}") }
+  file: Path = "{options.state.path()}/progress.json"
+  saved = progress.load(file, plan) catch e {
+    return io.report(2, "irrigate: {file.display()}: {e}")
+  }
+
   timing = Timing {
     valve_timeout: options.valve_timeout,
     meter_timeout: options.meter_timeout,
     rest: options.rest,
   }
 
-  water(Scheduler.new(plan.budget, timing, plan.zones.map(zone => Zone.new(zone))), options.gateway)
+  water(Scheduler.new(plan.budget, timing, saved.restore(plan)), saved, file, options.gateway)
 }

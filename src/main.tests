@@ -2,14 +2,15 @@
 // The field itself checks the flow budget at every command.
 import fake_net
 import server/scenarios {
-  HostProcess, becomes_true, consistently, run_command, start_command, wait, write_file,
+  DiskFault, HostProcess, becomes_true, consistently, day, move_clock, power_loss, remove_file,
+  run_command, set_disk_fault, start_command, wait, write_file,
 }
 import ./field
 import ./gateway { Ground, Land }
 
 with scenarios, Land = Ground {}
 
-const arguments = "farm.json --gateway 127.0.0.1:7400"
+const arguments = "farm.json --gateway 127.0.0.1:7400 --state state"
 
 fn on_the_farm(scene: fn()) {
   files: [(Str, [u8])] = [("farm.json", field.farm_file)]
@@ -152,11 +153,101 @@ test "a shutdown that can't close a valve names it and fails" {
 
 test "a gateway that's down is reported once, and its valves count as open" {
   on_the_farm(() => {
-    process = start_command("farm.json --gateway 127.0.0.1:7401")
+    process = start_command("farm.json --gateway 127.0.0.1:7401 --state state")
     wait(1m)
     process.signal(:term)
     expect process.wait_for_exit(32s) == 1
     expect process.stderr().count("gateway lost") == 1
     expect process.stderr().count("MAY STILL BE OPEN") == 3
+  })
+}
+
+test "the next run delivers just the rest, however much later" {
+  on_the_farm(() => {
+    first = start_watering()
+    first.signal(:term)
+    expect first.wait_for_exit(2s) == 0
+    move_clock(day * 30)
+    expect_all_watered(start_command(arguments))
+  })
+}
+
+test "water that flows while the worker is down is counted" {
+  on_the_farm(() => {
+    _ = start_watering()
+    power_loss()
+    wait(30s)  // The vines get all of theirs in this time, and the beans some.
+    process = start_command(arguments)
+    expect process.wait_for_exit(2m) == 0
+    land = Land.look()
+    expect land.openings.count(name => name == "vines") == 1
+    expect field.volume <= land.delivered("beans") <= field.volume + 2
+  })
+}
+
+test "a finished round isn't watered again, but a new one is" {
+  on_the_farm(() => {
+    expect_all_watered(start_command(arguments))
+    expect_all_watered(start_command(arguments))
+    expect Land.look().openings.size == 3
+
+    write_file("farm.json", field.farm_file.replace("monday", "tuesday"))
+    expect run_command(arguments).exit_code == 0
+    expect Land.look().openings.size == 6 and Land.look().delivered("hay") >= 2 * field.volume
+  })
+}
+
+test "valves are brought under control even if the progress file was deleted" {
+  on_the_farm(() => {
+    start_watering().signal(:kill)
+    remove_file("state/progress.json")
+    Land.set_leak("main", true)
+    _ = start_command(arguments)
+    expect opens("", 2s)
+    Land.set_leak("main", false)
+    expect opens("beans vines", 2s)
+  })
+}
+
+test "a second worker refuses to start" {
+  on_the_farm(() => {
+    process = start_watering()
+    result = run_command(arguments)
+    expect result.exit_code == 2 and result.stderr.contains("another worker")
+    expect_all_watered(process)
+  })
+}
+
+test "when progress can't be saved, nothing more opens and the worker shuts down" {
+  on_the_farm(() => {
+    process = start_watering()
+    set_disk_fault(each(DiskFault.full, :stalled("state")))
+    Land.set_leak("east", true)
+    expect opens("", 13s) and process.wait_for_exit(12s) == 1
+    expect Land.look().openings.size == 2 and process.stderr().contains("can't save the progress")
+  })
+}
+
+test "whatever fails, the budget holds and a later run finishes the watering" {
+  on_the_farm(() => {
+    simulate(() => {
+      process = start_command(arguments)
+      wait(3s)
+      Land.set_leak("east", true)
+      wait(3s)
+      process.signal(:term)
+      if process.wait_for_exit(15m) == 0 { expect Land.look().open_zones() == "" }
+    })
+
+    // Whatever flowed in the meantime, just the rest is still delivered.
+    Land.set_leak("east", false)
+    before = Land.look()
+    expect run_command(arguments).exit_code == 0
+    land = Land.look()
+    expect land.open_zones() == ""
+    for name, patch in land.patches {
+      most = max(field.volume, before.delivered(name)) + 2 * patch.flow / 60
+      expect field.volume <= land.delivered(name) <= most
+    }
   })
 }

@@ -5,6 +5,6 @@ set -eu
 "$PROGRAM" --help | grep -q usage
 
 code=0
-"$PROGRAM" missing.json 2> err || code=$?
+"$PROGRAM" missing.json --gateway 127.0.0.1:1 --state state 2> err || code=$?
 test $code = 2
 grep -q 'no such file or folder' err
