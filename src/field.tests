@@ -9,6 +9,7 @@ pub data Patch {
   total: Int,
   turn: Int = 0,
   is_open: Bool = false,
+  is_meter_stuck: Bool = false,
   is_deaf: Bool = false,  // The valve neither acts nor reports.
 }
 
@@ -41,7 +42,7 @@ pub fn Field.open_zones(self) -> Text {
 
 pub fn Field.run_for_a_second(edit self) {
   for _, edit patch in @patches {
-    if patch.is_open { patch.total += patch.flow / 60 }
+    if patch.is_open and not patch.is_meter_stuck { patch.total += patch.flow / 60 }
   }
 }
 

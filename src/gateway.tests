@@ -6,7 +6,14 @@ import ./field { Field }
 
 pub const port = 7400
 
-pub shared port Land = Ground { look, receive, run_for_a_second, set_leak, set_deaf }
+pub shared port Land = Ground {
+  look,
+  receive,
+  run_for_a_second,
+  set_leak,
+  set_deaf,
+  stick_meter_at,
+}
 
 pub data Ground { field: Field = Field.new() }
 
@@ -22,6 +29,11 @@ pub fn Ground.set_leak(edit self, alarm: Text, is_leaking: Bool) {
 
 pub fn Ground.set_deaf(edit self, zone: Text, is_deaf: Bool) {
   @field.patches[zone].is_deaf = is_deaf
+}
+
+pub fn Ground.stick_meter_at(edit self, zone: Text, total: Int) {
+  @field.patches[zone].total = total
+  @field.patches[zone].is_meter_stuck = true
 }
 
 fn answer(client: net.Conn) {

@@ -251,3 +251,57 @@ test "whatever fails, the budget holds and a later run finishes the watering" {
     }
   })
 }
+
+// Returns what the log says about a zone, without the volumes.
+fn story_of(zone: Str, process: HostProcess) -> List<Text> {
+  process.stderr()
+    .lines()
+    .filter_map(line => copy (try line.strip_prefix("{zone}: ")).cut_text(" (").0)
+}
+
+test "the log follows a zone through a leak" {
+  on_the_farm(() => {
+    process = start_watering()
+    Land.set_leak("east", true)
+    wait(5s)
+    owed = field.volume - Land.look().delivered("vines")
+    expect process.stderr().contains("vines: stopped until the leak alarm clears ({owed} L owed)")
+
+    Land.set_leak("east", false)
+    expect_all_watered(process)
+    expect story_of("vines", process)
+      .join(", ")
+      .ends_with(
+        "opening, watering, closing for a leak alarm, stopped until the leak alarm clears, "
+          + "waiting for its turn, opening, watering, closing, done"
+      )
+  })
+}
+
+test "a zone whose meter sticks or goes back is closed, and the log says why" {
+  (total, reason) = each(
+    (5020, "resting, since its meter recorded no flow"),
+    (0, "on hold, since its meter reads less than it did"),
+  )
+  on_the_farm(() => {
+    process = start_command("{arguments} --meter-timeout 10s")
+    expect opens("beans vines")
+    Land.stick_meter_at("vines", total)
+    expect opens("hay beans", 13s)
+    wait(2s)
+    expect story_of("vines", process).last() == reason
+  })
+}
+
+test "a valve that's silent from the start is reported, and holds back only its own flow" {
+  on_the_farm(() => {
+    Land.set_deaf("beans", true)
+    process = start_command(arguments)
+    expect opens("vines") and opens("hay", 35s) and opens("", 35s)
+    expect story_of("beans", process)
+      == ["its valve hasn't confirmed closing, so it counts as open"]
+
+    Land.set_deaf("beans", false)
+    expect_all_watered(process)
+  })
+}

@@ -91,13 +91,13 @@ pub fn Scheduler.has_leak(self, zone: Zone) -> Bool {
 }
 
 // Whether the zone's devices have said all that's needed to open it.
-fn Scheduler.is_ready(self, zone: Zone) -> Bool {
+pub fn Scheduler.is_ready(self, zone: Zone) -> Bool {
   zone.meter_state is :reported and zone.plan.alarms.all(name => @alarms.get(name) == :clear)
 }
 
 // A zone keeps its place while its devices still have time to report. Otherwise the order of their
 // reports would choose the next zone, and not its priority.
-fn Scheduler.is_expected(self, zone: Zone, now: Duration) -> Bool {
+pub fn Scheduler.is_expected(self, zone: Zone, now: Duration) -> Bool {
   (zone.meter_state is :awaited(deadline) and now < deadline)
     or (@connected_at is some(since) and now < since + @timing.valve_timeout)
 }

@@ -1,6 +1,65 @@
 // Tells the grower what the zones are doing, in the log.
 import system
+import ./scheduler { Scheduler }
 import ./zone { Zone }
+
+table Status          | message: LogLine {
+  waiting             | "waiting for its turn"
+  opening             | "opening"
+  watering            | "watering"
+  closing             | "closing"
+  closing_for_leak    | "closing for a leak alarm"
+  stuck               | "its valve hasn't confirmed closing, so it counts as open"
+  leak                | "stopped until the leak alarm clears"
+  silent_valve        | "resting, since its valve didn't confirm opening"
+  valve_closed_itself | "resting, since its valve closed by itself"
+  no_flow             | "resting, since its meter recorded no flow"
+  meter_went_back     | "on hold, since its meter reads less than it did"
+  unheard             | "on hold until its meter and alarms report"
+  stopped             | "closed"
+  done                | "done"
+}
+
+fn status_of(scheduler: Scheduler, zone: Zone, now: Duration) -> Status {
+  match zone.valve {
+    :opening(_) => :opening
+    :open(_) => :watering
+    :closing(_) if zone.is_stuck() => :stuck
+    :closing(_) => if scheduler.has_leak(zone) { :closing_for_leak } else { :closing }
+    :closed => reason_for_being_closed(scheduler, zone, now)
+  }
+}
+
+fn reason_for_being_closed(scheduler: Scheduler, zone: Zone, now: Duration) -> Status {
+  if zone.owed() == 0 { return :done }
+  if scheduler.is_stopping { return :stopped }
+  if scheduler.has_leak(zone) { return :leak }
+  if zone.meter_state is :went_back { return :meter_went_back }
+  if zone.rest is some(rest) {
+    return match rest.fault {
+      :silent_valve => :silent_valve
+      :valve_closed_itself => :valve_closed_itself
+      :no_flow => :no_flow
+    }
+  }
+
+  if scheduler.is_ready(zone) or scheduler.is_expected(zone, now) { :waiting } else { :unheard }
+}
+
+// The status that was last logged for each zone, by position.
+pub type Board { shown: List<Status> }
+
+// Every valve is closing at the start, which isn't news.
+pub fn Board.new(zone_count: Size) -> Board {
+  Board { shown: List.filled(zone_count, Status.closing) }
+}
+
+pub fn Board.log_changes(edit self, scheduler: Scheduler, now: Duration) {
+  for at, zone in scheduler.zones {
+    status = status_of(scheduler, zone, now)
+    if replace(edit @shown[at], status) != status { log(zone, status.message) }
+  }
+}
 
 // A zone's name is one plain word, so it needs none of the quotes that the log gives other text.
 pub fn log(zone: Zone, message: LogLine) {

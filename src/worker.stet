@@ -32,6 +32,7 @@ pub fn run(scheduler: Scheduler, progress: Progress, file: Path) -> u8 {
 
 fn Worker.run_until_finished(edit self) {
   started = Clock.monotonic()
+  var board = status.Board.new(@scheduler.zones.size)
   var stop_by: Duration? = none
   loop {
     events = link.receive(tick)
@@ -44,6 +45,7 @@ fn Worker.run_until_finished(edit self) {
       stop_by = now + @scheduler.timing.valve_timeout * zone.max_attempts
     }
 
+    board.log_changes(@scheduler, now)
     if @scheduler.is_finished(now) or (stop_by is some(deadline) and now >= deadline) { return }
   }
 }
