@@ -1,0 +1,82 @@
+#!/usr/bin/env python3
+"""Runs the built program, $PROGRAM, against the demo's gateway, with real sockets and signals."""
+import json
+import os
+import signal
+import subprocess
+import sys
+import time
+from pathlib import Path
+
+sys.dont_write_bytecode = True
+sys.path.insert(0, str(Path(__file__).resolve().parent.parent / "demo"))
+from gateway import Gateway
+
+workers = []
+
+
+def set_up(name, budget, zones):
+    farm = {"round": "test", "budget": budget, "zones": zones}
+    Path(f"{name}.json").write_text(json.dumps(farm))
+    return Gateway(farm, 0)
+
+
+def start(name, gateway, log=subprocess.DEVNULL):
+    address = f"127.0.0.1:{gateway.listener.getsockname()[1]}"
+    command = [os.environ["PROGRAM"], f"{name}.json", "--gateway", address, "--state", name]
+    workers.append(subprocess.Popen(command, stderr=log))
+    return workers[-1]
+
+
+def wait_until_open(gateway, *zones):
+    deadline = time.monotonic() + 20
+    while set(gateway.opened_at.copy()) != set(zones):
+        assert time.monotonic() < deadline, f"expected {zones}, but {gateway.opened_at} are open"
+        time.sleep(0.02)
+
+
+def zone(name, volume, flow, priority):
+    return {"name": name, "volume": volume, "flow": flow, "priority": priority, "alarms": [name]}
+
+
+def a_leak_a_kill_and_a_shutdown():
+    gateway = set_up("small", 600, [zone("hay", 9000, 600, 1), zone("vines", 9000, 600, 2)])
+    worker = start("small", gateway)
+    wait_until_open(gateway, "vines")
+    gateway.alarms["vines"] = "leak"
+    wait_until_open(gateway, "hay")
+
+    worker.kill()
+    worker.wait()
+    gateway.alarms["vines"] = "clear"
+    worker = start("small", gateway)
+    wait_until_open(gateway, "vines")
+
+    worker.send_signal(signal.SIGTERM)
+    assert worker.wait(40) == 0 and not gateway.opened_at and gateway.peak_flow == 600
+    for name, saved in json.loads(Path("small/progress.json").read_text())["zones"].items():
+        assert saved["meter"] == {"first": 0, "latest": int(gateway.total(name))}
+
+
+def a_log_that_nobody_reads_leaves_no_valve_open():
+    gateway = set_up("unread", 600, [zone("hay", 20, 600, 1), zone("vines", 20, 600, 2)])
+    worker = start("unread", gateway, subprocess.PIPE)
+    wait_until_open(gateway, "vines")
+    worker.stderr.close()
+    assert worker.wait(40) == 0 and not gateway.opened_at and gateway.total("hay") >= 20
+
+
+def a_farm_of_5000_zones():
+    gateway = set_up("large", 600_000, [zone(f"z{n}", 5, 600, n % 7) for n in range(5000)])
+    assert start("large", gateway).wait(50) == 0 and not gateway.opened_at
+    assert gateway.peak_flow == 600_000
+    assert all(gateway.total(name) >= 5 for name in gateway.flows)
+
+
+try:
+    a_leak_a_kill_and_a_shutdown()
+    a_log_that_nobody_reads_leaves_no_valve_open()
+    a_farm_of_5000_zones()
+finally:
+    for worker in workers:
+        worker.kill()
