@@ -1,6 +1,7 @@
 // Decides which zones water. It's given what the devices report and the time, and returns the
 // commands to send, so it uses no ports.
 import ./farm { Flow, Liters, Name }
+import ./meter
 import ./zone { Command, Timing, Turn, Zone }
 
 pub type Event =
@@ -26,9 +27,41 @@ pub type Scheduler {
   // What each alarm last said on this connection. One that hasn't spoken can't be taken as clear.
   alarms: Map<Text, Alarm> = Map(),
 }
+  // The valves that count as open are within the budget, or else all of them are being closed.
+  // That's only needed for valves that this run didn't open, as when it starts.
+  claim counted_flow(@zones) <= @budget or none_watering(@zones)
+  // No zone waters unless each of its alarms last said that it's clear.
+  claim every zone in @zones {
+    if zone.is_watering() { are_clear(zone.plan.alarms, @alarms) }
+  }
+  claim if @is_stopping { none_watering(@zones) }
+  claim every name, at in @positions { at < @zones.size and @zones[at].plan.name == name }
 
-pub fn flow_in_use(zones: [Zone]) -> Int {
+spec fn counted_flow(zones: [Zone]) -> Int {
   zones.sum(zone => if zone.valve is :closed { 0 } else { Int(zone.plan.flow) })
+}
+
+spec fn none_watering(zones: [Zone]) -> Bool {
+  every zone in zones { not zone.is_watering() }
+}
+
+spec fn are_clear(names: [Name], alarms: Map<Text, Alarm>) -> Bool {
+  every name in names { alarms.get(name) == :clear }
+}
+
+// Whether each zone is owed the same as it was, and none has stopped counting as open.
+spec fn nothing_is_forgotten(was: [Zone], now: [Zone]) -> Bool {
+  now.size == was.size and every at in 0..now.size {
+    now[at].plan == was[at].plan
+      and now[at].readings == was[at].readings
+      and (now[at].counts_as_open() or not was[at].counts_as_open())
+  }
+}
+
+fn flow_in_use(zones: [Zone]) -> Int {
+  claim result == counted_flow(zones)
+
+  zones.sum(zone => if zone.counts_as_open() { Int(zone.plan.flow) } else { 0 })
 }
 
 pub fn Scheduler.new(budget: Flow, timing: Timing, take zones: List<Zone>) -> Scheduler {
@@ -41,6 +74,34 @@ pub fn Scheduler.new(budget: Flow, timing: Timing, take zones: List<Zone>) -> Sc
 
 // The gateway may serve zones that aren't in the farm file, and their reports are ignored.
 pub fn Scheduler.hear(edit self, event: Event, now: Duration) {
+  claim @zones.size == (old @zones).size and @budget == old @budget
+  claim every at, was in old @zones { @zones[at].plan == was.plan }
+
+  // Flow is only freed by that valve's confirmation, for its latest turn.
+  claim every at, was in old @zones {
+    if was.counts_as_open() and not @zones[at].counts_as_open() {
+      event is :closed(name, turn) and name == was.plan.name and turn >= was.turn
+    }
+  }
+
+  // What a zone is owed is only changed by a report from its own meter.
+  claim every at, was in old @zones {
+    if @zones[at].readings != was.readings {
+      event is :meter(name, total)
+        and name == was.plan.name
+        and @zones[at].readings == meter.record(was.readings, total)
+    }
+  }
+
+  claim if event is :alarm(name, alarm) { @alarms.get(name) == alarm }
+  claim every name: Text {
+    if @alarms.get(name) == :clear and (old @alarms).get(name) != :clear {
+      event is :alarm(cleared, :clear) and cleared == name
+    }
+  }
+
+  claim @is_stopping == (old @is_stopping or event is :shutdown)
+
   match event {
     :opened(name, turn) => if @positions.get(name) is some(at) {
       was_closed = not @zones[at].counts_as_open()
@@ -73,16 +134,24 @@ pub fn Scheduler.hear(edit self, event: Event, now: Duration) {
 
 fn Scheduler.hear_alarm(edit self, name: Name, alarm: Alarm) {
   if @alarms.get(name) == alarm { return }  // Every poll repeats it.
-  if alarm is :leak {
-    for edit zone in @zones {
-      if zone.plan.alarms.has(name) { zone.close() }
-    }
-  }
-
+  if alarm is :leak { close_under_alarm(edit @zones, name) }
   @alarms[name] = alarm
 }
 
+fn close_under_alarm(edit zones: List<Zone>, alarm: Name) {
+  claim nothing_is_forgotten(old zones, zones) and counted_flow(zones) == counted_flow(old zones)
+  claim every at, was in old zones {
+    zones[at].is_watering() == (was.is_watering() and not was.plan.alarms.has(alarm))
+  }
+
+  for edit zone in zones {
+    if zone.plan.alarms.has(alarm) { zone.close() }
+  }
+}
+
 fn close_all(edit zones: List<Zone>) {
+  claim nothing_is_forgotten(old zones, zones) and none_watering(zones)
+
   for edit zone in zones { zone.close() }
 }
 
@@ -116,6 +185,18 @@ fn Scheduler.is_in_line(self, zone: Zone, reachable_flow: Int, now: Duration) ->
 
 // Returns the position of the zone that gets the next flow to free up.
 fn Scheduler.first_in_line(self, now: Duration) -> Size? {
+  claim (result is none) == every zone in @zones { not @is_in_line(zone, @reachable_flow(), now) }
+  claim if result is some(first) {
+    first < @zones.size
+      and @is_in_line(@zones[first], @reachable_flow(), now)
+      and every at, zone in @zones {
+        if @is_in_line(zone, @reachable_flow(), now) {
+          zone.plan.priority < @zones[first].plan.priority
+            or (zone.plan.priority == @zones[first].plan.priority and first <= at)
+        }
+      }
+  }
+
   reachable_flow = @reachable_flow()
   var first: Size? = none
   for at, zone in @zones {
@@ -130,6 +211,22 @@ fn Scheduler.first_in_line(self, now: Duration) -> Size? {
 // Opens the first zone in line if it can. No smaller zone fills in while that one waits for room,
 // since a string of them could keep it waiting all day.
 fn Scheduler.open_next(edit self, now: Duration) -> Bool {
+  claim nothing_is_forgotten(old @zones, @zones)
+  claim identical(self, Scheduler { ..old self, zones: @zones })
+  claim every at, was in old @zones {
+    if @zones[at] != was { result and (old self).first_in_line(now) == at }
+  }
+
+  // Flow isn't left idle when the first in line could use it.
+  claim if (old self).first_in_line(now) is some(at)
+      and not @is_stopping
+      and @connected_at is not none {
+    spec first = (old @zones)[at]
+    if @is_ready(first) and counted_flow(old @zones) + first.plan.flow <= @budget {
+      result and @zones[at].is_watering()
+    }
+  }
+
   if @is_stopping or @connected_at is none { return false }
   at = @first_in_line(now) else return false
   if not @is_ready(@zones[at]) { return false }
@@ -140,6 +237,19 @@ fn Scheduler.open_next(edit self, now: Duration) -> Bool {
 
 // Acts on all that has been heard, and on the timeouts that have passed. Returns what to send.
 pub fn Scheduler.advance(edit self, now: Duration) -> List<Order> {
+  // Time alone frees no flow, and changes no zone's debt.
+  claim nothing_is_forgotten(old @zones, @zones)
+  claim identical(self, Scheduler { ..old self, zones: @zones })
+
+  // So the type's claims about the budget, leaks and stopping cover every order to open.
+  claim every order in result {
+    if order.command is :open(turn) {
+      any zone in @zones {
+        zone.plan.name == order.zone and zone.turn == turn and zone.is_watering()
+      }
+    }
+  }
+
   for edit zone in @zones { zone.check_timeouts(now, @timing) }
   while @open_next(now) {}
 
