@@ -2,7 +2,7 @@
 // commands to send, so it uses no ports.
 import ./farm { Flow, Liters, Name }
 import ./meter
-import ./zone { Command, Timing, Turn, Zone }
+import ./zone { Command, Timing, Turn, Zone, max_turn }
 
 pub type Event =
   | opened(Name, Turn)
@@ -47,6 +47,32 @@ spec fn none_watering(zones: [Zone]) -> Bool {
 
 spec fn are_clear(names: [Name], alarms: Map<Text, Alarm>) -> Bool {
   every name in names { alarms.get(name) == :clear }
+}
+
+spec fn stuck_flow(zones: [Zone]) -> Int {
+  zones.sum(zone => if zone.is_stuck() { Int(zone.plan.flow) } else { 0 })
+}
+
+// Whether nothing but a lack of free flow keeps this zone closed.
+spec fn could_water(zone: Zone, scheduler: Scheduler) -> Bool {
+  zone.valve is :closed
+    and zone.owed() > 0
+    and zone.rest is none
+    and zone.turn < max_turn
+    and zone.meter_state is :reported
+    and are_clear(zone.plan.alarms, scheduler.alarms)
+    and zone.plan.flow + stuck_flow(scheduler.zones) <= scheduler.budget
+}
+
+// Whether no zone was opened while a more urgent one was left thirsty for no reason.
+spec fn nobody_is_passed_over(was: [Zone], now: Scheduler) -> Bool {
+  now.zones.size == was.size and every at, zone in now.zones {
+    if zone.is_watering() and not was[at].is_watering() {
+      every other in now.zones {
+        if could_water(other, now) { other.plan.priority <= zone.plan.priority }
+      }
+    }
+  }
 }
 
 // Whether each zone is owed the same as it was, and none has stopped counting as open.
@@ -173,6 +199,8 @@ pub fn Scheduler.is_expected(self, zone: Zone, now: Duration) -> Bool {
 
 // The flow that would be free if every valve that still answers were closed.
 fn Scheduler.reachable_flow(self) -> Int {
+  claim result == @budget - stuck_flow(@zones)
+
   @budget - @zones.sum(zone => if zone.is_stuck() { Int(zone.plan.flow) } else { 0 })
 }
 
@@ -213,8 +241,11 @@ fn Scheduler.first_in_line(self, now: Duration) -> Size? {
 fn Scheduler.open_next(edit self, now: Duration) -> Bool {
   claim nothing_is_forgotten(old @zones, @zones)
   claim identical(self, Scheduler { ..old self, zones: @zones })
+  claim stuck_flow(@zones) == stuck_flow(old @zones) and nobody_is_passed_over(old @zones, self)
   claim every at, was in old @zones {
-    if @zones[at] != was { result and (old self).first_in_line(now) == at }
+    if @zones[at] != was {
+      result and (old self).first_in_line(now) == at and @zones[at].is_watering()
+    }
   }
 
   // Flow isn't left idle when the first in line could use it.
@@ -235,11 +266,22 @@ fn Scheduler.open_next(edit self, now: Duration) -> Bool {
   true
 }
 
+fn Scheduler.open_zones(edit self, now: Duration) {
+  claim nothing_is_forgotten(old @zones, @zones)
+  claim identical(self, Scheduler { ..old self, zones: @zones })
+  claim nobody_is_passed_over(old @zones, self)
+
+  while @open_next(now) {
+    invariant nobody_is_passed_over(old @zones, self)
+  }
+}
+
 // Acts on all that has been heard, and on the timeouts that have passed. Returns what to send.
 pub fn Scheduler.advance(edit self, now: Duration) -> List<Order> {
   // Time alone frees no flow, and changes no zone's debt.
   claim nothing_is_forgotten(old @zones, @zones)
   claim identical(self, Scheduler { ..old self, zones: @zones })
+  claim nobody_is_passed_over(old @zones, self)
 
   // So the type's claims about the budget, leaks and stopping cover every order to open.
   claim every order in result {
@@ -251,11 +293,42 @@ pub fn Scheduler.advance(edit self, now: Duration) -> List<Order> {
   }
 
   for edit zone in @zones { zone.check_timeouts(now, @timing) }
-  while @open_next(now) {}
+  prove every at, zone in @zones {
+    if zone.is_watering() { (old @zones)[at].is_watering() }
+  }
+
+  @open_zones(now)
+  spec opened = self
+  prove nobody_is_passed_over(old @zones, opened)
+  orders = collect_orders(edit @zones, now, @timing)
+  prove every at, zone in @zones {
+    if could_water(zone, self) { could_water(opened.zones[at], opened) }
+  }
+
+  orders
+}
+
+fn collect_orders(edit zones: List<Zone>, now: Duration, timing: Timing) -> List<Order> {
+  claim nothing_is_forgotten(old zones, zones)
+  claim counted_flow(zones) == counted_flow(old zones)
+    and stuck_flow(zones) == stuck_flow(old zones)
+  claim every at, was in old zones {
+    zones[at].is_watering() == was.is_watering()
+      and (was.counts_as_open() == zones[at].counts_as_open())
+      and (was.counts_as_open() or zones[at] == was)
+  }
+
+  claim every order in result {
+    if order.command is :open(turn) {
+      any zone in zones {
+        zone.plan.name == order.zone and zone.turn == turn and zone.is_watering()
+      }
+    }
+  }
 
   var orders = List<Order>()
-  for edit zone in @zones {
-    if zone.next_command(now, @timing) is some(command) {
+  for edit zone in zones {
+    if zone.next_command(now, timing) is some(command) {
       orders.push(Order { zone: zone.plan.name, command })
     }
   }
@@ -265,6 +338,10 @@ pub fn Scheduler.advance(edit self, now: Duration) -> List<Order> {
 
 // Whether the run is over. Each meter has until its deadline to give a last report.
 pub fn Scheduler.is_finished(self, now: Duration) -> Bool {
+  claim if result {
+    every zone in @zones { zone.valve is :closed and (@is_stopping or zone.owed() == 0) }
+  }
+
   @zones.all(zone => {
     is_measured = not (zone.meter_state is :awaited(deadline) and now < deadline)
     not zone.counts_as_open() and is_measured and (@is_stopping or zone.owed() == 0)

@@ -78,6 +78,8 @@ fn Worker.save(edit self) -> Bool {
 
 // Logs how the run ended, and returns whether every valve is closed.
 fn conclude(scheduler: Scheduler) -> Bool {
+  claim result == every each_zone in scheduler.zones { each_zone.valve is :closed }
+
   for each_zone in scheduler.zones {
     if each_zone.counts_as_open() {
       status.log(each_zone, "MAY STILL BE OPEN, as its valve never confirmed closing")
