@@ -7,6 +7,7 @@ import settings
 import streams
 import system
 import tasks
+import ./journal
 import ./protocol
 import ./scheduler { Event, Order }
 
@@ -42,12 +43,12 @@ pub fn maintain(gateway: settings.Peer, timeout: Duration) {
   loop {
     {
       connection = net.connect_within(gateway.host, gateway.port, timeout)
-      Log.line("gateway connected")
+      journal.note("gateway connected")
       last_failure = ""
       talk(connection, timeout)
     } catch e {
       if tasks.is_canceled() { return }
-      if "{e}" != last_failure { Log.line("gateway lost: {e}") }
+      if "{e}" != last_failure { journal.note("gateway lost: {e}") }
       last_failure = "{e}"
     }
 
@@ -76,7 +77,7 @@ fn read_reports(connection: net.Conn, timeout: Duration) {
     if protocol.decode(lines.line()) is some(event) {
       post(event)
     } else {
-      Log.line("ignored a line from the gateway: {lines.line().utf8_lossy()}")
+      journal.note("ignored a line from the gateway: {lines.line().utf8_lossy()}")
     }
   }
 

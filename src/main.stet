@@ -7,10 +7,11 @@ import settings
 import sockets
 import tasks
 import ./farm
+import ./journal { Journal }
 import ./link { Inbox, Outbox }
 import ./progress { Progress }
 import ./scheduler { Event, Scheduler }
-import ./worker
+import ./worker { Outcome }
 import ./zone { Timing }
 
 // Waters a farm's zones within its flow budget.
@@ -26,32 +27,52 @@ data Options {
 type Timeout = Duration where it >= 2s, "must be at least 2s, since devices are polled each second"
 
 Options is cli.Cli {
-  farm as "FARM", gateway as "--gateway HOST:PORT", state as "--state FOLDER"
+  farm as "FARM"
+  gateway as "--gateway HOST:PORT"
+  state as "--state FOLDER"
 }
 
 // A signal is an event like any other, and cancels nothing, since closing the valves still takes
 // the link and the worker.
-fn water(
-  take scheduler: Scheduler,
-  take saved: Progress,
-  take file: Path,
-  gateway: settings.Peer,
-) -> u8 {
+fn water(scheduler: Scheduler, saved: Progress, file: Path, gateway: settings.Peer) -> Outcome {
   timeout = scheduler.timing.valve_timeout
-  with Inbox = Queue<Event>.new(link.queue_size), Outbox = Queue<Text>.new(link.queue_size) {
+  with Inbox = Queue<Event>.new(link.queue_size),
+      Outbox = Queue<Text>.new(link.queue_size),
+      Journal = Queue<Text>.new(journal.queue_size) {
     sockets.receive_signals([:int, :term, :hup, :quit], signals => {
-      tasks.cancel_when(
+      outcome = tasks.cancel_when(
         () => worker.run(scheduler, saved, file),
         () => {
-          _ = tasks.all(() => link.maintain(gateway, timeout), () => forward_signals(signals))
+          _ = tasks.all(
+            () => link.maintain(gateway, timeout),
+            () => forward_signals(signals),
+            journal.write_out,
+          )
         },
       )
+      journal.flush()
+      outcome
     })
   }
 }
 
 fn forward_signals(signals: sockets.SignalQueue) {
   while signals.next() is not none { link.post(:shutdown) }
+}
+
+// Reports what went wrong, if anything, and returns the exit code.
+fn report(outcome: Outcome) -> u8 {
+  claim (result == 0) == (outcome.unconfirmed.is_empty() and outcome.save_failure is none)
+
+  for name in outcome.unconfirmed {
+    Log.line("irrigate: zone {name} MAY STILL BE OPEN, as its valve never confirmed closing")
+  }
+
+  if outcome.save_failure is some(reason) {
+    Log.line("irrigate: can't save the progress: {reason}")
+  }
+
+  if outcome.unconfirmed.is_empty() and outcome.save_failure is none { 0 } else { 1 }
 }
 
 // Two workers would each spend the whole budget.
@@ -79,5 +100,6 @@ fn main() -> u8 {
     rest: options.rest,
   }
 
-  water(Scheduler.new(plan.budget, timing, saved.restore(plan)), saved, file, options.gateway)
+  scheduler = Scheduler.new(plan.budget, timing, saved.restore(plan))
+  report(water(scheduler, saved, file, options.gateway))
 }

@@ -115,7 +115,7 @@ test "a signal closes every valve, and opens none in their place" {
     process.signal(each(:term, :int, :hup, :quit))
     expect process.wait_for_exit(2s) == 0
     expect Land.look().open_zones() == "" and Land.look().openings.size == 2
-    expect process.stderr().contains("every valve is closed; zones still owed water: 3")
+    expect process.stdout().contains("every valve is closed; zones still owed water: 3")
   })
 }
 
@@ -147,7 +147,7 @@ test "a shutdown that can't close a valve names it and fails" {
     process.signal(:term)
     expect process.wait_for_exit(32s) == 1 and Land.look().open_zones() == "vines"
     expect process.stderr().count("MAY STILL BE OPEN") == 1
-    expect process.stderr().contains("vines: MAY STILL BE OPEN")
+    expect process.stderr().contains("zone vines MAY STILL BE OPEN")
   })
 }
 
@@ -157,7 +157,7 @@ test "a gateway that's down is reported once, and its valves count as open" {
     wait(1m)
     process.signal(:term)
     expect process.wait_for_exit(32s) == 1
-    expect process.stderr().count("gateway lost") == 1
+    expect process.stdout().count("gateway lost") == 1
     expect process.stderr().count("MAY STILL BE OPEN") == 3
   })
 }
@@ -254,9 +254,9 @@ test "whatever fails, the budget holds and a later run finishes the watering" {
 
 // Returns what the log says about a zone, without the volumes.
 fn story_of(zone: Str, process: HostProcess) -> List<Text> {
-  process.stderr()
+  process.stdout()
     .lines()
-    .filter_map(line => copy (try line.strip_prefix("{zone}: ")).cut_text(" (").0)
+    .filter_map(line => copy (try line.cut_text(" {zone}: ").1).cut_text(" (").0)
 }
 
 test "the log follows a zone through a leak" {
@@ -265,7 +265,7 @@ test "the log follows a zone through a leak" {
     Land.set_leak("east", true)
     wait(5s)
     owed = field.volume - Land.look().delivered("vines")
-    expect process.stderr().contains("vines: stopped until the leak alarm clears ({owed} L owed)")
+    expect process.stdout().contains("vines: stopped until the leak alarm clears ({owed} L owed)")
 
     Land.set_leak("east", false)
     expect_all_watered(process)

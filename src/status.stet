@@ -1,5 +1,6 @@
-// Tells the grower what the zones are doing, in the log.
+// Tells the grower what the zones are doing, in the journal.
 import system
+import ./journal
 import ./scheduler { Scheduler }
 import ./zone { Zone }
 
@@ -62,6 +63,6 @@ pub fn Board.log_changes(edit self, scheduler: Scheduler, now: Duration) {
 }
 
 // A zone's name is one plain word, so it needs none of the quotes that the log gives other text.
-pub fn log(zone: Zone, message: LogLine) {
-  Log.line("{system.unquoted_line(zone.plan.name)}: {message} ({zone.owed()} L owed)")
+fn log(zone: Zone, message: LogLine) {
+  journal.note("{system.unquoted_line(zone.plan.name)}: {message} ({zone.owed()} L owed)")
 }

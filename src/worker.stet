@@ -2,11 +2,13 @@
 // its orders.
 import cores
 import tasks
+import ./farm { Name }
+import ./journal
 import ./link
 import ./progress { Progress }
 import ./scheduler { Order, Scheduler }
 import ./status
-import ./zone
+import ./zone { max_attempts }
 
 const tick = 1s  // Timeouts are checked at least this often.
 
@@ -18,16 +20,20 @@ type Worker {
   progress: Progress,
   file: Path,
   next_save: Duration = 0s,
-  has_failed_to_save: Bool = false,
+  save_failure: LogLine? = none,
 }
 
-// Runs until every zone is watered or a shutdown has ended, and returns the exit code.
-pub fn run(scheduler: Scheduler, progress: Progress, file: Path) -> u8 {
+pub data Outcome {
+  unconfirmed: List<Name>,  // the zones that may still be open
+  save_failure: LogLine?,
+}
+
+// Runs until every zone is watered, or a shutdown has ended.
+pub fn run(scheduler: Scheduler, progress: Progress, file: Path) -> Outcome {
   var worker = Worker { scheduler, progress, file }
   worker.run_until_finished()
   _ = worker.save()
-  are_all_closed = conclude(worker.scheduler)
-  if are_all_closed and not worker.has_failed_to_save { 0 } else { 1 }
+  Outcome { unconfirmed: conclude(worker.scheduler), save_failure: worker.save_failure }
 }
 
 fn Worker.run_until_finished(edit self) {
@@ -41,8 +47,8 @@ fn Worker.run_until_finished(edit self) {
     @carry_out(@scheduler.advance(now), now)
 
     if @scheduler.is_stopping and stop_by is none {
-      Log.line("shutting down")
-      stop_by = now + @scheduler.timing.valve_timeout * zone.max_attempts
+      journal.note("shutting down")
+      stop_by = now + @scheduler.timing.valve_timeout * max_attempts
     }
 
     board.log_changes(@scheduler, now)
@@ -64,30 +70,26 @@ fn Worker.carry_out(edit self, orders: [Order], now: Duration) {
 // The link keeps running during a save, and a disk that hangs is given up on.
 fn Worker.save(edit self) -> Bool {
   has_changed = @progress.update(@scheduler.zones)
-  if not has_changed and not @has_failed_to_save { return true }
+  if not has_changed and @save_failure is none { return true }
   tasks.limit_waits(@scheduler.timing.valve_timeout, () => {
     cores.without_blocking(() => @progress.save(@file))
   }) catch e {
-    Log.line("can't save the progress: {e}")
-    @has_failed_to_save = true
+    @save_failure = "{e}"
     return false
   }
 
   true
 }
 
-// Logs how the run ended, and returns whether every valve is closed.
-fn conclude(scheduler: Scheduler) -> Bool {
-  claim result == every each_zone in scheduler.zones { each_zone.valve is :closed }
+// Returns the zones whose valves haven't confirmed closing.
+fn conclude(scheduler: Scheduler) -> List<Name> {
+  claim result.is_empty() == every zone in scheduler.zones { zone.valve is :closed }
 
-  for each_zone in scheduler.zones {
-    if each_zone.counts_as_open() {
-      status.log(each_zone, "MAY STILL BE OPEN, as its valve never confirmed closing")
-    }
+  unconfirmed = scheduler.zones.filter(zone => zone.counts_as_open()).map(zone => zone.plan.name)
+  if unconfirmed.is_empty() {
+    unfinished = scheduler.zones.count(zone => zone.owed() > 0)
+    journal.note("every valve is closed; zones still owed water: {unfinished}")
   }
 
-  if scheduler.zones.any(each_zone => each_zone.counts_as_open()) { return false }
-  unfinished = scheduler.zones.count(each_zone => each_zone.owed() > 0)
-  Log.line("every valve is closed; zones still owed water: {unfinished}")
-  true
+  unconfirmed
 }

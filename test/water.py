@@ -24,7 +24,7 @@ def set_up(name, budget, zones):
 def start(name, gateway, log=subprocess.DEVNULL):
     address = f"127.0.0.1:{gateway.listener.getsockname()[1]}"
     command = [os.environ["PROGRAM"], f"{name}.json", "--gateway", address, "--state", name]
-    workers.append(subprocess.Popen(command, stderr=log))
+    workers.append(subprocess.Popen(command, stdout=log))
     return workers[-1]
 
 
@@ -58,12 +58,14 @@ def a_leak_a_kill_and_a_shutdown():
         assert saved["meter"] == {"first": 0, "latest": int(gateway.total(name))}
 
 
-def a_log_that_nobody_reads_leaves_no_valve_open():
-    gateway = set_up("unread", 600, [zone("hay", 20, 600, 1), zone("vines", 20, 600, 2)])
-    worker = start("unread", gateway, subprocess.PIPE)
-    wait_until_open(gateway, "vines")
-    worker.stderr.close()
-    assert worker.wait(40) == 0 and not gateway.opened_at and gateway.total("hay") >= 20
+def a_log_that_nobody_reads_leaves_no_valve_open(name, is_closed):
+    # These zones log more than a pipe holds before any of them is done.
+    gateway = set_up(name, 600_000, [zone(f"z{n}", 10, 600, 1) for n in range(2000)])
+    worker = start(name, gateway, subprocess.PIPE)
+    if is_closed:
+        worker.stdout.close()
+    assert worker.wait(40) == 0 and not gateway.opened_at
+    assert all(gateway.total(name) >= 10 for name in gateway.flows)
 
 
 def a_farm_of_5000_zones():
@@ -75,7 +77,8 @@ def a_farm_of_5000_zones():
 
 try:
     a_leak_a_kill_and_a_shutdown()
-    a_log_that_nobody_reads_leaves_no_valve_open()
+    a_log_that_nobody_reads_leaves_no_valve_open("closed", True)
+    a_log_that_nobody_reads_leaves_no_valve_open("stalled", False)
     a_farm_of_5000_zones()
 finally:
     for worker in workers:
