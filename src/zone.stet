@@ -97,9 +97,12 @@ fn Zone.give_up(edit self, fault: Fault, now: Duration, timing: Timing) {
 }
 
 pub fn Zone.hear_opened(edit self, turn: Turn, now: Duration, timing: Timing) {
-  if turn > @turn {
-    // Someone opened it by hand, or the record of its turns was lost.
-    @turn = turn
+  claim @counts_as_open()
+
+  if turn > @turn or @valve is :closed {
+    // Someone opened it by hand, or a record of its turns was lost. It may only be a late report,
+    // but closing it again is the safe way to find out.
+    @turn = max(@turn, turn)
     @valve = :closing(Pending {})
   } else if turn == @turn and @valve is :opening(_) {
     @valve = :open(now + timing.meter_timeout)

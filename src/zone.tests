@@ -63,6 +63,14 @@ test "a valve that was opened by someone else is closed" {
   expect zone.counts_as_open() and zone.run(0, 0) == [(0, :close(7))]
 }
 
+test "a closed valve that says it's open is believed, whatever turn it gives" {
+  var zone = open_zone()
+  zone.close()
+  zone.hear_closed(1, 0s, timing)
+  zone.hear_opened(each(0, 1), 0s, timing)
+  expect zone.counts_as_open() and zone.run(0, 0) == [(0, :close(1))]
+}
+
 test "the valve is closed when the meter has recorded the volume" {
   var zone = open_zone()
   zone.hear_meter(5099, 1s, timing)
