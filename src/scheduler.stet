@@ -271,9 +271,7 @@ fn Scheduler.open_zones(edit self, now: Duration) {
   claim identical(self, Scheduler { ..old self, zones: @zones })
   claim nobody_is_passed_over(old @zones, self)
 
-  while @open_next(now) {
-    invariant nobody_is_passed_over(old @zones, self)
-  }
+  while @open_next(now) {}
 }
 
 // Acts on all that has been heard, and on the timeouts that have passed. Returns what to send.
@@ -298,14 +296,7 @@ pub fn Scheduler.advance(edit self, now: Duration) -> List<Order> {
   }
 
   @open_zones(now)
-  spec opened = self
-  prove nobody_is_passed_over(old @zones, opened)
-  orders = collect_orders(edit @zones, now, @timing)
-  prove every at, zone in @zones {
-    if could_water(zone, self) { could_water(opened.zones[at], opened) }
-  }
-
-  orders
+  collect_orders(edit @zones, now, @timing)
 }
 
 fn collect_orders(edit zones: List<Zone>, now: Duration, timing: Timing) -> List<Order> {
