@@ -17,4 +17,35 @@
 4. A zone under a leak alarm is told to close, and isn't opened until the alarm clears.
 5. Shutting down tells every open valve to close, and opens none. It only reports success if they
    have all confirmed.
-6. A silent valve is asked again, and never holds up more than its own flow.
+6. A silent valve is asked again, and the zones that fit beside it still get their water.
+
+## Other rules
+The times are the defaults, and are kept to within a second.
+- Every run starts by closing every valve, and counts each as open until it confirms. A lost
+  connection, or one that's silent for 10 s, is replaced, and the zones that were watering are closed
+  and go back in line.
+- A command is repeated after 10 s of silence. After three tries to open, the valve is closed. A
+  command to close is repeated until it's confirmed, or for 30 s in a shutdown.
+- After three tries to close, a valve is stuck. Zones that can't fit beside the stuck valves leave the
+  line until those confirm.
+- A zone rests, out of the line, if its valve doesn't confirm opening, or closes by itself, or its
+  meter stands still for 2 minutes. The rest is 1 minute, and doubles with each fault in a row, up
+  to 64 times that. A restart forgets it.
+- A zone only opens once its meter has reported since it closed, and each of its alarms has said
+  `clear` on this connection. It keeps its place for 10 s while they do, and then leaves the line
+  until they have. A zone under a leak alarm is out of the line too.
+- An alarm that falls silent is taken to mean what it last said.
+- A valve that says it's open when it should be closed is closed. If it puts the farm over the budget,
+  so is every other zone, and they resume by priority.
+- A zone gets a little more than its volume: what flows until the next poll and the valve's closing.
+  Water that its meter records while the valve is closed counts as delivered.
+- A meter's total that's lower than an earlier one is ignored, and puts the zone on hold. After you
+  replace a meter, stop the worker, delete the zone's `meter` from progress.json, and set its volume
+  to what's left.
+- Progress is saved before each opening, every 30 s and at the end. If a save fails or takes 10 s, the
+  worker shuts down. An alarm or a signal that arrives during a save is acted on after it.
+- Editing a zone's volume within a round keeps what it has had. The worker refuses to start if a zone
+  that may be open has left the farm file, if a zone's flow is over the budget, if progress.json is
+  damaged, or if another worker has the state folder. It closes nothing in those cases.
+- Zones and alarms that aren't in the farm file are ignored, and their flow isn't counted.
+- Log lines are dropped if nobody reads them.
