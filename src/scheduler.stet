@@ -103,6 +103,9 @@ pub fn Scheduler.hear(edit self, event: Event, now: Duration) {
   claim @zones.size == (old @zones).size and @budget == old @budget
   claim every at, was in old @zones { @zones[at].plan == was.plan }
 
+  // Only `advance` opens zones, so its claims about priority cover every opening.
+  claim every at, was in old @zones { was.is_watering() or not @zones[at].is_watering() }
+
   // Flow is only freed by that valve's confirmation, for its latest turn.
   claim every at, was in old @zones {
     if was.counts_as_open() and not @zones[at].counts_as_open() {
@@ -117,6 +120,10 @@ pub fn Scheduler.hear(edit self, event: Event, now: Duration) {
         and name == was.plan.name
         and @zones[at].readings == meter.record(was.readings, total)
     }
+  }
+
+  claim if event is :meter(name, total) and @positions.get(name) is some(at) {
+    @zones[at].readings == meter.record((old @zones)[at].readings, total)
   }
 
   claim if event is :alarm(name, alarm) { @alarms.get(name) == alarm }

@@ -44,6 +44,9 @@ pub type Zone {
   claim every method except [hear_closed] {
     if (old self).counts_as_open() { @counts_as_open() }
   }
+  // A turn is never used twice, so an old confirmation can't become current again.
+  claim every method { @turn >= old @turn }
+
   // Nothing but the meter changes what's owed.
   claim every method except [hear_meter] { @owed() == (old self).owed() }
 
