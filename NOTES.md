@@ -29,8 +29,8 @@ The times are the defaults, and are kept to within a second.
 - After three tries to close, a valve is stuck. Zones that can't fit beside the stuck valves leave the
   line until those confirm.
 - A zone rests, out of the line, if its valve doesn't confirm opening, or closes by itself, or its
-  meter stands still for 2 minutes. The rest is 1 minute, and doubles with each fault in a row, up
-  to 64 times that. A restart forgets it.
+  meter stands still for 2 minutes or goes down while it's watering. The rest is 1 minute, and doubles
+  with each fault in a row, up to 64 times that. A restart forgets it.
 - A zone only opens once its meter has reported since it closed, and each of its alarms has said
   `clear` on this connection. It keeps its place for 10 s while they do, and then leaves the line
   until they have. A zone under a leak alarm is out of the line too.
@@ -39,7 +39,8 @@ The times are the defaults, and are kept to within a second.
   so is every other zone, and they resume by priority.
 - A zone gets a little more than its volume: what flows until the next poll and the valve's closing.
   Water that its meter records while the valve is closed counts as delivered.
-- A meter's total that's lower than an earlier one is ignored, and puts the zone on hold. After you
+- A meter's total that's lower than an earlier one doesn't change what's owed. The zone is closed at
+  once, and is on hold, out of the line, until the meter is back up to its highest total. After you
   replace a meter, stop the worker, delete the zone's `meter` from progress.json, and set its volume
   to what's left.
 - Progress is saved before each opening, every 30 s and at the end. If a save fails or takes 10 s, the

@@ -279,15 +279,15 @@ test "the log follows a zone through a leak" {
 }
 
 test "a zone whose meter sticks or goes back is closed, and the log says why" {
-  (total, reason) = each(
-    (5020, "resting, since its meter recorded no flow"),
-    (0, "on hold, since its meter reads less than it did"),
+  (total, within, reason) = each(
+    (5020, 13s, "resting, since its meter recorded no flow"),
+    (0, 2s, "on hold, since its meter reads less than it did"),
   )
   on_the_farm(() => {
     process = start_command("{arguments} --meter-timeout 10s")
     expect opens("beans vines")
     Land.stick_meter_at("vines", total)
-    expect opens("hay beans", 13s)
+    expect opens("hay beans", within)
     wait(2s)
     expect story_of("vines", process).last() == reason
   })

@@ -161,3 +161,27 @@ test "the run is finished once every zone has its volume and is closed" {
   expect scheduler.step(1s, [:meter("a", 100)]) == "close a" and not scheduler.is_finished(1s)
   expect scheduler.step(2s, [:closed("a", 1), :meter("a", 101)]) == "" and scheduler.is_finished(2s)
 }
+
+test "a zone whose meter went back is on hold until the meter has caught up" {
+  var scheduler = all_closed([plan("a", 60, 2)])
+  expect scheduler.step(0s, [:meter("a", 30)]) == "open a"
+  expect scheduler.step(1s, [:opened("a", 1), :meter("a", 0)]) == "close a"
+  expect scheduler.step(2s, [:closed("a", 1), :meter("a", 1)]) == ""
+  expect scheduler.step(24h, [:meter("a", 29)]) == ""
+  expect scheduler.step(24h, [:meter("a", 30)]) == "open a"
+}
+
+test "a meter that flickers between two totals can't keep its valve open" {
+  var scheduler = all_closed([plan("a", 60, 1)]), opened_at = List<Int>()
+  scheduler.hear(:meter("a", 30), 0s)
+  for second in 0..600 {
+    now = 1s * second
+    turn = scheduler.zones[0].turn
+    if scheduler.step(now, [:meter("a", 30)]) != "open a" { continue }
+    opened_at.push(second)
+    expect scheduler.step(now, [:opened("a", turn + 1), :meter("a", 0)]) == "close a"
+    scheduler.hear(:closed("a", turn + 1), now)
+  }
+
+  expect opened_at == [0, 60, 180, 420]
+}

@@ -15,6 +15,7 @@ table Status          | message: LogLine {
   silent_valve        | "resting, since its valve didn't confirm opening"
   valve_closed_itself | "resting, since its valve closed by itself"
   no_flow             | "resting, since its meter recorded no flow"
+  meter_dipped        | "resting, since its meter's total went down"
   meter_went_back     | "on hold, since its meter reads less than it did"
   unheard             | "on hold until its meter and alarms report"
   stopped             | "closed"
@@ -41,6 +42,7 @@ fn reason_for_being_closed(scheduler: Scheduler, zone: Zone, now: Duration) -> S
       :silent_valve => :silent_valve
       :valve_closed_itself => :valve_closed_itself
       :no_flow => :no_flow
+      :meter_went_back => :meter_dipped
     }
   }
 

@@ -20,7 +20,7 @@ pub data Pending { timeouts: Timeouts = 0, deadline: Duration? = none }
 pub type Timeouts = Int where 0 <= it <= max_attempts
 
 pub type Valve = closed | opening(Pending) | open(dry_at: Duration) | closing(Pending)
-pub type Fault = silent_valve | valve_closed_itself | no_flow
+pub type Fault = silent_valve | valve_closed_itself | no_flow | meter_went_back
 
 // What the meter has said since the valve last confirmed closing. It's due to report by a deadline.
 pub type MeterState = awaited(deadline: Duration) | reported | went_back
@@ -126,10 +126,14 @@ pub fn Zone.hear_closed(edit self, turn: Turn, now: Duration, timing: Timing) {
 
 pub fn Zone.hear_meter(edit self, total: Liters, now: Duration, timing: Timing) {
   claim @readings == meter.record(old @readings, total) and @plan == old @plan
+  claim if old @readings is some(earlier) and total < earlier.latest { not @is_watering() }
 
   readings = meter.record(@readings, total)
   has_moved = @readings != readings
   if meter.owed(@plan.volume, readings) == 0 { @close() }
+
+  // Water would go unrecorded. Without a rest, a meter that flickers would keep reopening it.
+  if total < readings.latest and @is_watering() { @give_up(:meter_went_back, now, timing) }
   @readings = readings
   @meter_state = if total < readings.latest { :went_back } else { :reported }
   if has_moved and @valve is :open(_) {

@@ -81,13 +81,21 @@ test "the valve is closed when the meter has recorded the volume" {
   expect not zone.wants_water()
 }
 
-test "a zone is closed when its meter stops moving, or goes back" {
+test "a zone is closed when its meter stops moving" {
   var zone = open_zone()
   zone.hear_meter(5010, 100s, timing)
-  zone.hear_meter(each(5010, 3), 200s, timing)
+  zone.hear_meter(5010, 200s, timing)
   zone.hear_opened(1, 200s, timing)
   expect zone.run(200, 220) == [(220, :close(1))]
   expect zone.owed() == 90 and zone.rest?.fault == :no_flow
+}
+
+test "a zone is closed as soon as its meter goes back, and is owed the same" {
+  var zone = each(opening_zone(), open_zone())
+  zone.hear_meter(5010, 1s, timing)
+  zone.hear_meter(each(5009, 3), 2s, timing)
+  expect zone.run(2, 2) == [(2, :close(1))]
+  expect zone.owed() == 90 and zone.rest == Rest { fault: :meter_went_back, until: 62s }
 }
 
 test "rests double with each fault in a row, and start over once water flows" {
