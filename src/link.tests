@@ -1,0 +1,71 @@
+// Runs the link by itself, against a gateway whose side each test plays.
+import server/scenarios { wait }
+import ./journal { Journal }
+
+with scenarios,
+  Inbox = Queue<Event>.new(queue_size),
+  Outbox = Queue<Text>.new(queue_size),
+  Journal = Queue<Text>.new(journal.queue_size)
+
+fn with_link(play: fn(net.Conn)) {
+  scenarios.run(() => 0, autostart: false, () => {
+    listener = net.listen("127.0.0.1", 7400) catch e { panic("{e}") }
+    gateway = settings.parse_peer("127.0.0.1:7400") else panic("not an address")
+    tasks.cancel_when(() => play(listener), () => maintain(gateway, 10s))
+  })
+}
+
+fn accept(listener: net.Conn) -> net.Conn {
+  :ok(connection) = listener.next_client() else panic("the link didn't connect")
+  connection
+}
+
+fn read_lines(connection: net.Conn, count: Int) -> List<Text> {
+  var reader = streams.LineReader.new(100), lines = List<Text>()
+  while lines.size < count and (connection.next_line(edit reader) catch e { panic("{e}") }) {
+    lines.push(reader.line().utf8_lossy())
+  }
+
+  lines
+}
+
+fn say(connection: net.Conn, text: Str) {
+  connection.add(text) catch e { panic("{e}") }
+}
+
+test "an order that missed its connection isn't sent on the next" {
+  with_link(listener => {
+    _ = accept(listener)  // Dropping it hangs up.
+    wait(500ms)
+    expect receive(1s) == [:connected, :disconnected]
+    send([Order { zone: "vines", command: :open(1) }])
+
+    second = accept(listener)
+    expect receive(1s) == [:connected]
+    send([Order { zone: "vines", command: :close(1) }])
+    expect read_lines(second, 3) == ["poll", "close vines 1", "poll"]
+  })
+}
+
+// A first reading of 50 in place of 5000 would count as 4,950 L delivered.
+test "a report that's cut off by a lost connection isn't heard" {
+  with_link(listener => {
+    {
+      connection = accept(listener)
+      expect read_lines(connection, 1) == ["poll"]
+      say(connection, "meter hay 5000\nmeter vines 50")
+    }
+
+    wait(500ms)
+    expect receive(1s) == [:connected, :meter("hay", 5000), :disconnected]
+  })
+}
+
+test "a line that isn't a report doesn't hide the leak behind it" {
+  with_link(listener => {
+    connection = accept(listener)
+    say(connection, "battery low\n\nleak main\n")
+    wait(500ms)
+    expect receive(1s) == [:connected, :alarm("main", :leak)]
+  })
+}
