@@ -1,9 +1,10 @@
 // These tests run the real main against the fake field, with a simulated network, disk and clock.
 // The field itself checks the flow budget at every command.
 import fake_net
+import json
 import server/scenarios {
-  DiskFault, HostProcess, becomes_true, consistently, day, move_clock, power_loss, remove_file,
-  run_command, set_disk_fault, start_command, wait, write_file,
+  DiskFault, HostProcess, becomes_true, consistently, day, move_clock, power_loss, read_file,
+  remove_file, run_command, set_disk_fault, start_command, wait, write_file,
 }
 import ./field
 import ./gateway { Ground, Land }
@@ -225,6 +226,50 @@ test "when progress can't be saved, nothing more opens and the worker shuts down
     Land.set_leak("east", true)
     expect opens("", 13s) and process.wait_for_exit(12s) == 1
     expect Land.look().openings.size == 2 and process.stderr().contains("can't save the progress")
+  })
+}
+
+test "a save that hangs doesn't hold up the order to close that came with it" {
+  on_the_farm(() => {
+    // Here the beans hang on the east alarm alone, and the vines on the main.
+    write_file(
+      "farm.json",
+      field.farm_file
+        .replace(`2, "alarms": ["main"]`, `2, "alarms": ["east"]`)
+        .replace(`["main", "east"]`, `["main"]`),
+    )
+    Land.set_leak("east", true)
+    _ = start_command(arguments)
+    expect opens("vines")
+
+    // One poll now brings both the leak that closes the vines, and an opening that needs a save.
+    set_disk_fault(:stalled("state"))
+    Land.set_leak("east", false)
+    Land.set_leak("main", true)
+    expect opens("", 2s)
+  })
+}
+
+fn saved_liters(zone: Str) -> Int {
+  source = read_file("state/progress.json") else panic("nothing was saved")
+  saved = json.decode_saved<Progress>(source) catch e { panic("{e}") }
+  readings = saved.zones[zone].meter else panic("no reading was saved")
+  readings.latest - readings.first
+}
+
+// The beans get a liter a second, and their meter is read once a second.
+test "progress is saved every 30 s while nothing opens, and no oftener" {
+  on_the_farm(() => {
+    write_file("farm.json", field.farm_file.replace(`"volume": 60`, `"volume": 6000`))
+    _ = start_watering()
+    var saves = Set<Int>()
+    for _ in 0..100 {
+      wait(1s)
+      expect Land.look().delivered("beans") - saved_liters("beans") <= 32
+      saves.add(saved_liters("beans"))
+    }
+
+    expect saves.size == 4
   })
 }
 
