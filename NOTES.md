@@ -44,7 +44,8 @@ The times are the defaults, and are kept to within a second.
   replace a meter, stop the worker, delete the zone's `meter` from progress.json, and set its volume
   to what's left.
 - Progress is saved before each opening, every 30 s and at the end. If a save fails or takes 10 s, the
-  worker shuts down. An alarm or a signal that arrives during a save is acted on after it.
+  worker shuts down. An alarm or a signal that arrives during a save is acted on after it, and
+  before the opening that the save was for.
 - Editing a zone's volume within a round keeps what it has had. The worker refuses to start if a zone
   that may be open has left the farm file, if a zone's flow is over the budget, if progress.json is
   damaged, or if another worker has the state folder. It closes nothing in those cases.

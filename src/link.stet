@@ -31,6 +31,9 @@ pub fn receive(wait: Duration) -> List<Event> {
   if take next is :ok(events) { events } else { [] }
 }
 
+// Returns the events that have arrived, without waiting.
+pub fn arrived() -> List<Event> { queue.drain(inbox) }
+
 // Never waits. Orders may be lost here as on the wire, and the scheduler repeats them.
 pub fn send(orders: [Order]) {
   if orders.is_empty() { return }

@@ -250,6 +250,57 @@ test "a save that hangs doesn't hold up the order to close that came with it" {
   })
 }
 
+// Returns while the order to open the hay is waiting for a save that hangs.
+fn start_slow_opening() -> HostProcess {
+  process = start_watering()
+  set_disk_fault(:stalled("state"))
+  Land.set_leak("east", true)
+  expect opens("beans", 2s)
+  wait(2s)
+  process
+}
+
+test "an opening that waited for a slow save goes out as soon as that ends" {
+  on_the_farm(() => {
+    _ = start_slow_opening()
+    expect stays_open("beans", 3500ms)
+    set_disk_fault(:ok)
+    expect opens("hay beans", 100ms)
+  })
+}
+
+type Interruption = leak | signal | lost_connection
+
+test "an opening is dropped if there's a reason to stop while it waits for its save" {
+  interruption = each(Interruption.all)
+  on_the_farm(() => {
+    process = start_slow_opening()
+    match interruption {
+      :leak => Land.set_leak("main", true)
+      :signal => process.signal(:term)
+      :lost_connection => {
+        fake_net.reset_connections()
+        Land.set_leak("main", true)
+      }
+    }
+
+    wait(3500ms)
+    set_disk_fault(:ok)
+    expect opens("", 100ms) and stays_open("", 20s)
+    expect Land.look().openings == ["beans", "vines"]
+  })
+}
+
+test "a shutdown that a hung save began still gives the valves 30 s" {
+  on_the_farm(() => {
+    process = start_slow_opening()
+    Land.set_deaf("beans", true)
+    expect becomes_true(10s, () => process.stdout().contains("shutting down"))
+    set_disk_fault(:ok)
+    expect process.wait_for_exit(29s) is none and process.wait_for_exit(3s) == 1
+  })
+}
+
 fn saved_liters(zone: Str) -> Int {
   source = read_file("state/progress.json") else panic("nothing was saved")
   saved = json.decode_saved<Progress>(source) catch e { panic("{e}") }

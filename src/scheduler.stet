@@ -334,6 +334,12 @@ fn collect_orders(edit zones: List<Zone>, now: Duration, timing: Timing) -> List
   orders
 }
 
+// Whether this is an order to open, and nothing that has been heard since has overtaken it.
+pub fn Scheduler.still_wants(self, order: Order) -> Bool {
+  at = @positions.get(order.zone) else return false
+  @zones[at].is_watering() and order.command == :open(@zones[at].turn)
+}
+
 // Whether the run is over. Each meter has until its deadline to give a last report.
 pub fn Scheduler.is_finished(self, now: Duration) -> Bool {
   claim if result {

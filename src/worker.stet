@@ -21,6 +21,7 @@ type Worker {
   file: Path,
   next_save: Duration = 0s,
   save_failure: LogLine? = none,
+  saved_openings: List<Order> = [],  // These go out once what came during their save is heard.
 }
 
 pub data Outcome {
@@ -41,9 +42,10 @@ fn Worker.run_until_finished(edit self) {
   var board = status.Board.new(@scheduler.zones.size)
   var stop_by: Duration? = none
   loop {
-    events = link.receive(tick)
+    events = if @saved_openings.is_empty() { link.receive(tick) } else { link.arrived() }
     now = Clock.monotonic() - started
     for event in events { @scheduler.hear(event, now) }
+    if @save_failure is not none { @scheduler.hear(:shutdown, now) }
     @carry_out(@scheduler.advance(now), now)
 
     if @scheduler.is_stopping and stop_by is none {
@@ -57,14 +59,17 @@ fn Worker.run_until_finished(edit self) {
 }
 
 // Orders to close go out first. Those to open wait for a save, so that a run after a crash knows
-// the turn to close, and the reading to count from.
+// the turn to close, and the reading to count from. A save can take seconds, so they then wait for
+// the next call, and are dropped if a leak, a signal or a lost connection came in between.
 fn Worker.carry_out(edit self, orders: [Order], now: Duration) {
   link.send(orders.filter(order => order.command is :close(_)))
+  link.send(@saved_openings.filter(order => @scheduler.still_wants(order)))
+  @saved_openings.clear()
 
   openings = orders.filter(order => order.command is :open(_))
   if @scheduler.is_stopping or (openings.is_empty() and now < @next_save) { return }
   @next_save = now + save_interval
-  if @save() { link.send(openings) } else { @scheduler.hear(:shutdown, now) }
+  if @save() { @saved_openings = openings }
 }
 
 // The link keeps running during a save, and a disk that hangs is given up on.
