@@ -39,7 +39,16 @@ fn is_name(text: Str) -> Bool {
   not text.is_empty() and text.bytes.all(b => b.is_letter() or b.is_digit() or b is '-' | '_' | '.')
 }
 
+pub spec fn has_distinct_names(zones: [ZonePlan]) -> Bool {
+  every a in 0..zones.size, b in 0..a { zones[a].name != zones[b].name }
+}
+
 pub fn parse(source: [u8]) -> Farm {
+  claim if succeeds { has_distinct_names(result.zones) }
+  claim if succeeds {
+    every zone in result.zones { zone.flow <= result.budget }
+  }
+
   farm = json.decode_strict<Farm>(source)
   var names = Set<Text>()
   for zone in farm.zones {

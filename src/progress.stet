@@ -35,6 +35,9 @@ pub fn Progress.adapt(edit self, farm: Farm) {
 }
 
 pub fn Progress.restore(self, farm: Farm) -> List<Zone> {
+  claim result.size == farm.zones.size
+  claim every at, zone in result { zone.plan == farm.zones[at] and not zone.is_watering() }
+
   farm.zones.map(plan => {
     saved = @zones.get(plan.name) else return Zone.new(plan)
     Zone.new(plan, saved.turn, saved.meter)

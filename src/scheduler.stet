@@ -2,7 +2,7 @@
 // commands to send, so it uses no ports.
 import ./farm { Flow, Liters, Name }
 import ./meter
-import ./zone { Command, Timing, Turn, Zone, max_turn }
+import ./zone { Command, Timing, Turn, Zone, has_distinct_names, max_turn }
 
 pub type Event =
   | opened(Name, Turn)
@@ -36,6 +36,8 @@ pub type Scheduler {
   }
   claim if @is_stopping { none_watering(@zones) }
   claim every name, at in @positions { at < @zones.size and @zones[at].plan.name == name }
+  // Every zone can be found by its name, so none of its reports is ignored.
+  claim every at, zone in @zones { @positions.get(zone.plan.name) == at }
 
 spec fn counted_flow(zones: [Zone]) -> Int {
   zones.sum(zone => if zone.valve is :closed { 0 } else { Int(zone.plan.flow) })
@@ -92,6 +94,11 @@ fn flow_in_use(zones: [Zone]) -> Int {
 
 pub fn Scheduler.new(budget: Flow, timing: Timing, take zones: List<Zone>) -> Scheduler {
   require zones.all(zone => not zone.is_watering())
+  proved require has_distinct_names(zones)
+  claim result.budget == budget and result.timing == timing and result.zones == old zones
+
+  // Nothing can open until there's a connection, and the alarms have spoken.
+  claim result.connected_at is none and result.alarms.is_empty() and not result.is_stopping
 
   var positions = Map<Text, Size>()
   for at, zone in zones { positions[zone.plan.name] = at }
@@ -100,7 +107,7 @@ pub fn Scheduler.new(budget: Flow, timing: Timing, take zones: List<Zone>) -> Sc
 
 // The gateway may serve zones that aren't in the farm file, and their reports are ignored.
 pub fn Scheduler.hear(edit self, event: Event, now: Duration) {
-  claim @zones.size == (old @zones).size and @budget == old @budget
+  claim @zones.size == (old @zones).size and @budget == old @budget and @timing == old @timing
   claim every at, was in old @zones { @zones[at].plan == was.plan }
 
   // Only `advance` opens zones, so its claims about priority cover every opening.
@@ -122,8 +129,21 @@ pub fn Scheduler.hear(edit self, event: Event, now: Duration) {
     }
   }
 
-  claim if event is :meter(name, total) and @positions.get(name) is some(at) {
-    @zones[at].readings == meter.record((old @zones)[at].readings, total)
+  // Every report that names a zone reaches it.
+  claim every at, was in old @zones {
+    if event is :meter(name, total) and name == was.plan.name {
+      @zones[at].readings == meter.record(was.readings, total)
+    }
+  }
+
+  claim every at, was in old @zones {
+    if event is :closed(name, turn) and name == was.plan.name and turn >= was.turn {
+      @zones[at].valve is :closed
+    }
+  }
+
+  claim every at, was in old @zones {
+    if event is :opened(name, _) and name == was.plan.name { @zones[at].valve is not :closed }
   }
 
   claim if event is :alarm(name, alarm) { @alarms.get(name) == alarm }

@@ -50,9 +50,14 @@ pub type Zone {
   // Nothing but the meter changes what's owed.
   claim every method except [hear_meter] { @owed() == (old self).owed() }
 
+pub spec fn has_distinct_names(zones: [Zone]) -> Bool {
+  every a in 0..zones.size, b in 0..a { zones[a].plan.name != zones[b].plan.name }
+}
+
 // An earlier run may have left the valve open, so a zone starts by closing it.
 pub fn Zone.new(take plan: ZonePlan, turn: Turn = 0, readings: Readings? = none) -> Zone {
-  claim result.counts_as_open() and not result.is_watering()
+  claim result.plan == plan and result.turn == turn and result.readings == readings
+  claim result.valve is :closing(pending) and pending.deadline is none
 
   Zone { plan, turn, readings, valve: :closing(Pending {}) }
 }
