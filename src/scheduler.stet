@@ -86,6 +86,42 @@ spec fn nothing_is_forgotten(was: [Zone], now: [Zone]) -> Bool {
   }
 }
 
+// When the valve is due to confirm the command that it was last sent, if one is unconfirmed.
+spec fn reply_due(zone: Zone) -> Duration? {
+  match zone.valve {
+    :opening(pending) | :closing(pending) => pending.deadline
+    :open(_) | :closed => none
+  }
+}
+
+spec fn has_same_valve(was: Zone, zone: Zone) -> Bool {
+  zone.valve == was.valve and zone.turn == was.turn
+}
+
+// Whether no valve has been taken for asked, without an order to go with that.
+spec fn starts_no_timeout(was: [Zone], now: [Zone]) -> Bool {
+  now.size == was.size
+    and every at, zone in now { reply_due(zone) is none or has_same_valve(was[at], zone) }
+}
+
+spec fn is_ordered(zone: Zone, command: Command, orders: [Order]) -> Bool {
+  any order in orders { order.zone == zone.plan.name and order.command == command }
+}
+
+// Whether the valve still has time to confirm a command that it was sent earlier.
+spec fn is_still_awaited(was: Zone, zone: Zone, now: Duration) -> Bool {
+  has_same_valve(was, zone) and reply_due(zone) is some(due) and now < due
+}
+
+// Whether a valve that has a command to confirm is sent it now, and has until `due` to do so.
+spec fn is_asked(zone: Zone, orders: [Order], due: Duration) -> Bool {
+  match zone.valve {
+    :opening(_) => is_ordered(zone, :open(zone.turn), orders) and reply_due(zone) == due
+    :closing(_) => is_ordered(zone, :close(zone.turn), orders) and reply_due(zone) == due
+    :open(_) | :closed => true
+  }
+}
+
 fn flow_in_use(zones: [Zone]) -> Int {
   claim result == counted_flow(zones)
 
@@ -112,6 +148,9 @@ pub fn Scheduler.hear(edit self, event: Event, now: Duration) {
 
   // Only `advance` opens zones, so its claims about priority cover every opening.
   claim every at, was in old @zones { was.is_watering() or not @zones[at].is_watering() }
+
+  // Nor can a report put off an order that `advance` would give.
+  claim starts_no_timeout(old @zones, @zones)
 
   // Flow is only freed by that valve's confirmation, for its latest turn.
   claim every at, was in old @zones {
@@ -193,6 +232,7 @@ fn Scheduler.hear_alarm(edit self, name: Name, alarm: Alarm) {
 
 fn close_under_alarm(edit zones: List<Zone>, alarm: Name) {
   claim nothing_is_forgotten(old zones, zones) and counted_flow(zones) == counted_flow(old zones)
+  claim starts_no_timeout(old zones, zones)
   claim every at, was in old zones {
     zones[at].is_watering() == (was.is_watering() and not was.plan.alarms.has(alarm))
   }
@@ -204,6 +244,7 @@ fn close_under_alarm(edit zones: List<Zone>, alarm: Name) {
 
 fn close_all(edit zones: List<Zone>) {
   claim nothing_is_forgotten(old zones, zones) and none_watering(zones)
+  claim starts_no_timeout(old zones, zones)
 
   for edit zone in zones { zone.close() }
 }
@@ -297,6 +338,7 @@ fn Scheduler.open_zones(edit self, now: Duration) {
   claim nothing_is_forgotten(old @zones, @zones)
   claim identical(self, Scheduler { ..old self, zones: @zones })
   claim nobody_is_passed_over(old @zones, self)
+  claim starts_no_timeout(old @zones, @zones)
 
   while @open_next(now) {}
 }
@@ -317,7 +359,26 @@ pub fn Scheduler.advance(edit self, now: Duration) -> List<Order> {
     }
   }
 
+  // A zone under a leak alarm, or in a shutdown, is told to close, or was less than a timeout ago.
+  claim every at, zone in @zones {
+    if zone.valve is not :closed and (@is_stopping or not are_clear(zone.plan.alarms, @alarms)) {
+      zone.valve is :closing(_)
+        and (is_ordered(zone, :close(zone.turn), result)
+          or is_still_awaited((old @zones)[at], zone, now))
+    }
+  }
+
+  // A valve is sent each command at once, and again whenever it has been silent for the timeout.
+  claim every at, zone in @zones {
+    is_asked(zone, result, now + @timing.valve_timeout)
+      or is_still_awaited((old @zones)[at], zone, now)
+  }
+
   for edit zone in @zones { zone.check_timeouts(now, @timing) }
+  prove every at, zone in @zones {
+    reply_due(zone) is none or is_still_awaited((old @zones)[at], zone, now)
+  }
+
   prove every at, zone in @zones {
     if zone.is_watering() { (old @zones)[at].is_watering() }
   }
@@ -341,6 +402,14 @@ fn collect_orders(edit zones: List<Zone>, now: Duration, timing: Timing) -> List
       any zone in zones {
         zone.plan.name == order.zone and zone.turn == turn and zone.is_watering()
       }
+    }
+  }
+
+  claim every at, was in old zones {
+    if reply_due(was) is none {
+      is_asked(zones[at], result, now + timing.valve_timeout)
+    } else {
+      has_same_valve(was, zones[at])
     }
   }
 
