@@ -77,6 +77,54 @@ spec fn nobody_is_passed_over(was: [Zone], now: Scheduler) -> Bool {
   }
 }
 
+spec fn has_reported(zone: Zone, scheduler: Scheduler) -> Bool {
+  zone.meter_state is :reported and are_clear(zone.plan.alarms, scheduler.alarms)
+}
+
+// Whether the zone is in the line for flow, by the rules in NOTES.md.
+spec fn has_a_place(zone: Zone, scheduler: Scheduler, now: Duration) -> Bool {
+  has_time_to_report = (zone.meter_state is :awaited(deadline) and now < deadline)
+    or (scheduler.connected_at is some(since) and now < since + scheduler.timing.valve_timeout)
+
+  zone.valve is :closed
+    and zone.owed() > 0
+    and zone.rest is none
+    and zone.turn < max_turn
+    and zone.plan.flow + stuck_flow(scheduler.zones) <= scheduler.budget
+    and (has_reported(zone, scheduler) or has_time_to_report)
+    and every name in zone.plan.alarms { scheduler.alarms.get(name) != :leak }
+}
+
+// Whether no zone in the line has a higher priority than this one, or the same and is listed first.
+spec fn nobody_is_ahead(at: Int, scheduler: Scheduler, now: Duration) -> Bool {
+  0 <= at < scheduler.zones.size and every other_at, other in scheduler.zones {
+    if has_a_place(other, scheduler, now) {
+      priority = scheduler.zones[at].plan.priority
+      other.plan.priority < priority or (other.plan.priority == priority and other_at >= at)
+    }
+  }
+}
+
+// Whether each zone that was opened had reported, and was ahead of all those that are still in
+// line.
+spec fn opens_in_order(was: [Zone], scheduler: Scheduler, now: Duration) -> Bool {
+  scheduler.zones.size == was.size and every at, zone in scheduler.zones {
+    if zone.is_watering() and not was[at].is_watering() {
+      has_reported(zone, scheduler) and nobody_is_ahead(at, scheduler, now)
+    }
+  }
+}
+
+// Whether the first zone in line has a reason to wait.
+spec fn leaves_no_flow_idle(scheduler: Scheduler, now: Duration) -> Bool {
+  scheduler.is_stopping or scheduler.connected_at is none or every at, zone in scheduler.zones {
+    if has_a_place(zone, scheduler, now) and nobody_is_ahead(at, scheduler, now) {
+      not has_reported(zone, scheduler)
+        or counted_flow(scheduler.zones) + zone.plan.flow > scheduler.budget
+    }
+  }
+}
+
 // Whether each zone is owed the same as it was, and none has stopped counting as open.
 spec fn nothing_is_forgotten(was: [Zone], now: [Zone]) -> Bool {
   now.size == was.size and every at in 0..now.size {
@@ -92,6 +140,10 @@ spec fn reply_due(zone: Zone) -> Duration? {
     :opening(pending) | :closing(pending) => pending.deadline
     :open(_) | :closed => none
   }
+}
+
+spec fn has_timed_out(zone: Zone, now: Duration) -> Bool {
+  (zone.valve is :open(dry_at) and now >= dry_at) or (reply_due(zone) is some(due) and now >= due)
 }
 
 spec fn has_same_valve(was: Zone, zone: Zone) -> Bool {
@@ -310,6 +362,7 @@ fn Scheduler.open_next(edit self, now: Duration) -> Bool {
   claim nothing_is_forgotten(old @zones, @zones)
   claim identical(self, Scheduler { ..old self, zones: @zones })
   claim stuck_flow(@zones) == stuck_flow(old @zones) and nobody_is_passed_over(old @zones, self)
+  claim opens_in_order(old @zones, self, now) and (result or leaves_no_flow_idle(self, now))
   claim every at, was in old @zones {
     if @zones[at] != was {
       result and (old self).first_in_line(now) == at and @zones[at].is_watering()
@@ -338,6 +391,8 @@ fn Scheduler.open_zones(edit self, now: Duration) {
   claim nothing_is_forgotten(old @zones, @zones)
   claim identical(self, Scheduler { ..old self, zones: @zones })
   claim nobody_is_passed_over(old @zones, self)
+  claim opens_in_order(old @zones, self, now) and leaves_no_flow_idle(self, now)
+  claim every at, was in old @zones { was.valve is :closed or @zones[at] == was }
   claim starts_no_timeout(old @zones, @zones)
 
   while @open_next(now) {}
@@ -349,6 +404,13 @@ pub fn Scheduler.advance(edit self, now: Duration) -> List<Order> {
   claim nothing_is_forgotten(old @zones, @zones)
   claim identical(self, Scheduler { ..old self, zones: @zones })
   claim nobody_is_passed_over(old @zones, self)
+  claim opens_in_order(old @zones, self, now)
+  claim leaves_no_flow_idle(self, now)
+
+  // A zone is only stopped here by its own timeout, and never for a more urgent one.
+  claim every at, was in old @zones {
+    if was.is_watering() and not has_timed_out(was, now) { @zones[at].is_watering() }
+  }
 
   // So the type's claims about the budget, leaks and stopping cover every order to open.
   claim every order in result {
@@ -383,6 +445,7 @@ pub fn Scheduler.advance(edit self, now: Duration) -> List<Order> {
     if zone.is_watering() { (old @zones)[at].is_watering() }
   }
 
+  prove every at, was in old @zones { has_timed_out(was, now) or has_same_valve(was, @zones[at]) }
   @open_zones(now)
   collect_orders(edit @zones, now, @timing)
 }
