@@ -3,7 +3,7 @@ import io
 import json { Json }
 import ./farm { Farm, Name }
 import ./meter { Readings }
-import ./zone { Turn, Zone }
+import ./zone { Turn, Zone, has_distinct_names }
 
 pub data SavedZone { turn: Turn, is_closed: Bool, meter: Readings? }
 
@@ -21,8 +21,29 @@ pub RemovedWhileOpen is Shown {
   }
 }
 
+// Whether this has all that the next run needs to know about the zone.
+pub spec fn is_recorded(zone: Zone, progress: Progress) -> Bool {
+  progress.zones.get(zone.plan.name) is some(saved)
+    and saved.turn == zone.turn
+    and saved.is_closed == (zone.valve is :closed)
+    and saved.meter == zone.readings
+}
+
 // Fits what was saved to the farm file, which may have been edited since.
 pub fn Progress.adapt(edit self, farm: Farm) {
+  claim succeeds == every name, saved in old @zones {
+    saved.is_closed or any plan in farm.zones { plan.name == name }
+  }
+
+  claim if fails or old @round == farm.round { identical(self, old self) }
+
+  // A new round forgets the readings, but not the turns, which the valves remember too.
+  claim if succeeds and old @round != farm.round {
+    @round == farm.round and every name: Text {
+      @zones.get(name) == (old @zones).get(name).map(saved => SavedZone { ..saved, meter: none })
+    }
+  }
+
   names = Set.of(farm.zones.map(plan => plan.name))
   for name, saved in @zones {
     if not saved.is_closed and not names.has(name) { fail RemovedWhileOpen { zone: name } }
@@ -36,7 +57,14 @@ pub fn Progress.adapt(edit self, farm: Farm) {
 
 pub fn Progress.restore(self, farm: Farm) -> List<Zone> {
   claim result.size == farm.zones.size
-  claim every at, zone in result { zone.plan == farm.zones[at] and not zone.is_watering() }
+  claim every at, zone in result { zone.plan == farm.zones[at] and zone.valve is :closing(_) }
+  claim every zone in result {
+    if @zones.get(zone.plan.name) is some(saved) {
+      zone.turn == saved.turn and zone.readings == saved.meter
+    } else {
+      zone.turn == 0 and zone.readings is none
+    }
+  }
 
   farm.zones.map(plan => {
     saved = @zones.get(plan.name) else return Zone.new(plan)
@@ -46,6 +74,15 @@ pub fn Progress.restore(self, farm: Farm) -> List<Zone> {
 
 // Returns whether anything changed.
 pub fn Progress.update(edit self, zones: [Zone]) -> Bool {
+  proved require has_distinct_names(zones)
+  claim @round == old @round and every zone in zones { is_recorded(zone, self) }
+  claim every name: Text {
+    @zones.get(name) == (old @zones).get(name) or any zone in zones { zone.plan.name == name }
+  }
+
+  // The worker skips the save if this returns false.
+  claim result or identical(self, old self)
+
   var has_changed = false
   for zone in zones {
     saved = SavedZone {
@@ -60,6 +97,22 @@ pub fn Progress.update(edit self, zones: [Zone]) -> Bool {
   }
 
   has_changed
+}
+
+// Within a round, where `adapt` changes nothing, a zone comes back with all the water that it has
+// had to its credit, wherever it now stands in the farm file, and with the turn that closes it.
+pub proof fn a_restart_loses_nothing(zone: Zone, progress: Progress, farm: Farm, at: Size) {
+  require is_recorded(zone, progress)
+  require at < farm.zones.size and farm.zones[at].name == zone.plan.name
+
+  spec resumed = progress.restore(farm)[at]
+  spec volume = farm.zones[at].volume
+  claim resumed.turn == zone.turn and resumed.counts_as_open()
+  claim if volume == zone.plan.volume { resumed.owed() == zone.owed() }
+  claim resumed.owed() == match zone.readings {
+    some(readings) => max(volume - (readings.latest - readings.first), 0)
+    none => volume
+  }
 }
 
 // A file that's damaged is an error, since starting over would water every zone twice.

@@ -1,6 +1,6 @@
 import system { Disks, FakeDisk }
 import ./farm { ZonePlan }
-import ./zone { Timing }
+import ./zone { Timing, max_turn }
 
 with Fs, Disk, Disks, FileInfo, FileControl = FakeDisk.new()
 
@@ -58,4 +58,27 @@ test "a damaged file isn't taken for a fresh start" {
   text = io.read_text("progress.json")
   io.save("progress.json", each("", text.first_bytes(40), text.replace("5030", "4000")))
   expect load("progress.json", farm_of("monday", ["vines"])) fails json.Error { .. }
+}
+
+test "whatever is saved is what the next run loads" (round: Text, zones: Map<Name, SavedZone>) {
+  progress = Progress {
+    round,
+    zones: Map.of_pairs(zones.map((name, saved) => (Text(name), saved))),
+  }
+
+  progress.save("progress.json")
+  expect load("progress.json", farm_of(round, zones.keys())) == progress
+}
+
+test "the largest turn and total are saved exactly" {
+  meter = Readings { first: Int.max_value() - 1, latest: Int.max_value() }
+  var progress = Progress { round: "monday", zones: Map() }
+  progress.zones["vines"] = SavedZone { turn: max_turn, is_closed: false, meter }
+  progress.save("progress.json")
+  expect load("progress.json", farm_of("monday", ["vines"])) == progress
+}
+
+test "a file that can't be read isn't taken for a fresh start" {
+  io.make_folders("progress.json")
+  expect load("progress.json", farm_of("monday", ["vines"])) fails io.Error { .. }
 }
