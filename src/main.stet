@@ -14,6 +14,9 @@ import ./scheduler { Event, Scheduler }
 import ./worker { Outcome }
 import ./zone { Timing }
 
+// So the claims of `carry_out` cover every order that's sent.
+claim never uses link.send except [worker.Worker.carry_out]
+
 // Waters a farm's zones within its flow budget.
 data Options {
   farm: cli.File,                // the JSON file that lists the zones

@@ -34,7 +34,11 @@ pub type Scheduler {
   claim every zone in @zones {
     if zone.is_watering() { are_clear(zone.plan.alarms, @alarms) }
   }
-  claim if @is_stopping { none_watering(@zones) }
+  claim if @is_stopping or @connected_at is none { none_watering(@zones) }
+  // Nor does one water without a reading to count from, or while its meter reads less than it did.
+  claim every zone in @zones {
+    if zone.is_watering() { zone.meter_state is :reported and zone.readings is not none }
+  }
   claim every name, at in @positions { at < @zones.size and @zones[at].plan.name == name }
   // Every zone can be found by its name, so none of its reports is ignored.
   claim every at, zone in @zones { @positions.get(zone.plan.name) == at }
@@ -244,6 +248,8 @@ pub fn Scheduler.hear(edit self, event: Event, now: Duration) {
     }
   }
 
+  claim if event is :disconnected { @connected_at is none and @alarms.is_empty() }
+  claim if event is :connected { @connected_at == now }
   claim @is_stopping == (old @is_stopping or event is :shutdown)
 
   match event {
@@ -488,6 +494,10 @@ fn collect_orders(edit zones: List<Zone>, now: Duration, timing: Timing) -> List
 
 // Whether this is an order to open, and nothing that has been heard since has overtaken it.
 pub fn Scheduler.still_wants(self, order: Order) -> Bool {
+  claim result == any zone in @zones {
+    zone.plan.name == order.zone and zone.is_watering() and order.command == :open(zone.turn)
+  }
+
   at = @positions.get(order.zone) else return false
   @zones[at].is_watering() and order.command == :open(@zones[at].turn)
 }

@@ -5,7 +5,7 @@ import tasks
 import ./farm { Name }
 import ./journal
 import ./link
-import ./progress { Progress }
+import ./progress { Progress, is_recorded }
 import ./scheduler { Order, Scheduler }
 import ./status
 import ./zone { max_attempts }
@@ -23,6 +23,15 @@ type Worker {
   save_failure: LogLine? = none,
   saved_openings: List<Order> = [],  // These go out once what came during their save is heard.
 }
+  claim every order in @saved_openings { @save_failure is none and is_saved(order, @progress) }
+
+// Whether a run after a crash would know the turn to close, and the reading to count from.
+spec fn is_saved(opening: Order, progress: Progress) -> Bool {
+  progress.zones.get(opening.zone) is some(saved)
+    and opening.command == :open(saved.turn)
+    and not saved.is_closed
+    and saved.meter is not none
+}
 
 pub data Outcome {
   unconfirmed: List<Name>,  // the zones that may still be open
@@ -38,6 +47,8 @@ pub fn run(scheduler: Scheduler, progress: Progress, file: Path) -> Outcome {
 }
 
 fn Worker.run_until_finished(edit self) {
+  claim @saved_openings.is_empty()
+
   started = Clock.monotonic()
   var board = status.Board.new(@scheduler.zones.size)
   var stop_by: Duration? = none
@@ -58,10 +69,37 @@ fn Worker.run_until_finished(edit self) {
   }
 }
 
+spec fn has_sent_closings(orders: [Order]) -> Bool {
+  any link.send(sent) returned _ {
+    every order in orders { order.command is :open(_) or sent.has(order) }
+  }
+}
+
 // Orders to close go out first. Those to open wait for a save, so that a run after a crash knows
 // the turn to close, and the reading to count from. A save can take seconds, so they then wait for
 // the next call, and are dropped if a leak, a signal or a lost connection came in between.
 fn Worker.carry_out(edit self, orders: [Order], now: Duration) {
+  proved require @save_failure is none or @scheduler.is_stopping
+  proved require every order in orders {
+    order.command is :close(_) or @scheduler.still_wants(order)
+  }
+
+  // Every order to close is sent, and none waits for a save.
+  claim has_sent_closings(orders)
+  claim before Worker.save(_) { has_sent_closings(orders) }
+
+  // So the scheduler's claims about the budget, leaks and stopping cover every opening that's sent.
+  claim before link.send(sent) {
+    every order in sent {
+      if order.command is :open(_) {
+        (old @scheduler).still_wants(order) and (old @saved_openings).has(order)
+      }
+    }
+  }
+
+  claim identical(@scheduler, old @scheduler)
+  claim every order in @saved_openings { @scheduler.still_wants(order) }
+
   link.send(orders.filter(order => order.command is :close(_)))
   link.send(@saved_openings.filter(order => @scheduler.still_wants(order)))
   @saved_openings.clear()
@@ -74,6 +112,17 @@ fn Worker.carry_out(edit self, orders: [Order], now: Duration) {
 
 // The link keeps running during a save, and a disk that hangs is given up on.
 fn Worker.save(edit self) -> Bool {
+  proved require @saved_openings.is_empty()
+  claim identical(self, Worker { ..old self, progress: @progress, save_failure: @save_failure })
+  claim every zone in @scheduler.zones { is_recorded(zone, @progress) }
+  claim if result { @save_failure == old @save_failure } else { @save_failure is not none }
+
+  // It only succeeds without writing if the file already holds the same.
+  claim if result {
+    (last Progress.save(saved, _) returned _ and identical(saved, @progress))
+      or (identical(@progress, old @progress) and @save_failure is none)
+  }
+
   has_changed = @progress.update(@scheduler.zones)
   if not has_changed and @save_failure is none { return true }
   tasks.limit_waits(@scheduler.timing.valve_timeout, () => {

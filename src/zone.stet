@@ -40,6 +40,7 @@ pub type Zone {
 }
   // A zone that has had its volume is never left watering.
   claim if @is_watering() { @owed() > 0 }
+  claim if @meter_state is :reported { @readings is not none }
   // Nothing but the valve's own confirmation makes it count as closed.
   claim every method except [hear_closed] {
     if (old self).counts_as_open() { @counts_as_open() }
