@@ -87,6 +87,15 @@ fn lock_state(folder: Path) -> io.Lock {
 }
 
 fn main() -> u8 {
+  // The scheduler starts from the farm file's budget and zones, and the progress that was loaded.
+  claim before water(scheduler, saved, _, _) {
+    last farm.parse returned plan
+      and last progress.load returned loaded
+      and identical(saved, loaded)
+      and scheduler.budget == plan.budget
+      and scheduler.zones == loaded.restore(plan)
+  }
+
   options = cli.read<Options>("irrigate") catch e { return cli.report(e) }
   source = io.read(options.farm.path()) catch e { return io.report(2, "irrigate: {e}") }
   plan = farm.parse(source) catch e { return io.report(2, "irrigate: {options.farm}: {e}") }

@@ -178,6 +178,21 @@ spec fn is_asked(zone: Zone, orders: [Order], due: Duration) -> Bool {
   }
 }
 
+// Whether the event is one that ends a zone's turn. `scheduler` has already heard it.
+spec fn is_reason_to_stop(event: Event, zone: Zone, scheduler: Scheduler) -> Bool {
+  match event {
+    :opened(name, turn) => (name == zone.plan.name and turn > zone.turn)
+      or counted_flow(scheduler.zones) > scheduler.budget
+    :closed(name, turn) => name == zone.plan.name and turn >= zone.turn
+    :meter(name, total) => name == zone.plan.name
+      and zone.readings is some(readings)
+      and (total < readings.latest or total - readings.first >= zone.plan.volume)
+    :alarm(name, alarm) => alarm is :leak and zone.plan.alarms.has(name)
+    :connected => false
+    :disconnected | :shutdown => true
+  }
+}
+
 fn flow_in_use(zones: [Zone]) -> Int {
   claim result == counted_flow(zones)
 
@@ -207,6 +222,10 @@ pub fn Scheduler.hear(edit self, event: Event, now: Duration) {
 
   // Nor can a report put off an order that `advance` would give.
   claim starts_no_timeout(old @zones, @zones)
+
+  claim every at, was in old @zones {
+    if was.is_watering() and not @zones[at].is_watering() { is_reason_to_stop(event, was, self) }
+  }
 
   // Flow is only freed by that valve's confirmation, for its latest turn.
   claim every at, was in old @zones {
@@ -302,6 +321,7 @@ fn close_under_alarm(edit zones: List<Zone>, alarm: Name) {
 
 fn close_all(edit zones: List<Zone>) {
   claim nothing_is_forgotten(old zones, zones) and none_watering(zones)
+  claim counted_flow(zones) == counted_flow(old zones)
   claim starts_no_timeout(old zones, zones)
 
   for edit zone in zones { zone.close() }

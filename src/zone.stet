@@ -106,7 +106,7 @@ fn Zone.give_up(edit self, fault: Fault, now: Duration, timing: Timing) {
 }
 
 pub fn Zone.hear_opened(edit self, turn: Turn, now: Duration, timing: Timing) {
-  claim @counts_as_open()
+  claim @counts_as_open() and @turn == max(old @turn, turn)
 
   if turn > @turn or @valve is :closed {
     // Someone opened it by hand, or a record of its turns was lost. It may only be a late report,
@@ -122,6 +122,9 @@ pub fn Zone.hear_closed(edit self, turn: Turn, now: Duration, timing: Timing) {
   // A late confirmation from an earlier turn frees nothing.
   claim if turn < old @turn { identical(self, old self) } else { not @counts_as_open() }
   claim @owed() == (old self).owed()
+
+  // A valve ignores an order to open for a turn that it has already had.
+  claim @turn == max(old @turn, turn)
 
   if turn < @turn or (turn == @turn and @valve is :closed) { return }
   if @is_watering() { @give_up(:valve_closed_itself, now, timing) }
