@@ -69,3 +69,25 @@ test "a line that isn't a report doesn't hide the leak behind it" {
     expect receive(1s) == [:connected, :alarm("main", :leak)]
   })
 }
+
+test "a leak isn't lost behind more reports than the worker's queue holds" {
+  with_link(listener => {
+    connection = accept(listener)
+    say(connection, "clear main\n".repeat(queue_size) + "leak main\n")
+    wait(5s)
+    expect receive(1s).size == queue_size
+    wait(1s)
+    expect arrived() == [:alarm("main", :clear), :alarm("main", :leak)]
+  })
+}
+
+test "the gateway is polled each second, and called a second after it has been silent for 10 s" {
+  with_link(listener => {
+    silent = accept(listener)
+    started = Clock.monotonic()
+    expect read_lines(silent, 6).all(line => line == "poll")
+    expect (Clock.monotonic() - started).seconds() == 5
+    _ = accept(listener)
+    expect (Clock.monotonic() - started + 100ms).seconds() == 11
+  })
+}

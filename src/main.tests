@@ -324,6 +324,32 @@ test "progress is saved every 30 s while nothing opens, and no oftener" {
   })
 }
 
+test "a shutdown saves all that the meters recorded" {
+  on_the_farm(() => {
+    process = start_watering()
+    process.signal(:term)
+    expect process.wait_for_exit(2s) == 0
+    for zone in ["hay", "beans", "vines"] {
+      expect saved_liters(zone) == Land.look().delivered(zone)
+    }
+  })
+}
+
+test "the worker doesn't start on damaged progress, or without a zone that may be open" {
+  (file, right, wrong, reason) = each(
+    ("state/progress.json", `"first": 5000`, `"first": 9000`, "progress.json"),
+    ("farm.json", "vines", "grapes", "zone vines may be open"),
+  )
+  on_the_farm(() => {
+    start_watering().signal(:kill)
+    write_file(file, (read_file(file) else panic("no {file}")).replace(right, wrong))
+    before = read_file("state/progress.json")
+    result = run_command(arguments)
+    expect result.exit_code == 2 and result.stderr.contains(reason)
+    expect read_file("state/progress.json") == before and Land.look().openings.size == 2
+  })
+}
+
 test "whatever fails, the budget holds and a later run finishes the watering" {
   on_the_farm(() => {
     simulate(() => {
@@ -399,5 +425,46 @@ test "a valve that's silent from the start is reported, and holds back only its 
 
     Land.set_deaf("beans", false)
     expect_all_watered(process)
+  })
+}
+
+// The gateway still reports the other zones, which the worker has to ignore.
+const vines_alone = """
+  \{"round": "monday", "budget": 180, "zones": [
+    \{"name": "vines", "volume": 60, "flow": 120, "priority": 3, "alarms": ["main"]}
+  ]}
+  """
+
+test "a meter that never moves gets its timeout, and then rests that double" {
+  (options, meter_timeout, rest) = each(("", 2m, 1m), (" --meter-timeout 20s --rest 7s", 20s, 7s))
+  on_the_farm(() => {
+    write_file("farm.json", vines_alone)
+    Land.stick_meter_at("vines", 5000)
+    _ = start_command(arguments + options)
+    expect opens("vines")
+    for factor in [1, 2] {
+      expect stays_open("vines", meter_timeout - 1s) and opens("", 2100ms)
+      expect stays_open("", rest * factor - 1s) and opens("vines", 2100ms)
+    }
+  })
+}
+
+test "a valve that doesn't confirm opening gets three timeouts, and its water after a rest" {
+  (options, timeout) = each(("", 10s), (" --valve-timeout 3s", 3s))
+  on_the_farm(() => {
+    write_file("farm.json", vines_alone)
+    Land.set_leak("main", true)
+    process = start_command(arguments + options)
+    wait(2500ms)
+    Land.set_deaf("vines", true)
+    Land.set_leak("main", false)
+    wait(timeout * 3)
+    expect story_of("vines", process).last() == "opening"
+    expect becomes_true(2s, () => story_of("vines", process).last() == "closing")
+
+    Land.set_deaf("vines", false)
+    wait(timeout + 1s)
+    expect story_of("vines", process).last() == "resting, since its valve didn't confirm opening"
+    expect process.wait_for_exit(2m) == 0 and Land.look().delivered("vines") >= field.volume
   })
 }
