@@ -17,6 +17,9 @@ import ./zone { Timing }
 // So the claims of `carry_out` cover every order that's sent.
 claim never uses link.send except [worker.Worker.carry_out]
 
+// So the progress in memory can't get ahead of the file without a failed save to show for it.
+claim never uses Progress.update except [worker.Worker.save]
+
 // Waters a farm's zones within its flow budget.
 data Options {
   farm: cli.File,                // the JSON file that lists the zones

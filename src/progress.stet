@@ -57,7 +57,8 @@ pub fn Progress.adapt(edit self, farm: Farm) {
 
 pub fn Progress.restore(self, farm: Farm) -> List<Zone> {
   claim result.size == farm.zones.size
-  claim every at, zone in result { zone.plan == farm.zones[at] and zone.valve is :closing(_) }
+  claim every at, zone in result { zone.plan == farm.zones[at] }
+  claim every zone in result { zone.valve is :closing(pending) and pending.deadline is none }
   claim every zone in result {
     if @zones.get(zone.plan.name) is some(saved) {
       zone.turn == saved.turn and zone.readings == saved.meter

@@ -98,6 +98,7 @@ fn Worker.carry_out(edit self, orders: [Order], now: Duration) {
   }
 
   claim identical(@scheduler, old @scheduler)
+  claim @saved_openings.is_empty() or last Worker.save returned true
   claim every order in @saved_openings { @scheduler.still_wants(order) }
 
   link.send(orders.filter(order => order.command is :close(_)))
