@@ -118,6 +118,14 @@ pub proof fn a_restart_loses_nothing(zone: Zone, progress: Progress, farm: Farm,
 
 // A file that's damaged is an error, since starting over would water every zone twice.
 pub fn load(file: Path, farm: Farm) -> Progress {
+  claim if succeeds {
+    result.round == farm.round
+      and (io.read failed _ or Progress.adapt returned _)
+      and every name, saved in result.zones {
+        saved.is_closed or any plan in farm.zones { plan.name == name }
+      }
+  }
+
   source = io.read(file) catch io.Error { reason: :missing, .. } {
     return Progress { round: farm.round, zones: Map() }
   }

@@ -50,6 +50,10 @@ pub type Zone {
 
   // Nothing but the meter changes what's owed.
   claim every method except [hear_meter] { @owed() == (old self).owed() }
+  // Nor does anything else end a wait for the meter.
+  claim every method except [hear_meter] {
+    if @meter_state is :reported { old @meter_state is :reported }
+  }
 
 pub spec fn has_distinct_names(zones: [Zone]) -> Bool {
   every a in 0..zones.size, b in 0..a { zones[a].plan.name != zones[b].plan.name }
@@ -135,7 +139,11 @@ pub fn Zone.hear_closed(edit self, turn: Turn, now: Duration, timing: Timing) {
 
 pub fn Zone.hear_meter(edit self, total: Liters, now: Duration, timing: Timing) {
   claim @readings == meter.record(old @readings, total) and @plan == old @plan
-  claim if old @readings is some(earlier) and total < earlier.latest { not @is_watering() }
+  claim if old @readings is some(earlier) and total < earlier.latest {
+    not @is_watering() and @meter_state is :went_back
+  } else {
+    @meter_state is :reported
+  }
 
   readings = meter.record(@readings, total)
   has_moved = @readings != readings
