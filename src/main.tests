@@ -449,6 +449,19 @@ test "a meter that never moves gets its timeout, and then rests that double" {
   })
 }
 
+test "a meter that never moves gets no more time because the connection keeps dropping" {
+  on_the_farm(() => {
+    write_file("farm.json", vines_alone)
+    Land.stick_meter_at("vines", 5000)
+    process = start_command(arguments)
+    expect opens("vines") and stays_open("vines", 90s)
+    fake_net.reset_connections()
+    wait(5s)
+    expect stays_open("vines", 25s) and opens("", 5s) and stays_open("", 55s)
+    expect story_of("vines", process).last() == "resting, since its meter recorded no flow"
+  })
+}
+
 test "a valve that doesn't confirm opening gets three timeouts, and its water after a rest" {
   (options, timeout) = each(("", 10s), (" --valve-timeout 3s", 3s))
   on_the_farm(() => {
