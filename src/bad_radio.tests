@@ -145,3 +145,43 @@ test "no late command opens a valve after a shutdown has finished" (steps: List<
     expect world.field.open_zones() == ""
   }
 }
+
+// Both are in seconds. With a meter that works for 30, the vines get all their water.
+type Stretch = Int where 1 <= it <= 150
+type StickingTime = Int where 0 <= it <= 40
+
+// Each way in which the vines' turn can end with no fault of theirs.
+type Interruption = lost_connection | leak | over_budget | turn_taken
+
+fn World.interrupt(edit self, interruption: Interruption) {
+  match interruption {
+    :lost_connection => @take_step(:reconnect)
+    :leak => @hear("leak east")  // The next poll clears it.
+    :over_budget => @hear("opened hay 0")
+    :turn_taken => if @field.patches["vines"].is_open { @field.patches["vines"].turn += 1 }
+  }
+}
+
+test "a zone rests after just 2 minutes of unrecorded water, however that's interrupted" (
+  stretches: List<(Stretch, Interruption)>,
+  meter_sticks_at: StickingTime,
+) {
+  var world = World.new(), unrecorded = 0
+  for (seconds, interruption) in stretches {
+    for _ in 0..seconds {
+      world.field.patches["vines"].is_meter_stuck = world.now >= 1s * meter_sticks_at
+      was_resting = world.scheduler.zones[2].rest is not none
+      world.run(1, true)
+      if world.scheduler.zones[2].rest is not none and not was_resting {
+        expect unrecorded == 120
+        unrecorded = 0
+      }
+
+      vines = world.field.patches["vines"]
+      if vines.is_open and vines.is_meter_stuck { unrecorded += 1 }
+      expect unrecorded <= 120
+    }
+
+    world.interrupt(interruption)
+  }
+}
