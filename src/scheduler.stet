@@ -275,7 +275,7 @@ pub fn Scheduler.hear(edit self, event: Event, now: Duration) {
     :opened(name, turn) => if @positions.get(name) is some(at) {
       was_closed = not @zones[at].counts_as_open()
       @zones[at].hear_opened(turn, now, @timing)
-      if was_closed and flow_in_use(@zones) > @budget { close_all(edit @zones) }
+      if was_closed and flow_in_use(@zones) > @budget { close_all(edit @zones, now) }
     }
     :closed(name, turn) => if @positions.get(name) is some(at) {
       @zones[at].hear_closed(turn, now, @timing)
@@ -283,31 +283,31 @@ pub fn Scheduler.hear(edit self, event: Event, now: Duration) {
     :meter(name, total) => if @positions.get(name) is some(at) {
       @zones[at].hear_meter(total, now, @timing)
     }
-    :alarm(name, alarm) => @hear_alarm(name, alarm)
+    :alarm(name, alarm) => @hear_alarm(name, alarm, now)
     :connected => {
       @connected_at = now
       for edit zone in @zones { zone.restart_closing() }
     }
     :disconnected => {
       // A leak could now go unheard. The valves are closed as soon as they can be reached.
-      close_all(edit @zones)
+      close_all(edit @zones, now)
       @connected_at = none
       @alarms.clear()
     }
     :shutdown => {
-      close_all(edit @zones)
+      close_all(edit @zones, now)
       @is_stopping = true
     }
   }
 }
 
-fn Scheduler.hear_alarm(edit self, name: Name, alarm: Alarm) {
+fn Scheduler.hear_alarm(edit self, name: Name, alarm: Alarm, now: Duration) {
   if @alarms.get(name) == alarm { return }  // Every poll repeats it.
-  if alarm is :leak { close_under_alarm(edit @zones, name) }
+  if alarm is :leak { close_under_alarm(edit @zones, name, now) }
   @alarms[name] = alarm
 }
 
-fn close_under_alarm(edit zones: List<Zone>, alarm: Name) {
+fn close_under_alarm(edit zones: List<Zone>, alarm: Name, now: Duration) {
   claim nothing_is_forgotten(old zones, zones) and counted_flow(zones) == counted_flow(old zones)
   claim starts_no_timeout(old zones, zones)
   claim every at, was in old zones {
@@ -315,16 +315,16 @@ fn close_under_alarm(edit zones: List<Zone>, alarm: Name) {
   }
 
   for edit zone in zones {
-    if zone.plan.alarms.has(alarm) { zone.close() }
+    if zone.plan.alarms.has(alarm) { zone.close(now) }
   }
 }
 
-fn close_all(edit zones: List<Zone>) {
+fn close_all(edit zones: List<Zone>, now: Duration) {
   claim nothing_is_forgotten(old zones, zones) and none_watering(zones)
   claim counted_flow(zones) == counted_flow(old zones)
   claim starts_no_timeout(old zones, zones)
 
-  for edit zone in zones { zone.close() }
+  for edit zone in zones { zone.close(now) }
 }
 
 pub fn Scheduler.has_leak(self, zone: Zone) -> Bool {

@@ -37,6 +37,8 @@ pub type Zone {
   pub readonly meter_state: MeterState = :awaited(0s),
   pub readonly rest: Rest? = none,
   rest_doublings: Doublings = 0,
+  // What the last turn left of the meter's timeout, unless it has since moved or the zone rested.
+  meter_time_left: Duration? = none,
 }
   // A zone that has had its volume is never left watering.
   claim if @is_watering() { @owed() > 0 }
@@ -92,8 +94,15 @@ pub fn Zone.open(edit self) {
   @valve = :opening(Pending {})
 }
 
-pub fn Zone.close(edit self) {
-  if @is_watering() { @valve = :closing(Pending {}) }
+pub fn Zone.close(edit self, now: Duration) {
+  if @is_watering() { @start_closing(now) }
+}
+
+// The meter's timeout only pauses. If it began again at each turn, a zone that kept being
+// interrupted could water for ever on a meter that's stuck.
+fn Zone.start_closing(edit self, now: Duration) {
+  if @valve is :open(dry_at) { @meter_time_left = dry_at - now }
+  @valve = :closing(Pending {})
 }
 
 // Forgets the attempts to close the valve, since they were made on a connection that's gone.
@@ -106,7 +115,8 @@ pub fn Zone.restart_closing(edit self) {
 fn Zone.give_up(edit self, fault: Fault, now: Duration, timing: Timing) {
   @rest = Rest { fault, until: now + timing.rest * (1 << @rest_doublings) }
   if @rest_doublings < max_rest_doublings { @rest_doublings += 1 }
-  @close()
+  @close(now)
+  @meter_time_left = none
 }
 
 pub fn Zone.hear_opened(edit self, turn: Turn, now: Duration, timing: Timing) {
@@ -116,9 +126,9 @@ pub fn Zone.hear_opened(edit self, turn: Turn, now: Duration, timing: Timing) {
     // Someone opened it by hand, or a record of its turns was lost. It may only be a late report,
     // but closing it again is the safe way to find out.
     @turn = max(@turn, turn)
-    @valve = :closing(Pending {})
+    @start_closing(now)
   } else if turn == @turn and @valve is :opening(_) {
-    @valve = :open(now + timing.meter_timeout)
+    @valve = :open(now + (@meter_time_left else timing.meter_timeout))
   }
 }
 
@@ -147,12 +157,13 @@ pub fn Zone.hear_meter(edit self, total: Liters, now: Duration, timing: Timing) 
 
   readings = meter.record(@readings, total)
   has_moved = @readings != readings
-  if meter.owed(@plan.volume, readings) == 0 { @close() }
+  if meter.owed(@plan.volume, readings) == 0 { @close(now) }
 
   // Water would go unrecorded. Without a rest, a meter that flickers would keep reopening it.
   if total < readings.latest and @is_watering() { @give_up(:meter_went_back, now, timing) }
   @readings = readings
   @meter_state = if total < readings.latest { :went_back } else { :reported }
+  if has_moved { @meter_time_left = none }
   if has_moved and @valve is :open(_) {
     @valve = :open(now + timing.meter_timeout)
     @rest_doublings = 0
@@ -166,7 +177,7 @@ fn Pending.retry(self) -> Pending { Pending { timeouts: min(@timeouts + 1, max_a
 pub fn Zone.check_timeouts(edit self, now: Duration, timing: Timing) {
   if @rest is some(rest) and now >= rest.until { @rest = none }
   match @valve {
-    :closed => {}
+    :closed => if @meter_time_left is some(left) and left <= 0s { @give_up(:no_flow, now, timing) }
     :opening(pending) => if pending.is_overdue(now) {
       retry = pending.retry()
 

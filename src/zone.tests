@@ -65,7 +65,7 @@ test "a valve that was opened by someone else is closed" {
 
 test "a closed valve that says it's open is believed, whatever turn it gives" {
   var zone = open_zone()
-  zone.close()
+  zone.close(0s)
   zone.hear_closed(1, 0s, timing)
   zone.hear_opened(each(0, 1), 0s, timing)
   expect zone.counts_as_open() and zone.run(0, 0) == [(0, :close(1))]
@@ -88,6 +88,24 @@ test "a zone is closed when its meter stops moving" {
   zone.hear_opened(1, 200s, timing)
   expect zone.run(200, 220) == [(220, :close(1))]
   expect zone.owed() == 90 and zone.rest?.fault == :no_flow
+}
+
+test "a meter's timeout carries on in the next turn, unless its last reading moved" {
+  (last_reading, closes_at) = each((5000, 1020), (5001, 1120))
+  var zone = open_zone()
+  zone.close(100s)
+  zone.hear_closed(1, 100s, timing)
+  zone.hear_meter(last_reading, 101s, timing)
+  zone.open()
+  zone.hear_opened(2, 1000s, timing)
+  expect zone.run(1000, closes_at) == [(closes_at, :close(2))]
+}
+
+test "a zone that's interrupted just as its meter times out still rests" {
+  var zone = open_zone()
+  zone.close(2m)
+  zone.hear_closed(1, 2m, timing)
+  expect zone.run(120, 121) == [] and zone.rest == Rest { fault: :no_flow, until: 3m }
 }
 
 test "a zone is closed as soon as its meter goes back, and is owed the same" {
