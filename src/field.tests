@@ -25,7 +25,12 @@ pub const farm_file = """
   ]}
   """
 
-pub data Field { patches: Map<Text, Patch>, leaks: Set<Text> = Set(), openings: List<Text> = [] }
+pub data Field {
+  patches: Map<Text, Patch>,
+  leaks: Set<Text> = Set(),
+  openings: List<Text> = [],
+  other_meters: Int = 0,  // These aren't in the farm file, and only make each poll's answer longer.
+}
 
 pub fn Field.new() -> Field {
   flows = [("hay", 120), ("beans", 60), ("vines", 120)]
@@ -76,6 +81,7 @@ fn Field.report_all(self) -> List<Text> {
     reports.push("meter {name} {patch.total}")
   }
 
+  for number in 0..@other_meters { reports.push("meter other{number} 0") }
   for alarm in ["main", "east"] {
     reports.push(if @leaks.has(alarm) { "leak {alarm}" } else { "clear {alarm}" })
   }

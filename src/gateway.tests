@@ -13,6 +13,7 @@ pub shared port Land = Ground {
   set_leak,
   set_deaf,
   stick_meter_at,
+  set_other_meters,
 }
 
 pub data Ground { field: Field = Field.new() }
@@ -35,6 +36,8 @@ pub fn Ground.stick_meter_at(edit self, zone: Text, total: Int) {
   @field.patches[zone].total = total
   @field.patches[zone].is_meter_stuck = true
 }
+
+pub fn Ground.set_other_meters(edit self, count: Int) { @field.other_meters = count }
 
 fn answer(client: net.Conn) {
   var lines = streams.LineReader.new(100)

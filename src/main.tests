@@ -273,7 +273,9 @@ type Interruption = leak | signal | lost_connection
 
 test "an opening is dropped if there's a reason to stop while it waits for its save" {
   interruption = each(Interruption.all)
+  other_meters = each(0, 2500)  // On a large farm, thousands of reports are ahead of that reason.
   on_the_farm(() => {
+    Land.set_other_meters(other_meters)
     process = start_slow_opening()
     match interruption {
       :leak => Land.set_leak("main", true)
