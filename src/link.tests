@@ -1,4 +1,5 @@
 // Runs the link by itself, against a gateway whose side each test plays.
+import fake_net
 import server/scenarios { wait }
 import ./journal { Journal }
 
@@ -79,6 +80,50 @@ test "a leak isn't lost behind more reports than the worker's queue holds" {
     wait(1s)
     expect arrived() == [:alarm("main", :clear), :alarm("main", :leak)]
   })
+}
+
+type Backlog = Int where 0 <= it <= 20_000
+type News = leak | signal | lost_connection
+
+// The worker looks just once between a save and the openings that waited for it.
+fn expect_one_look_to_catch_up(backlog: Int, news: News, waits: Bool) {
+  with_link(listener => {
+    connection = accept(listener)
+    say(connection, "clear main\n".repeat(backlog))
+    wait(500ms)
+
+    latest: Event = match news {
+      :leak => {
+        say(connection, "leak main\n")
+        :alarm("main", :leak)
+      }
+      :signal => {
+        tasks.limit_waits(1s, () => post(:shutdown))
+        :shutdown
+      }
+      :lost_connection => {
+        fake_net.reset_connections()
+        :disconnected
+      }
+    }
+
+    wait(500ms)
+    events = if waits { receive(1s) } else { arrived() }
+    expect events.size == backlog + 2
+    expect events.first() == :connected and events.last() == latest
+  })
+}
+
+test "one look brings all that has happened, however long the worker was busy" (
+  backlog: Backlog,
+  news: News,
+  waits: Bool,
+) {
+  expect_one_look_to_catch_up(backlog, news, waits)
+}
+
+test "one look catches up with a poll of 2,000 zones" {
+  expect_one_look_to_catch_up(6000, each(News.all), each(true, false))
 }
 
 test "the gateway is polled each second, and called a second after it has been silent for 10 s" {
