@@ -13,7 +13,11 @@ import ./scheduler { Event, Order }
 
 const poll_interval = 1s
 const reconnect_delay = 1s
-pub const queue_size = 4096
+pub const outbox_size = 4096
+
+// A full inbox would hold back a leak, while the worker took what it had heard for the latest. The
+// worker empties it at each look, so it only grows for the length of a save.
+pub const inbox_size = system.no_limit
 
 pub shared port Inbox = Queue<Event> { handle }
 pub shared port Outbox = Queue<Text> { handle }
@@ -27,7 +31,7 @@ pub fn post(take event: Event) { _ = queue.put(inbox, event) }
 
 // Returns the events that have arrived, after waiting up to this long for the first.
 pub fn receive(wait: Duration) -> List<Event> {
-  next = tasks.limit_waits(wait, () => queue.pop_many(inbox, queue_size))
+  next = tasks.limit_waits(wait, () => queue.pop_many(inbox, inbox_size))
   if take next is :ok(events) { events } else { [] }
 }
 

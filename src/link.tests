@@ -4,8 +4,8 @@ import server/scenarios { wait }
 import ./journal { Journal }
 
 with scenarios,
-  Inbox = Queue<Event>.new(queue_size),
-  Outbox = Queue<Text>.new(queue_size),
+  Inbox = Queue<Event>.new(inbox_size),
+  Outbox = Queue<Text>.new(outbox_size),
   Journal = Queue<Text>.new(journal.queue_size)
 
 fn with_link(play: fn(net.Conn)) {
@@ -68,17 +68,6 @@ test "a line that isn't a report doesn't hide the leak behind it" {
     say(connection, "battery low\n\nleak main\n")
     wait(500ms)
     expect receive(1s) == [:connected, :alarm("main", :leak)]
-  })
-}
-
-test "a leak isn't lost behind more reports than the worker's queue holds" {
-  with_link(listener => {
-    connection = accept(listener)
-    say(connection, "clear main\n".repeat(queue_size) + "leak main\n")
-    wait(5s)
-    expect receive(1s).size == queue_size
-    wait(1s)
-    expect arrived() == [:alarm("main", :clear), :alarm("main", :leak)]
   })
 }
 

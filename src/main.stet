@@ -42,8 +42,8 @@ Options is cli.Cli {
 // the link and the worker.
 fn water(scheduler: Scheduler, saved: Progress, file: Path, gateway: settings.Peer) -> Outcome {
   timeout = scheduler.timing.valve_timeout
-  with Inbox = Queue<Event>.new(link.queue_size),
-      Outbox = Queue<Text>.new(link.queue_size),
+  with Inbox = Queue<Event>.new(link.inbox_size),
+      Outbox = Queue<Text>.new(link.outbox_size),
       Journal = Queue<Text>.new(journal.queue_size) {
     sockets.receive_signals([:int, :term, :hup, :quit], signals => {
       outcome = tasks.cancel_when(
