@@ -10,7 +10,8 @@ pub data Patch {
   turn: Int = 0,
   is_open: Bool = false,
   is_meter_stuck: Bool = false,
-  is_deaf: Bool = false,  // The valve neither acts nor reports.
+  is_deaf: Bool = false,    // The valve neither acts nor reports.
+  is_jammed: Bool = false,  // The valve ignores just the orders to open.
 }
 
 pub const volume = 60
@@ -57,7 +58,7 @@ pub fn Field.receive(edit self, line: Str) -> List<Text> {
   [verb, name, digits] = line.words().list() else panic("not a command: {line}")
   turn = digits.to_int() else panic("not a turn: {line}")
   edit patch = @patches[name]
-  if patch.is_deaf { return [] }
+  if patch.is_deaf or (patch.is_jammed and verb == "open") { return [] }
   if verb == "open" and turn > patch.turn {
     patch = Patch { ..patch, turn, is_open: true }
     @openings.push(name)

@@ -12,6 +12,7 @@ pub shared port Land = Ground {
   run_for_a_second,
   set_leak,
   set_deaf,
+  jam,
   stick_meter_at,
   set_other_meters,
 }
@@ -31,6 +32,8 @@ pub fn Ground.set_leak(edit self, alarm: Text, is_leaking: Bool) {
 pub fn Ground.set_deaf(edit self, zone: Text, is_deaf: Bool) {
   @field.patches[zone].is_deaf = is_deaf
 }
+
+pub fn Ground.jam(edit self, zone: Text) { @field.patches[zone].is_jammed = true }
 
 pub fn Ground.stick_meter_at(edit self, zone: Text, total: Int) {
   @field.patches[zone].total = total

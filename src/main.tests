@@ -483,3 +483,14 @@ test "a valve that doesn't confirm opening gets three timeouts, and its water af
     expect process.wait_for_exit(2m) == 0 and Land.look().delivered("vines") >= field.volume
   })
 }
+
+test "a valve that doesn't confirm opening gets no more tries because the connection drops" {
+  on_the_farm(() => {
+    Land.jam("vines")
+    process = start_command(arguments)
+    expect opens("beans") and stays_open("beans", 15s)
+    fake_net.reset_connections()
+    expect opens("hay beans", 15s)
+    expect story_of("vines", process).last() == "resting, since its valve didn't confirm opening"
+  })
+}
