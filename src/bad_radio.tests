@@ -185,3 +185,29 @@ test "a zone rests after just 2 minutes of unrecorded water, however that's inte
     world.interrupt(interruption)
   }
 }
+
+// In seconds. The three tries to open take 30.
+type ShortStretch = Int where 1 <= it <= 40
+
+test "a zone rests after just three unconfirmed orders to open, however they're interrupted" (
+  stretches: List<(ShortStretch, Interruption)>,
+) {
+  var world = World.new(), unconfirmed = 0
+  world.field.patches["vines"].is_jammed = true
+  for (seconds, interruption) in stretches {
+    for _ in 0..seconds {
+      was_resting = world.scheduler.zones[2].rest is not none
+      world.commands.clear()
+      world.run(1, true)
+      if world.scheduler.zones[2].rest is not none and not was_resting {
+        expect unconfirmed == 3
+        unconfirmed = 0
+      }
+
+      unconfirmed += world.commands.count(command => command.starts_with("open vines"))
+      expect unconfirmed <= 3
+    }
+
+    world.interrupt(interruption)
+  }
+}
