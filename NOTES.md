@@ -30,8 +30,9 @@ The times are the defaults, and are kept to within a second.
   line until those confirm.
 - A zone rests, out of the line, if its valve doesn't confirm opening, or closes by itself, or its
   meter stands still for 2 minutes or goes down while it's watering. The rest is 1 minute, and doubles
-  with each fault in a row, up to 64 times that. The 2 minutes add up across interruptions, such as a
-  leak or a lost connection. A restart forgets them, and the rest.
+  with each fault in a row, up to 64 times that. The three tries and the 2 minutes add up across
+  interruptions, such as a leak or a lost connection, and a try that's cut short counts. A restart
+  forgets them, and the rest.
 - A zone only opens once its meter has reported since it closed, and each of its alarms has said
   `clear` on this connection. It keeps its place for 10 s while they do, and then leaves the line
   until they have. A zone under a leak alarm is out of the line too.

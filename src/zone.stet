@@ -39,6 +39,8 @@ pub type Zone {
   rest_doublings: Doublings = 0,
   // What the last turn left of the meter's timeout, unless it has since moved or the zone rested.
   meter_time_left: Duration? = none,
+  // The tries to open that earlier turns used up, unless the valve has since opened or rested.
+  tries_used: Timeouts = 0,
 }
   // A zone that has had its volume is never left watering.
   claim if @is_watering() { @owed() > 0 }
@@ -91,16 +93,17 @@ pub fn Zone.open(edit self) {
   claim @turn == old @turn + 1
 
   @turn += 1
-  @valve = :opening(Pending {})
+  @valve = :opening(Pending { timeouts: @tries_used })
 }
 
 pub fn Zone.close(edit self, now: Duration) {
   if @is_watering() { @start_closing(now) }
 }
 
-// The meter's timeout only pauses. If it began again at each turn, a zone that kept being
-// interrupted could water for ever on a meter that's stuck.
+// The tries to open and the meter's timeout only pause. If they began again at each turn, a zone
+// that kept being interrupted could keep its flow for ever, with a silent valve or a stuck meter.
 fn Zone.start_closing(edit self, now: Duration) {
+  if @valve is :opening(pending) { @tries_used = pending.retry().timeouts }
   if @valve is :open(dry_at) { @meter_time_left = dry_at - now }
   @valve = :closing(Pending {})
 }
@@ -117,6 +120,7 @@ fn Zone.give_up(edit self, fault: Fault, now: Duration, timing: Timing) {
   if @rest_doublings < max_rest_doublings { @rest_doublings += 1 }
   @close(now)
   @meter_time_left = none
+  @tries_used = 0
 }
 
 pub fn Zone.hear_opened(edit self, turn: Turn, now: Duration, timing: Timing) {
@@ -130,6 +134,8 @@ pub fn Zone.hear_opened(edit self, turn: Turn, now: Duration, timing: Timing) {
   } else if turn == @turn and @valve is :opening(_) {
     @valve = :open(now + (@meter_time_left else timing.meter_timeout))
   }
+
+  if turn == @turn { @tries_used = 0 }  // It works, even if an interruption came first.
 }
 
 pub fn Zone.hear_closed(edit self, turn: Turn, now: Duration, timing: Timing) {
@@ -177,6 +183,7 @@ fn Pending.retry(self) -> Pending { Pending { timeouts: min(@timeouts + 1, max_a
 pub fn Zone.check_timeouts(edit self, now: Duration, timing: Timing) {
   if @rest is some(rest) and now >= rest.until { @rest = none }
   match @valve {
+    :closed if @tries_used == max_attempts => @give_up(:silent_valve, now, timing)
     :closed => if @meter_time_left is some(left) and left <= 0s { @give_up(:no_flow, now, timing) }
     :opening(pending) => if pending.is_overdue(now) {
       retry = pending.retry()

@@ -49,6 +49,21 @@ test "a silent valve is told to open three times, and then to close" {
   expect zone.run(90, 90) == [] and zone.wants_water()
 }
 
+test "a zone whose openings keep being interrupted rests, unless its valve confirms them late" {
+  confirms = each(true, false)
+  var zone = opening_zone()
+  for turn in 1..=3 {
+    if turn > 1 { zone.open() }
+    expect zone.run(0, 0) == [(0, :open(turn))]
+    zone.close(0s)
+    if confirms { zone.hear_opened(turn, 0s, timing) }
+    zone.hear_closed(turn, 0s, timing)
+    expect zone.run(0, 0) == []
+  }
+
+  expect zone.rest == if confirms { none } else { Rest { fault: :silent_valve, until: 1m } }
+}
+
 test "a confirmation from an earlier turn is ignored" {
   var zone = opening_zone()
   zone.hear_closed(0, 0s, timing)
