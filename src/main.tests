@@ -494,3 +494,14 @@ test "a valve that doesn't confirm opening gets no more tries because the connec
     expect story_of("vines", process).last() == "resting, since its valve didn't confirm opening"
   })
 }
+
+test "a lost connection doesn't keep a stuck valve from being passed" {
+  on_the_farm(() => {
+    // The vines are first in line, but only the beans fit beside the hay.
+    Land.set_deaf("hay", true)
+    _ = start_command(arguments)
+    expect stays_open("", 25s)
+    fake_net.reset_connections()
+    expect opens("beans", 13s)
+  })
+}
