@@ -211,3 +211,24 @@ test "a zone rests after just three unconfirmed orders to open, however they're 
     world.interrupt(interruption)
   }
 }
+
+// Both are in seconds. A connection has to outlast a timeout to show that a valve is silent.
+type Uptime = Int where 11 <= it <= 40
+type Outage = Int where 0 <= it <= 60
+
+// The vines are first in line, but only the beans fit beside the hay.
+test "a dead valve is passed after 30 s of being asked, however the connection comes and goes" (
+  connections: List<(Outage, Uptime)>,
+) {
+  var world = World.new(), seconds_asked = 0
+  world.field.patches["hay"].is_deaf = true
+  for earlier_connections, (outage, uptime) in connections {
+    world.scheduler.hear(:disconnected, world.now)
+    world.run(outage, false)
+    world.scheduler.hear(:connected, world.now)
+    world.run(uptime, true)
+    seconds_asked += uptime
+    if seconds_asked <= 30 { expect world.field.openings == [] }
+    if uptime > 30 or earlier_connections >= 2 { expect world.field.openings.has("beans") }
+  }
+}
