@@ -27,7 +27,8 @@ The times are the defaults, and are kept to within a second.
 - A command is repeated after 10 s of silence. After three tries to open, the valve is closed. A
   command to close is repeated until it's confirmed, or for 30 s in a shutdown.
 - After three tries to close, a valve is stuck. Zones that can't fit beside the stuck valves leave the
-  line until those confirm.
+  line until those confirm. The tries add up across connections, but only count if they time out
+  while there is one, and each new connection gives a stuck valve one more.
 - A zone rests, out of the line, if its valve doesn't confirm opening, or closes by itself, or its
   meter stands still for 2 minutes or goes down while it's watering. The rest is 1 minute, and doubles
   with each fault in a row, up to 64 times that. The three tries and the 2 minutes add up across

@@ -286,7 +286,7 @@ pub fn Scheduler.hear(edit self, event: Event, now: Duration) {
     :alarm(name, alarm) => @hear_alarm(name, alarm, now)
     :connected => {
       @connected_at = now
-      for edit zone in @zones { zone.restart_closing() }
+      for edit zone in @zones { zone.resume_closing() }
     }
     :disconnected => {
       // A leak could now go unheard. The valves are closed as soon as they can be reached.
@@ -462,7 +462,7 @@ pub fn Scheduler.advance(edit self, now: Duration) -> List<Order> {
       or is_still_awaited((old @zones)[at], zone, now)
   }
 
-  for edit zone in @zones { zone.check_timeouts(now, @timing) }
+  for edit zone in @zones { zone.check_timeouts(now, @timing, @connected_at is not none) }
   prove every at, zone in @zones {
     reply_due(zone) is none or is_still_awaited((old @zones)[at], zone, now)
   }

@@ -87,6 +87,19 @@ test "a stuck valve keeps its flow, and the zones that fit beside it go on" {
   expect scheduler.step(30s) == "close stuck, open small"
 }
 
+test "a valve that seemed stuck gets one more try on a new connection before it's passed" {
+  var scheduler = starting([plan("stuck", 60, 1), plan("large", 41, 3), plan("small", 40, 2)])
+  for second in [0, 10, 20, 30] { _ = scheduler.step(1s * second) }
+  expect scheduler.zones[0].is_stuck()
+
+  _ = scheduler.step(35s, [:disconnected, :connected])
+  for name in ["large", "small"] {
+    expect scheduler.step(35s, [:closed(name, 0), :meter(name, 0)]) == ""
+  }
+
+  expect scheduler.step(44s) == "" and scheduler.step(45s) == "close stuck, open small"
+}
+
 test "a valve that's opened by hand is closed, along with the rest if it breaks the budget" {
   (flow, orders) = each((40, "close by-hand"), (41, "close a, close by-hand"))
   var scheduler = all_closed([plan("a", 60, 3), plan("b", 60, 2), plan("by-hand", flow, 1)])

@@ -108,9 +108,12 @@ fn Zone.start_closing(edit self, now: Duration) {
   @valve = :closing(Pending {})
 }
 
-// Forgets the attempts to close the valve, since they were made on a connection that's gone.
-pub fn Zone.restart_closing(edit self) {
-  if @valve is :closing(_) { @valve = :closing(Pending {}) }
+// Asks again on a new connection. The tries so far still count, but the old connection may have
+// been at fault, so the valve gets at least one more before it's taken for stuck.
+pub fn Zone.resume_closing(edit self) {
+  if @valve is :closing(pending) {
+    @valve = :closing(Pending { timeouts: min(pending.timeouts, max_attempts - 1) })
+  }
 }
 
 // Closes the valve and rests the zone, for twice as long at each fault in a row. Otherwise a meter
@@ -180,7 +183,7 @@ fn Pending.is_overdue(self, now: Duration) -> Bool { @deadline is some(due) and 
 
 fn Pending.retry(self) -> Pending { Pending { timeouts: min(@timeouts + 1, max_attempts) } }
 
-pub fn Zone.check_timeouts(edit self, now: Duration, timing: Timing) {
+pub fn Zone.check_timeouts(edit self, now: Duration, timing: Timing, is_connected: Bool) {
   if @rest is some(rest) and now >= rest.until { @rest = none }
   match @valve {
     :closed if @tries_used == max_attempts => @give_up(:silent_valve, now, timing)
@@ -196,7 +199,11 @@ pub fn Zone.check_timeouts(edit self, now: Duration, timing: Timing) {
       }
     }
     :open(dry_at) => if now >= dry_at { @give_up(:no_flow, now, timing) }
-    :closing(pending) => if pending.is_overdue(now) { @valve = :closing(pending.retry()) }
+    :closing(pending) => if pending.is_overdue(now) {
+      // A try that had no way to reach the valve says nothing about it.
+      retry = if is_connected { pending.retry() } else { Pending { timeouts: pending.timeouts } }
+      @valve = :closing(retry)
+    }
   }
 }
 

@@ -22,7 +22,7 @@ fn open_zone() -> Zone {
 fn Zone.run(edit self, from: Int, to: Int) -> List<(Int, Command)> {
   var sent = List<(Int, Command)>()
   for second in from..=to {
-    @check_timeouts(1s * second, timing)
+    @check_timeouts(1s * second, timing, is_connected: true)
     if @next_command(1s * second, timing) is some(command) { sent.push((second, command)) }
   }
 
@@ -139,7 +139,7 @@ test "rests double with each fault in a row, and start over once water flows" {
     until = zone.rest?.until else panic("a valve that closes itself is rested")
     minutes.push((until - now) / 1m)
     now = until
-    zone.check_timeouts(now, timing)
+    zone.check_timeouts(now, timing, is_connected: true)
     zone.open()
     zone.hear_opened(zone.turn, now, timing)
   }
