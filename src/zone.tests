@@ -49,19 +49,21 @@ test "a silent valve is told to open three times, and then to close" {
   expect zone.run(90, 90) == [] and zone.wants_water()
 }
 
-test "a zone whose openings keep being interrupted rests, unless its valve confirms them late" {
-  confirms = each(true, false)
+test "a zone whose openings keep being interrupted rests, unless its meter shows that they work" {
+  (confirms_late, liters_a_turn) = (each(true, false), each(0, 1))
   var zone = opening_zone()
   for turn in 1..=3 {
     if turn > 1 { zone.open() }
     expect zone.run(0, 0) == [(0, :open(turn))]
     zone.close(0s)
-    if confirms { zone.hear_opened(turn, 0s, timing) }
+    if confirms_late { zone.hear_opened(turn, 0s, timing) }
     zone.hear_closed(turn, 0s, timing)
+    zone.hear_meter(5000 + turn * liters_a_turn, 0s, timing)
     expect zone.run(0, 0) == []
   }
 
-  expect zone.rest == if confirms { none } else { Rest { fault: :silent_valve, until: 1m } }
+  expect zone.rest
+    == if liters_a_turn > 0 { none } else { Rest { fault: :silent_valve, until: 1m } }
 }
 
 test "a confirmation from an earlier turn is ignored" {
