@@ -191,6 +191,7 @@ type ShortStretch = Int where 1 <= it <= 40
 
 test "a zone rests after just three unconfirmed orders to open, however they're interrupted" (
   stretches: List<(ShortStretch, Interruption)>,
+  confirms_too_late: Bool,
 ) {
   var world = World.new(), unconfirmed = 0
   world.field.patches["vines"].is_jammed = true
@@ -209,6 +210,9 @@ test "a zone rests after just three unconfirmed orders to open, however they're 
     }
 
     world.interrupt(interruption)
+    if confirms_too_late and world.scheduler.zones[2].valve is :closing(_) {
+      world.hear("opened vines {world.scheduler.zones[2].turn}")
+    }
   }
 }
 
