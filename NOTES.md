@@ -31,9 +31,10 @@ The times are the defaults, and are kept to within a second.
   while there is one, and each new connection gives a stuck valve one more.
 - A zone rests, out of the line, if its valve doesn't confirm opening, or closes by itself, or its
   meter stands still for 2 minutes or goes down while it's watering. The rest is 1 minute, and doubles
-  with each fault in a row, up to 64 times that. The three tries and the 2 minutes add up across
-  interruptions, such as a leak or a lost connection, and a try that's cut short counts. A restart
-  forgets them, and the rest.
+  with each fault in a row, up to 64 times that. A restart forgets the rest.
+- The three tries to open and the 2 minutes add up across interruptions, such as a leak or a lost
+  connection, until the meter moves or the worker restarts. A try that's cut short counts, and one
+  that's confirmed in time clears the tries. The 2 minutes run from that until the order to close.
 - A zone only opens once its meter has reported since it closed, and each of its alarms has said
   `clear` on this connection. It keeps its place for 10 s while they do, and then leaves the line
   until they have. A zone under a leak alarm is out of the line too.

@@ -39,7 +39,7 @@ pub type Zone {
   rest_doublings: Doublings = 0,
   // What the last turn left of the meter's timeout, unless it has since moved or the zone rested.
   meter_time_left: Duration? = none,
-  // The tries to open that earlier turns used up, unless the valve has since opened or rested.
+  // The tries to open that earlier turns used up, since the zone last watered or rested.
   tries_used: Timeouts = 0,
 }
   // A zone that has had its volume is never left watering.
@@ -136,9 +136,8 @@ pub fn Zone.hear_opened(edit self, turn: Turn, now: Duration, timing: Timing) {
     @start_closing(now)
   } else if turn == @turn and @valve is :opening(_) {
     @valve = :open(now + (@meter_time_left else timing.meter_timeout))
+    @tries_used = 0
   }
-
-  if turn == @turn { @tries_used = 0 }  // It works, even if an interruption came first.
 }
 
 pub fn Zone.hear_closed(edit self, turn: Turn, now: Duration, timing: Timing) {
@@ -172,7 +171,11 @@ pub fn Zone.hear_meter(edit self, total: Liters, now: Duration, timing: Timing) 
   if total < readings.latest and @is_watering() { @give_up(:meter_went_back, now, timing) }
   @readings = readings
   @meter_state = if total < readings.latest { :went_back } else { :reported }
-  if has_moved { @meter_time_left = none }
+  if has_moved {
+    @meter_time_left = none
+    @tries_used = 0
+  }
+
   if has_moved and @valve is :open(_) {
     @valve = :open(now + timing.meter_timeout)
     @rest_doublings = 0
