@@ -154,6 +154,10 @@ spec fn has_same_valve(was: Zone, zone: Zone) -> Bool {
   zone.valve == was.valve and zone.turn == was.turn
 }
 
+spec fn has_same_standing(was: Zone, zone: Zone) -> Bool {
+  zone.rest == was.rest and zone.meter_state == was.meter_state
+}
+
 // Whether no valve has been taken for asked, without an order to go with that.
 spec fn starts_no_timeout(was: [Zone], now: [Zone]) -> Bool {
   now.size == was.size
@@ -225,6 +229,14 @@ pub fn Scheduler.hear(edit self, event: Event, now: Duration) {
 
   claim every at, was in old @zones {
     if was.is_watering() and not @zones[at].is_watering() { is_reason_to_stop(event, was, self) }
+  }
+
+  // The claims about priority leave out a zone that rests or waits for its meter. Only a report
+  // from its own valve or meter can cause that, so a leak or a lost connection doesn't.
+  claim every at, was in old @zones {
+    if not has_same_standing(was, @zones[at]) {
+      (event is :closed(name, _) | :meter(name, _)) and name == was.plan.name
+    }
   }
 
   // Flow is only freed by that valve's confirmation, for its latest turn.
@@ -438,6 +450,14 @@ pub fn Scheduler.advance(edit self, now: Duration) -> List<Order> {
     if was.is_watering() and not has_timed_out(was, now) { @zones[at].is_watering() }
   }
 
+  // A rest only begins here for the zone's own silent valve or meter, and it ends on time.
+  claim every at, was in old @zones {
+    has_timed_out(was, now)
+      or was.is_out_of_chances()
+      or @zones[at].rest
+        == if was.rest is some(rest) and now < rest.until { was.rest } else { none }
+  }
+
   // So the type's claims about the budget, leaks and stopping cover every order to open.
   claim every order in result {
     if order.command is :open(turn) {
@@ -526,6 +546,12 @@ pub fn Scheduler.still_wants(self, order: Order) -> Bool {
 pub fn Scheduler.is_finished(self, now: Duration) -> Bool {
   claim if result {
     every zone in @zones { zone.valve is :closed and (@is_stopping or zone.owed() == 0) }
+  }
+
+  claim result or any zone in @zones {
+    zone.valve is not :closed
+      or (zone.owed() > 0 and not @is_stopping)
+      or (zone.meter_state is :awaited(deadline) and now < deadline)
   }
 
   @zones.all(zone => {

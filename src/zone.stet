@@ -83,6 +83,11 @@ pub fn Zone.is_stuck(self) -> Bool {
   @valve is :closing(pending) and pending.timeouts == max_attempts
 }
 
+// Whether turns that were interrupted have used up the tries to open, or the meter's timeout.
+pub spec fn Zone.is_out_of_chances(self) -> Bool {
+  @tries_used == max_attempts or (@meter_time_left is some(left) and left <= 0s)
+}
+
 // Whether the zone would take a turn, as far as its own valve and meter go.
 pub fn Zone.wants_water(self) -> Bool {
   @valve is :closed and @owed() > 0 and @rest is none and @turn < max_turn
