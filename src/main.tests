@@ -269,6 +269,14 @@ test "an opening that waited for a slow save goes out as soon as that ends" {
   })
 }
 
+test "a save that hangs holds up a leak for no longer than its 10 s" {
+  on_the_farm(() => {
+    _ = start_slow_opening()
+    Land.set_leak("main", true)
+    expect opens("", 8100ms) and Land.look().openings == ["beans", "vines"]
+  })
+}
+
 type Interruption = leak | signal | lost_connection
 
 test "an opening is dropped if there's a reason to stop while it waits for its save" {
