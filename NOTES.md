@@ -6,7 +6,19 @@
 - **Should a more urgent crop take flow from a zone that's already watering?** SPEC.md only speaks
   of flow that frees up, so it doesn't.
 - **What if a meter is wrong?** SPEC.md makes it the only judge of what's owed, so water that it
-  misses is delivered again, and a reading that's far too high finishes the zone.
+  misses is delivered again, and a reading that's far too high finishes the zone. So does a false 0
+  as the round's first reading. The worker could instead refuse a jump that the zone's flow can't
+  explain.
+- **Can the gateway always answer a poll within a second?** The worker assumes so. If it can't, polls
+  pile up, and orders to close wait behind them for longer and longer. To pace the polls, the
+  protocol would need a line that ends each answer.
+- **Should an alarm that falls silent stop its zones?** It's taken to mean what it last said, so a
+  dead alarm protects nothing until the next connection. A timeout would stop watering whenever an
+  alarm is out of reach.
+- **May a leak wait for a slow disk?** It waits for a save that's under way, for up to 10 s, or
+  whatever `--valve-timeout` is. Saving in a task of its own would end that wait.
+- **Should a worker that refuses to start close the valves first?** It doesn't, so those that a killed
+  run left open stay open. With damaged progress, it could close the farm file's zones and then exit.
 
 ## Rules that must always hold
 1. The zones that are open together never draw more than the flow budget. A valve counts as open
@@ -28,7 +40,8 @@ The times are the defaults, and are kept to within a second.
   command to close is repeated until it's confirmed, or for 30 s in a shutdown.
 - After three tries to close, a valve is stuck. Zones that can't fit beside the stuck valves leave the
   line until those confirm. The tries add up across connections, but only count if they time out
-  while there is one, and each new connection gives a stuck valve one more.
+  while there is one, and each new connection gives a stuck valve one more. So if no connection lasts
+  10 s, no valve is ever stuck.
 - A zone rests, out of the line, if its valve doesn't confirm opening, or closes by itself, or its
   meter stands still for 2 minutes or goes down while it's watering. The rest is 1 minute, and doubles
   with each fault in a row, up to 64 times that. A restart forgets the rest.
@@ -38,7 +51,6 @@ The times are the defaults, and are kept to within a second.
 - A zone only opens once its meter has reported since it closed, and each of its alarms has said
   `clear` on this connection. It keeps its place for 10 s while they do, and then leaves the line
   until they have. A zone under a leak alarm is out of the line too.
-- An alarm that falls silent is taken to mean what it last said.
 - A valve that says it's open when it should be closed is closed. If it puts the farm over the budget,
   so is every other zone, and they resume by priority.
 - A zone gets a little more than its volume: what flows until the next poll and the valve's closing.
