@@ -15,9 +15,14 @@ pub shared port Land = Ground {
   jam,
   stick_meter_at,
   set_other_meters,
+  end_polls_after,
+  time_per_poll,
 }
 
-pub data Ground { field: Field = Field.new() }
+pub data Ground {
+  field: Field = Field.new(),
+  poll_time: Duration? = none,  // If it's set, a poll takes this long and ends with `polled`.
+}
 
 pub fn Ground.look(self) -> Field { @field }
 
@@ -42,10 +47,19 @@ pub fn Ground.stick_meter_at(edit self, zone: Text, total: Int) {
 
 pub fn Ground.set_other_meters(edit self, count: Int) { @field.other_meters = count }
 
+pub fn Ground.end_polls_after(edit self, time: Duration) { @poll_time = time }
+
+pub fn Ground.time_per_poll(self) -> Duration? { @poll_time }
+
 fn answer(client: net.Conn) {
   var lines = streams.LineReader.new(100)
   while client.next_line(edit lines) {
-    replies = Land.receive(lines.line().utf8_lossy())
+    line = lines.line().utf8_lossy()
+    poll_time = if line == "poll" { Land.time_per_poll() } else { none }
+    if poll_time is some(time) and tasks.sleep(time) is not :woke { return }
+
+    var replies = Land.receive(line)
+    if poll_time is not none { replies.push("polled") }
     client.add(replies.map(reply => "{reply}\n").join(""))
   }
 }

@@ -513,3 +513,24 @@ test "a lost connection doesn't keep a stuck valve from being passed" {
     expect opens("beans", 13s)
   })
 }
+
+// The vines and the hay then take 5 minutes each, and the beans 10.
+fn ask_for_600_liters() {
+  write_file("farm.json", field.farm_file.replace(`"volume": 60`, `"volume": 600`))
+}
+
+test "a gateway that takes 4 s over each poll still shuts a leaking zone within 10 s" {
+  leak_at = each(100s, 101s, 102s, 103s)
+  on_the_farm(() => {
+    ask_for_600_liters()
+    Land.end_polls_after(4s)
+    process = start_command(arguments)
+    wait(leak_at)
+    expect Land.look().open_zones() == "beans vines"
+
+    Land.set_leak("east", true)
+    expect becomes_true(10s, () => not Land.look().patches["vines"].is_open)
+    expect opens("hay beans", 10s) and Land.look().openings == ["beans", "vines", "hay"]
+    expect not process.stdout().contains("gateway lost")
+  })
+}
