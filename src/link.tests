@@ -125,3 +125,61 @@ test "the gateway is polled each second, and called a second after it has been s
     expect (Clock.monotonic() - started + 100ms).seconds() == 11
   })
 }
+
+// The gateway's end of a connection, which checks the pace of the polls as it reads them.
+type GatewaySide {
+  connection: net.Conn,
+  reader: streams.LineReader = streams.LineReader.new(100),
+  unanswered: Int = 0,
+  has_answered: Bool = false,
+  last_poll: MonotonicTime? = none,
+}
+
+// Reads for this long, or until the link hangs up, and returns the orders.
+fn GatewaySide.listen(edit self, time: Duration) -> List<Text> {
+  var orders = List<Text>()
+  tasks.limit_waits(time, () => {
+    while @connection.next_line(edit @reader) catch _ { false } {
+      line = @reader.line().utf8_lossy()
+      if line == "poll" { @count_poll() } else { orders.push(line) }
+    }
+  })
+
+  orders
+}
+
+fn GatewaySide.count_poll(edit self) {
+  expect @unanswered == 0 or not @has_answered
+
+  // The first poll is read a millisecond late, since that's how long `accept` takes.
+  if @last_poll is some(earlier) { expect Clock.monotonic() - earlier >= 999ms }
+  @last_poll = Clock.monotonic()
+  @unanswered += 1
+}
+
+fn GatewaySide.answer(edit self) {
+  say(@connection, "polled\n")
+  @unanswered -= 1
+  @has_answered = true
+}
+
+// In tenths of a second, and within the timeout.
+type AnswerTime = Int where 0 <= it <= 85
+
+test "polls never pile up once one has been answered, and orders don't wait for them" (
+  answer_times: List<AnswerTime>,
+) {
+  with_link(listener => {
+    var gateway = GatewaySide { connection: accept(listener) }
+    for tenths in answer_times {
+      send([Order { zone: "vines", command: :close(1) }])
+      expect gateway.listen(30ms) == ["close vines 1"]
+      expect gateway.listen(100ms * tenths) == []
+
+      // Nor do the polls stop.
+      if gateway.unanswered == 0 { _ = gateway.listen(1s) }
+      expect gateway.unanswered > 0
+      gateway.answer()
+    }
+  })
+}
