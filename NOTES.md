@@ -9,9 +9,6 @@
   misses is delivered again, and a reading that's far too high finishes the zone. So does a false 0
   as the round's first reading. The worker could instead refuse a jump that the zone's flow can't
   explain.
-- **Can the gateway always answer a poll within a second?** The worker assumes so. If it can't, polls
-  pile up, and orders to close wait behind them for longer and longer. To pace the polls, the
-  protocol would need a line that ends each answer.
 - **Should an alarm that falls silent stop its zones?** It's taken to mean what it last said, so a
   dead alarm protects nothing until the next connection. A timeout would stop watering whenever an
   alarm is out of reach.
@@ -30,12 +27,16 @@
 5. Shutting down tells every open valve to close, and opens none. It only reports success if they
    have all confirmed.
 6. A silent valve is asked again, and the zones that fit beside it still get their water.
+7. Once a gateway that sends `polled` has answered a connection's first polls, an order to close
+   waits behind one poll at most.
 
 ## Other rules
 The times are the defaults, and are kept to within a second.
 - Every run starts by closing every valve, and counts each as open until it confirms. A lost
   connection, or one that's silent for 10 s, is replaced, and the zones that were watering are closed
   and go back in line.
+- The next poll comes at least 0.1 s after the last answer's `polled`, so that the orders which that
+  answer calls for can go first. A `polled` that comes while no poll is waiting counts for nothing.
 - A command is repeated after 10 s of silence. After three tries to open, the valve is closed. A
   command to close is repeated until it's confirmed, or for 30 s in a shutdown.
 - After three tries to close, a valve is stuck. Zones that can't fit beside the stuck valves leave the

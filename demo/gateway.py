@@ -33,6 +33,7 @@ class Gateway:
                 [self.valve_report(zone) for zone in self.flows]
                 + [f"meter {zone} {int(self.total(zone))}" for zone in self.flows]
                 + [f"{state} {name}" for name, state in self.alarms.items()]
+                + ["polled"]
             )
 
         verb, zone, turn = line.split()

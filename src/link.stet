@@ -15,6 +15,9 @@ const poll_interval = 1s
 const reconnect_delay = 1s
 pub const outbox_size = 4096
 
+// The pause after a slow answer, which lets the orders that it calls for go before the next poll.
+const head_start = 100ms
+
 // A full inbox would hold back a leak, while the worker took what it had heard for the latest. The
 // worker empties it at each look, so it only grows for the length of a save.
 pub const inbox_size = system.no_limit
@@ -22,9 +25,17 @@ pub const inbox_size = system.no_limit
 pub shared port Inbox = Queue<Event> { handle }
 pub shared port Outbox = Queue<Text> { handle }
 
+// Each `polled` line of the current connection, from the task that reads to the one that polls.
+shared port Answers = Queue<Answer> { handle }
+data Answer {}
+
 fn inbox(take request: queue.Request<Event>) -> queue.Response<Event> { Inbox.handle(request) }
 
 fn outbox(take request: queue.Request<Text>) -> queue.Response<Text> { Outbox.handle(request) }
+
+fn answers(take request: queue.Request<Answer>) -> queue.Response<Answer> {
+  Answers.handle(request)
+}
 
 // Passes an event to the worker.
 pub fn post(take event: Event) { _ = queue.put(inbox, event) }
@@ -44,7 +55,8 @@ pub fn send(orders: [Order]) {
   _ = queue.try_put(outbox, orders.map(order => protocol.encode(order)).join(""))
 }
 
-// Keeps a connection up until the task is canceled. One that's silent for `timeout` is replaced.
+// Keeps a connection up until the task is canceled. One that's silent for `timeout`, or stops
+// answering polls for that long, is replaced.
 pub fn maintain(gateway: settings.Peer, timeout: Duration) {
   var last_failure = ""
   loop {
@@ -52,7 +64,7 @@ pub fn maintain(gateway: settings.Peer, timeout: Duration) {
       connection = net.connect_within(gateway.host, gateway.port, timeout)
       journal.note("gateway connected")
       last_failure = ""
-      talk(connection, timeout)
+      with Answers = Queue<Answer>.new(system.no_limit) { talk(connection, timeout) }
     } catch e {
       if tasks.is_canceled() { return }
       if "{e}" != last_failure { journal.note("gateway lost: {e}") }
@@ -71,7 +83,7 @@ fn talk(connection: net.Conn, timeout: Duration) {
   _ = tasks.all(
     () => read_reports(connection, timeout),
     () => write_lines(connection, timeout),
-    () => poll_forever(),
+    () => poll_forever(timeout),
   ) catch e {
     post(:disconnected)
     fail e
@@ -83,6 +95,8 @@ fn read_reports(connection: net.Conn, timeout: Duration) {
   while tasks.limit_waits(timeout, () => connection.next_line(edit lines)) {
     if protocol.decode(lines.line()) is some(event) {
       post(event)
+    } else if protocol.ends_answer(lines.line()) {
+      _ = queue.put(answers, Answer {})
     } else {
       journal.note("ignored a line from the gateway: {lines.line().utf8_lossy()}")
     }
@@ -95,6 +109,28 @@ fn write_lines(connection: net.Conn, timeout: Duration) {
   while queue.pop(outbox) is :ok(lines) { tasks.limit_waits(timeout, () => connection.add(lines)) }
 }
 
-fn poll_forever() {
-  while queue.put(outbox, protocol.poll) and tasks.sleep(poll_interval) is :woke {}
+// Orders wait behind polls at the gateway. So if it says when it has answered, it's only polled
+// again once it has caught up.
+fn poll_forever(timeout: Duration) {
+  var unanswered = 0, is_paced = false
+  while queue.put(outbox, protocol.poll) {
+    next_poll = Clock.monotonic() + poll_interval
+    unanswered += 1
+    is_paced = is_paced or tasks.limit_waits(poll_interval, () => queue.wait_for_item(answers))
+    if not is_paced { continue }
+
+    while unanswered > 0 {
+      await_answer(timeout)
+      unanswered -= 1
+    }
+
+    if tasks.sleep(max(next_poll - Clock.monotonic(), head_start)) is not :woke { return }
+    _ = queue.drain(answers)  // One that came unasked doesn't answer the next poll.
+  }
+}
+
+fn await_answer(timeout: Duration) {
+  if tasks.limit_waits(timeout, () => queue.pop(answers)) is not :ok(_) {
+    fail error.other("it left a poll unanswered")
+  }
 }

@@ -183,3 +183,53 @@ test "polls never pile up once one has been answered, and orders don't wait for 
     }
   })
 }
+
+test "a connection whose polls go unanswered for 10 s is replaced, and the next starts afresh" {
+  first_answer = each(500ms, 3500ms)  // In the second case, three polls are already waiting.
+  with_link(listener => {
+    var first = GatewaySide { connection: accept(listener) }
+    _ = first.listen(first_answer)
+    first.answer()
+    for _ in 0..9 {
+      _ = first.listen(1100ms)
+      say(first.connection, "clear main\n")  // Other lines don't make up for it.
+    }
+
+    expect not arrived().has(:disconnected)
+    wait(700ms)
+    expect arrived().has(:disconnected)
+
+    var second = GatewaySide { connection: accept(listener) }
+    for _ in 0..20 {
+      _ = second.listen(990ms)
+      say(second.connection, "clear main\n")
+    }
+
+    expect second.unanswered == 20 and not arrived().has(:disconnected)
+  })
+}
+
+test "a `polled` that answers no poll doesn't count for a later one" {
+  with_link(listener => {
+    var gateway = GatewaySide { connection: accept(listener) }
+    _ = gateway.listen(100ms)
+    gateway.answer()
+    say(gateway.connection, "polled\npolled\n")
+    _ = gateway.listen(5s)
+    expect gateway.unanswered == 1
+  })
+}
+
+test "an order that a slow answer calls for goes before the next poll" {
+  with_link(listener => {
+    var gateway = GatewaySide { connection: accept(listener) }
+    for time in [100ms, 4s] {
+      _ = gateway.listen(time)
+      gateway.answer()
+    }
+
+    wait(50ms)
+    send([Order { zone: "vines", command: :close(1) }])
+    expect read_lines(gateway.connection, 2) == ["close vines 1", "poll"]
+  })
+}

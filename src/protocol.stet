@@ -12,6 +12,9 @@ pub fn encode(order: Order) -> Text {
   }
 }
 
+// Whether this is the line with which a gateway may end its answer to a poll.
+pub fn ends_answer(line: [u8]) -> Bool { line.trim() == "polled" }
+
 // Returns none if the line isn't a report.
 pub fn decode(line: [u8]) -> Event? {
   match (try line.utf8()).words().list() {
