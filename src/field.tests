@@ -29,6 +29,7 @@ pub const farm_file = """
 pub data Field {
   patches: Map<Text, Patch>,
   leaks: Set<Text> = Set(),
+  dead_alarms: Set<Text> = Set(),
   openings: List<Text> = [],
   other_meters: Int = 0,  // These aren't in the farm file, and only make each poll's answer longer.
 }
@@ -84,6 +85,7 @@ fn Field.report_all(self) -> List<Text> {
 
   for number in 0..@other_meters { reports.push("meter other{number} 0") }
   for alarm in ["main", "east"] {
+    if @dead_alarms.has(alarm) { continue }
     reports.push(if @leaks.has(alarm) { "leak {alarm}" } else { "clear {alarm}" })
   }
 

@@ -11,6 +11,7 @@ pub shared port Land = Ground {
   receive,
   run_for_a_second,
   set_leak,
+  set_dead,
   set_deaf,
   jam,
   stick_meter_at,
@@ -32,6 +33,10 @@ pub fn Ground.run_for_a_second(edit self) { @field.run_for_a_second() }
 
 pub fn Ground.set_leak(edit self, alarm: Text, is_leaking: Bool) {
   if is_leaking { @field.leaks.add(alarm) } else { @field.leaks.swap_remove(alarm) }
+}
+
+pub fn Ground.set_dead(edit self, alarm: Text, is_dead: Bool) {
+  if is_dead { @field.dead_alarms.add(alarm) } else { @field.dead_alarms.swap_remove(alarm) }
 }
 
 pub fn Ground.set_deaf(edit self, zone: Text, is_deaf: Bool) {

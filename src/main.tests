@@ -534,3 +534,41 @@ test "a gateway that takes 4 s over each poll still shuts a leaking zone within 
     expect not process.stdout().contains("gateway lost")
   })
 }
+
+test "an alarm that's silent for a minute stops its zones, until it says that it's clear" {
+  on_the_farm(() => {
+    ask_for_600_liters()
+    process = start_command(arguments)
+    wait(20500ms)
+    Land.set_dead("east", true)
+    expect stays_open("beans vines", 59s) and opens("hay beans", 2s)
+    expect stays_open("hay beans", 19s)
+    expect process.stdout().count("alarm east is silent") == 1
+
+    Land.set_dead("east", false)
+    expect stays_open("hay beans", 275s) and opens("beans vines", 10s)
+    expect process.wait_for_exit(5m) == 0 and 600 <= Land.look().delivered("vines") <= 604
+    expect story_of("vines", process)
+      .join(", ")
+      .ends_with(
+        "watering, closing for a silent alarm, stopped until the silent alarm says it's clear, "
+          + "waiting for its turn, opening, watering, closing, done"
+      )
+  })
+}
+
+test "an alarm's last word is no fresher for having waited behind a slow save" {
+  on_the_farm(() => {
+    ask_for_600_liters()
+    _ = start_command("{arguments} --valve-timeout 90s")
+    expect opens("beans vines")
+    set_disk_fault(:stalled("state"))
+    Land.set_leak("east", true)
+    wait(5s)  // The order to open the hay is now waiting for its save.
+
+    Land.set_dead("main", true)
+    wait(61s)
+    set_disk_fault(:ok)
+    expect opens("", 100ms) and Land.look().openings == ["beans", "vines"]
+  })
+}
