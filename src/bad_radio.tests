@@ -17,6 +17,7 @@ type Step =
   | replay(u8)     // So does any reply.
   | poll
   | toggle_leak(AlarmName)
+  | toggle_dead(AlarmName)
   | reconnect
   | restart
 
@@ -29,10 +30,11 @@ type World {
   replies: List<Text> = [],
   heard_totals: Map<Text, (Int, Int)> = Map(),  // each meter's first and last
   heard_leaks: Set<Text> = Set(),
+  cleared_at: Map<Text, Duration> = Map(),
 }
 
-fn start(saved: Progress, now: Duration) -> Scheduler {
-  plan = farm.parse(field.farm_file) catch e { panic("{e}") }
+fn start(saved: Progress, now: Duration, farm_file: Str = field.farm_file) -> Scheduler {
+  plan = farm.parse(farm_file) catch e { panic("{e}") }
   var started = Scheduler.new(plan.budget, Timing {}, saved.restore(plan))
   started.hear(:connected, now)
   started
@@ -48,7 +50,10 @@ fn World.hear(edit self, report: Str) {
   match event {
     :meter(name, total) => @heard_totals.get_or_insert(name, (total, total)).1 = total
     :alarm(name, :leak) => @heard_leaks.add(name)
-    :alarm(name, :clear) => @heard_leaks.swap_remove(name)
+    :alarm(name, :clear) => {
+      @heard_leaks.swap_remove(name)
+      @cleared_at[name] = @now
+    }
     else => {}
   }
 
@@ -77,13 +82,26 @@ fn World.run(edit self, seconds: Int, is_working: Bool) {
       }
     }
 
+    for each_zone in @scheduler.zones {
+      if each_zone.is_watering() { expect each_zone.plan.alarms.all(name => @is_watching(name)) }
+    }
+
     @field.run_for_a_second()
     @now += 1s
   }
 }
 
+// Whether the alarm has said within the last minute that it's clear.
+fn World.is_watching(self, alarm: Str) -> Bool {
+  @cleared_at.get(alarm) is some(at) and @now - at < 1m
+}
+
 fn pick(lines: [Text], from_end: u8) -> Text? {
   if lines.is_empty() { none } else { lines[lines.size - 1 - from_end % lines.size] }
+}
+
+fn World.toggle_dead(edit self, alarm: AlarmName) {
+  if not @field.dead_alarms.add(alarm.name) { @field.dead_alarms.swap_remove(alarm.name) }
 }
 
 fn World.take_step(edit self, step: Step) {
@@ -98,6 +116,7 @@ fn World.take_step(edit self, step: Step) {
     :toggle_leak(alarm) => if not @field.leaks.add(alarm.name) {
       @field.leaks.swap_remove(alarm.name)
     }
+    :toggle_dead(alarm) => @toggle_dead(alarm)
     :reconnect => {
       @scheduler.hear(:disconnected, @now)
       @scheduler.hear(:connected, @now)
@@ -123,6 +142,7 @@ test "the rules hold over a bad radio, and every zone is watered once it mends" 
   for step in steps { world.take_step(step) }
 
   world.field.leaks.clear()
+  world.field.dead_alarms.clear()
   deadline = world.now + 2h
   while not world.scheduler.is_finished(world.now) {
     expect world.now < deadline
@@ -234,5 +254,28 @@ test "a dead valve is passed after 30 s of being asked, however the connection c
     seconds_asked += uptime
     if seconds_asked <= 30 { expect world.field.openings == [] }
     if uptime > 30 or earlier_connections >= 2 { expect world.field.openings.has("beans") }
+  }
+}
+
+test "zones water just while their alarms are watching, however those die and come back" (
+  stretches: List<(AlarmName, Stretch)>,
+) {
+  // The vines and beans never finish, and nothing else wants their flow.
+  farm_file = field.farm_file
+    .replace(`"hay", "volume": 60`, `"hay", "volume": 0`)
+    .replace(`"volume": 60`, `"volume": 60000000`)
+
+  var world = World.new()
+  world.scheduler = start(world.saved, 0s, farm_file)
+  world.run(1, true)
+  for (alarm, seconds) in stretches {
+    world.toggle_dead(alarm)
+    for _ in 0..seconds {
+      world.poll()
+      (is_main_watching, is_east_watching) = (world.is_watching("main"), world.is_watching("east"))
+      world.run(1, true)
+      expect world.field.patches["beans"].is_open == is_main_watching
+      expect world.field.patches["vines"].is_open == (is_main_watching and is_east_watching)
+    }
   }
 }
