@@ -9,9 +9,6 @@
   misses is delivered again, and a reading that's far too high finishes the zone. So does a false 0
   as the round's first reading. The worker could instead refuse a jump that the zone's flow can't
   explain.
-- **Should an alarm that falls silent stop its zones?** It's taken to mean what it last said, so a
-  dead alarm protects nothing until the next connection. A timeout would stop watering whenever an
-  alarm is out of reach.
 - **May a leak wait for a slow disk?** It waits for a save that's under way, for up to 10 s, or
   whatever `--valve-timeout` is. Saving in a task of its own would end that wait.
 - **Should a worker that refuses to start close the valves first?** It doesn't, so those that a killed
@@ -29,6 +26,7 @@
 6. A silent valve is asked again, and the zones that fit beside it still get their water.
 7. Once a gateway that sends `polled` has answered a connection's first polls, an order to close
    waits behind one poll at most.
+8. No zone is kept watering, or opened, under an alarm that has been silent for the alarm timeout.
 
 ## Other rules
 The times are the defaults, and are kept to within a second.
@@ -51,7 +49,10 @@ The times are the defaults, and are kept to within a second.
   that's confirmed in time clears the tries. The 2 minutes run from that until the order to close.
 - A zone only opens once its meter has reported since it closed, and each of its alarms has said
   `clear` on this connection. It keeps its place for 10 s while they do, and then leaves the line
-  until they have. A zone under a leak alarm is out of the line too.
+  until they have. A zone under a leak or a silent alarm is out of the line too, with no rest.
+- An alarm is silent 60 s after its last report arrived, or after the run began if it has sent none.
+  One that last said `leak` on this connection remains a leak. A new connection gives each alarm 10 s
+  to report before it counts as silent, or the alarm timeout if that's shorter.
 - A valve that says it's open when it should be closed is closed. If it puts the farm over the budget,
   so is every other zone, and they resume by priority.
 - A zone gets a little more than its volume: what flows until the next poll and the valve's closing.

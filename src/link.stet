@@ -22,14 +22,17 @@ const head_start = 100ms
 // worker empties it at each look, so it only grows for the length of a save.
 pub const inbox_size = system.no_limit
 
-pub shared port Inbox = Queue<Event> { handle }
+// An event can wait for as long as a save takes, so it carries the time at which it came.
+pub data Arrival { event: Event, at: MonotonicTime }
+
+pub shared port Inbox = Queue<Arrival> { handle }
 pub shared port Outbox = Queue<Text> { handle }
 
 // Each `polled` line of the current connection, from the task that reads to the one that polls.
 shared port Answers = Queue<Answer> { handle }
 data Answer {}
 
-fn inbox(take request: queue.Request<Event>) -> queue.Response<Event> { Inbox.handle(request) }
+fn inbox(take request: queue.Request<Arrival>) -> queue.Response<Arrival> { Inbox.handle(request) }
 
 fn outbox(take request: queue.Request<Text>) -> queue.Response<Text> { Outbox.handle(request) }
 
@@ -38,16 +41,18 @@ fn answers(take request: queue.Request<Answer>) -> queue.Response<Answer> {
 }
 
 // Passes an event to the worker.
-pub fn post(take event: Event) { _ = queue.put(inbox, event) }
+pub fn post(take event: Event) {
+  _ = queue.put(inbox, Arrival { event, at: Clock.monotonic() })
+}
 
 // Returns the events that have arrived, after waiting up to this long for the first.
-pub fn receive(wait: Duration) -> List<Event> {
+pub fn receive(wait: Duration) -> List<Arrival> {
   next = tasks.limit_waits(wait, () => queue.pop_many(inbox, inbox_size))
-  if take next is :ok(events) { events } else { [] }
+  if take next is :ok(arrivals) { arrivals } else { [] }
 }
 
 // Returns the events that have arrived, without waiting.
-pub fn arrived() -> List<Event> { queue.drain(inbox) }
+pub fn arrived() -> List<Arrival> { queue.drain(inbox) }
 
 // Never waits. Orders may be lost here as on the wire, and the scheduler repeats them.
 pub fn send(orders: [Order]) {

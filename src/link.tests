@@ -4,7 +4,7 @@ import server/scenarios { wait }
 import ./journal { Journal }
 
 with scenarios,
-  Inbox = Queue<Event>.new(inbox_size),
+  Inbox = Queue<Arrival>.new(inbox_size),
   Outbox = Queue<Text>.new(outbox_size),
   Journal = Queue<Text>.new(journal.queue_size)
 
@@ -34,15 +34,17 @@ fn say(connection: net.Conn, text: Str) {
   connection.add(text) catch e { panic("{e}") }
 }
 
+fn events_of(arrivals: [Arrival]) -> List<Event> { arrivals.map(arrival => arrival.event) }
+
 test "an order that missed its connection isn't sent on the next" {
   with_link(listener => {
     _ = accept(listener)  // Dropping it hangs up.
     wait(500ms)
-    expect receive(1s) == [:connected, :disconnected]
+    expect events_of(receive(1s)) == [:connected, :disconnected]
     send([Order { zone: "vines", command: :open(1) }])
 
     second = accept(listener)
-    expect receive(1s) == [:connected]
+    expect events_of(receive(1s)) == [:connected]
     send([Order { zone: "vines", command: :close(1) }])
     expect read_lines(second, 3) == ["poll", "close vines 1", "poll"]
   })
@@ -58,7 +60,7 @@ test "a report that's cut off by a lost connection isn't heard" {
     }
 
     wait(500ms)
-    expect receive(1s) == [:connected, :meter("hay", 5000), :disconnected]
+    expect events_of(receive(1s)) == [:connected, :meter("hay", 5000), :disconnected]
   })
 }
 
@@ -67,7 +69,7 @@ test "a line that isn't a report doesn't hide the leak behind it" {
     connection = accept(listener)
     say(connection, "battery low\n\nleak main\n")
     wait(500ms)
-    expect receive(1s) == [:connected, :alarm("main", :leak)]
+    expect events_of(receive(1s)) == [:connected, :alarm("main", :leak)]
   })
 }
 
@@ -97,7 +99,7 @@ fn expect_one_look_to_catch_up(backlog: Int, news: News, waits: Bool) {
     }
 
     wait(500ms)
-    events = if waits { receive(1s) } else { arrived() }
+    events = events_of(if waits { receive(1s) } else { arrived() })
     expect events.size == backlog + 2
     expect events.first() == :connected and events.last() == latest
   })
@@ -195,9 +197,9 @@ test "a connection whose polls go unanswered for 10 s is replaced, and the next 
       say(first.connection, "clear main\n")  // Other lines don't make up for it.
     }
 
-    expect not arrived().has(:disconnected)
+    expect not events_of(arrived()).has(:disconnected)
     wait(700ms)
-    expect arrived().has(:disconnected)
+    expect events_of(arrived()).has(:disconnected)
 
     var second = GatewaySide { connection: accept(listener) }
     for _ in 0..20 {
@@ -205,7 +207,7 @@ test "a connection whose polls go unanswered for 10 s is replaced, and the next 
       say(second.connection, "clear main\n")
     }
 
-    expect second.unanswered == 20 and not arrived().has(:disconnected)
+    expect second.unanswered == 20 and not events_of(arrived()).has(:disconnected)
   })
 }
 

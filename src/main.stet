@@ -8,9 +8,9 @@ import sockets
 import tasks
 import ./farm
 import ./journal { Journal }
-import ./link { Inbox, Outbox }
+import ./link { Arrival, Inbox, Outbox }
 import ./progress { Progress }
-import ./scheduler { Event, Scheduler }
+import ./scheduler { Scheduler }
 import ./worker { Outcome }
 import ./zone { Timing }
 
@@ -27,6 +27,7 @@ data Options {
   state: cli.File,               // the folder in which progress is kept
   valve_timeout: Timeout = 10s,  // how long a device may take to answer
   meter_timeout: Timeout = 2m,   // how long an open zone's meter may stand still
+  alarm_timeout: Timeout = 60s,  // how long an alarm may be silent before its zones stop
   rest: Timeout = 1m,            // how long a zone rests after its first fault
 }
 
@@ -42,7 +43,7 @@ Options is cli.Cli {
 // the link and the worker.
 fn water(scheduler: Scheduler, saved: Progress, file: Path, gateway: settings.Peer) -> Outcome {
   timeout = scheduler.timing.valve_timeout
-  with Inbox = Queue<Event>.new(link.inbox_size),
+  with Inbox = Queue<Arrival>.new(link.inbox_size),
       Outbox = Queue<Text>.new(link.outbox_size),
       Journal = Queue<Text>.new(journal.queue_size) {
     sockets.receive_signals([:int, :term, :hup, :quit], signals => {
@@ -112,6 +113,7 @@ fn main() -> u8 {
   timing = Timing {
     valve_timeout: options.valve_timeout,
     meter_timeout: options.meter_timeout,
+    alarm_timeout: options.alarm_timeout,
     rest: options.rest,
   }
 

@@ -48,6 +48,7 @@ test "a mistake in the arguments or the farm file is reported before anything op
   on_the_farm(() => {
     expect run_command("farm.json").exit_code == 2
     expect run_command("{arguments} --valve-timeout 1s").stderr.contains("at least 2s")
+    expect run_command("{arguments} --alarm-timeout 1s").stderr.contains("at least 2s")
     expect run_command("no-{arguments}").stderr
       == "irrigate: \"no-farm.json\": no such file or folder\n"
 
@@ -570,5 +571,17 @@ test "an alarm's last word is no fresher for having waited behind a slow save" {
     wait(61s)
     set_disk_fault(:ok)
     expect opens("", 100ms) and Land.look().openings == ["beans", "vines"]
+  })
+}
+
+test "the alarm timeout can be set, and also covers an alarm that has never spoken" {
+  on_the_farm(() => {
+    Land.set_dead("east", true)
+    process = start_command("{arguments} --alarm-timeout 2s")
+    expect opens("hay beans", 3100ms) and stays_open("hay beans", 10s)
+    expect process.stdout().count("is silent") == 1 and process.stdout().contains("alarm east is")
+
+    Land.set_dead("main", true)
+    expect opens("", 3100ms) and process.stdout().contains("alarm main is silent")
   })
 }

@@ -26,6 +26,7 @@ pub type Scheduler {
   positions: Map<Text, Size>,
   // What each alarm last said on this connection. One that hasn't spoken can't be taken as clear.
   alarms: Map<Text, Alarm> = Map(),
+  spoke_at: Map<Text, Duration> = Map(),  // when each alarm last spoke, on any connection
 }
   // The valves that count as open are within the budget, or else all of them are being closed.
   // That's only needed for valves that this run didn't open, as when it starts.
@@ -34,6 +35,7 @@ pub type Scheduler {
   claim every zone in @zones {
     if zone.is_watering() { are_clear(zone.plan.alarms, @alarms) }
   }
+  claim every name, _ in @alarms { @spoke_at.has(name) }
   claim if @is_stopping or @connected_at is none { none_watering(@zones) }
   // Nor does one water without a reading to count from, or while its meter reads less than it did.
   claim every zone in @zones {
@@ -55,27 +57,35 @@ spec fn are_clear(names: [Name], alarms: Map<Text, Alarm>) -> Bool {
   every name in names { alarms.get(name) == :clear }
 }
 
+// Whether each of the zone's alarms has spoken within the alarm timeout.
+spec fn is_watched(zone: Zone, scheduler: Scheduler, now: Duration) -> Bool {
+  every name in zone.plan.alarms {
+    scheduler.spoke_at.get(name) is some(time) and now < time + scheduler.timing.alarm_timeout
+  }
+}
+
 spec fn stuck_flow(zones: [Zone]) -> Int {
   zones.sum(zone => if zone.is_stuck() { Int(zone.plan.flow) } else { 0 })
 }
 
 // Whether nothing but a lack of free flow keeps this zone closed.
-spec fn could_water(zone: Zone, scheduler: Scheduler) -> Bool {
+spec fn could_water(zone: Zone, scheduler: Scheduler, now: Duration) -> Bool {
   zone.valve is :closed
     and zone.owed() > 0
     and zone.rest is none
     and zone.turn < max_turn
     and zone.meter_state is :reported
     and are_clear(zone.plan.alarms, scheduler.alarms)
+    and is_watched(zone, scheduler, now)
     and zone.plan.flow + stuck_flow(scheduler.zones) <= scheduler.budget
 }
 
 // Whether no zone was opened while a more urgent one was left thirsty for no reason.
-spec fn nobody_is_passed_over(was: [Zone], now: Scheduler) -> Bool {
-  now.zones.size == was.size and every at, zone in now.zones {
+spec fn nobody_is_passed_over(was: [Zone], scheduler: Scheduler, now: Duration) -> Bool {
+  scheduler.zones.size == was.size and every at, zone in scheduler.zones {
     if zone.is_watering() and not was[at].is_watering() {
-      every other in now.zones {
-        if could_water(other, now) { other.plan.priority <= zone.plan.priority }
+      every other in scheduler.zones {
+        if could_water(other, scheduler, now) { other.plan.priority <= zone.plan.priority }
       }
     }
   }
@@ -97,6 +107,7 @@ spec fn has_a_place(zone: Zone, scheduler: Scheduler, now: Duration) -> Bool {
     and zone.plan.flow + stuck_flow(scheduler.zones) <= scheduler.budget
     and (has_reported(zone, scheduler) or has_time_to_report)
     and every name in zone.plan.alarms { scheduler.alarms.get(name) != :leak }
+    and not scheduler.has_silent_alarm(zone, now)
 }
 
 // Whether no zone in the line has a higher priority than this one, or the same and is listed first.
@@ -216,8 +227,9 @@ pub fn Scheduler.new(budget: Flow, timing: Timing, take zones: List<Zone>) -> Sc
   Scheduler { budget, timing, zones, positions }
 }
 
-// The gateway may serve zones that aren't in the farm file, and their reports are ignored.
-pub fn Scheduler.hear(edit self, event: Event, now: Duration) {
+// The gateway may serve zones that aren't in the farm file, and their reports are ignored. `age` is
+// how long ago the event arrived.
+pub fn Scheduler.hear(edit self, event: Event, now: Duration, age: Duration = 0s) {
   claim @zones.size == (old @zones).size and @budget == old @budget and @timing == old @timing
   claim every at, was in old @zones { @zones[at].plan == was.plan }
 
@@ -279,6 +291,12 @@ pub fn Scheduler.hear(edit self, event: Event, now: Duration) {
     }
   }
 
+  // An alarm's silence is timed from when its own last report arrived.
+  claim every name: Text {
+    has_spoken = event is :alarm(speaker, _) and speaker == name
+    @spoke_at.get(name) == if has_spoken { now - age } else { (old @spoke_at).get(name) }
+  }
+
   claim if event is :disconnected { @connected_at is none and @alarms.is_empty() }
   claim if event is :connected { @connected_at == now }
   claim @is_stopping == (old @is_stopping or event is :shutdown)
@@ -295,7 +313,7 @@ pub fn Scheduler.hear(edit self, event: Event, now: Duration) {
     :meter(name, total) => if @positions.get(name) is some(at) {
       @zones[at].hear_meter(total, now, @timing)
     }
-    :alarm(name, alarm) => @hear_alarm(name, alarm, now)
+    :alarm(name, alarm) => @hear_alarm(name, alarm, now, age)
     :connected => {
       @connected_at = now
       for edit zone in @zones { zone.resume_closing() }
@@ -313,7 +331,8 @@ pub fn Scheduler.hear(edit self, event: Event, now: Duration) {
   }
 }
 
-fn Scheduler.hear_alarm(edit self, name: Name, alarm: Alarm, now: Duration) {
+fn Scheduler.hear_alarm(edit self, name: Name, alarm: Alarm, now: Duration, age: Duration) {
+  @spoke_at[name] = now - age
   if @alarms.get(name) == alarm { return }  // Every poll repeats it.
   if alarm is :leak { close_under_alarm(edit @zones, name, now) }
   @alarms[name] = alarm
@@ -343,6 +362,27 @@ pub fn Scheduler.has_leak(self, zone: Zone) -> Bool {
   zone.plan.alarms.any(name => @alarms.get(name) == :leak)
 }
 
+// Whether the alarm has said nothing for the alarm timeout. One that last said `leak` remains a
+// leak.
+pub fn Scheduler.is_silent(self, alarm: Name, now: Duration) -> Bool {
+  connected_at = @connected_at else return false
+  if now < (@spoke_at.get(alarm) else 0s) + @timing.alarm_timeout { return false }
+  if @alarms.get(alarm) is some(last_word) { return last_word is :clear }
+
+  // After an outage every alarm is overdue, and the order of their reports mustn't choose a zone.
+  now >= connected_at + min(@timing.valve_timeout, @timing.alarm_timeout)
+}
+
+pub fn Scheduler.has_silent_alarm(self, zone: Zone, now: Duration) -> Bool {
+  zone.plan.alarms.any(name => @is_silent(name, now))
+}
+
+fn Scheduler.close_under_silent_alarms(edit self, now: Duration) {
+  for at in 0..@zones.size {
+    if @zones[at].is_watering() and @has_silent_alarm(@zones[at], now) { @zones[at].close(now) }
+  }
+}
+
 // Whether the zone's devices have said all that's needed to open it.
 pub fn Scheduler.is_ready(self, zone: Zone) -> Bool {
   zone.meter_state is :reported and zone.plan.alarms.all(name => @alarms.get(name) == :clear)
@@ -365,6 +405,7 @@ fn Scheduler.reachable_flow(self) -> Int {
 fn Scheduler.is_in_line(self, zone: Zone, reachable_flow: Int, now: Duration) -> Bool {
   zone.wants_water()
     and not @has_leak(zone)
+    and not @has_silent_alarm(zone, now)
     and zone.plan.flow <= reachable_flow
     and (@is_ready(zone) or @is_expected(zone, now))
 }
@@ -386,9 +427,8 @@ fn Scheduler.first_in_line(self, now: Duration) -> Size? {
   reachable_flow = @reachable_flow()
   var first: Size? = none
   for at, zone in @zones {
-    if not @is_in_line(zone, reachable_flow, now) { continue }
     if first is some(best) and @zones[best].plan.priority >= zone.plan.priority { continue }
-    first = at
+    if @is_in_line(zone, reachable_flow, now) { first = at }
   }
 
   first
@@ -399,7 +439,8 @@ fn Scheduler.first_in_line(self, now: Duration) -> Size? {
 fn Scheduler.open_next(edit self, now: Duration) -> Bool {
   claim nothing_is_forgotten(old @zones, @zones)
   claim identical(self, Scheduler { ..old self, zones: @zones })
-  claim stuck_flow(@zones) == stuck_flow(old @zones) and nobody_is_passed_over(old @zones, self)
+  claim stuck_flow(@zones) == stuck_flow(old @zones)
+    and nobody_is_passed_over(old @zones, self, now)
   claim opens_in_order(old @zones, self, now) and (result or leaves_no_flow_idle(self, now))
   claim every at, was in old @zones {
     if @zones[at] != was {
@@ -428,7 +469,7 @@ fn Scheduler.open_next(edit self, now: Duration) -> Bool {
 fn Scheduler.open_zones(edit self, now: Duration) {
   claim nothing_is_forgotten(old @zones, @zones)
   claim identical(self, Scheduler { ..old self, zones: @zones })
-  claim nobody_is_passed_over(old @zones, self)
+  claim nobody_is_passed_over(old @zones, self, now)
   claim opens_in_order(old @zones, self, now) and leaves_no_flow_idle(self, now)
   claim every at, was in old @zones { was.valve is :closed or @zones[at] == was }
   claim starts_no_timeout(old @zones, @zones)
@@ -441,13 +482,20 @@ pub fn Scheduler.advance(edit self, now: Duration) -> List<Order> {
   // Time alone frees no flow, and changes no zone's debt.
   claim nothing_is_forgotten(old @zones, @zones)
   claim identical(self, Scheduler { ..old self, zones: @zones })
-  claim nobody_is_passed_over(old @zones, self)
+  claim nobody_is_passed_over(old @zones, self, now)
   claim opens_in_order(old @zones, self, now)
   claim leaves_no_flow_idle(self, now)
 
-  // A zone is only stopped here by its own timeout, and never for a more urgent one.
+  // No zone is kept watering, or opened, under an alarm that has been silent for the timeout.
+  claim every zone in @zones {
+    if zone.is_watering() { is_watched(zone, self, now) }
+  }
+
+  // A zone is only stopped here by that or its own timeout, and never for a more urgent one.
   claim every at, was in old @zones {
-    if was.is_watering() and not has_timed_out(was, now) { @zones[at].is_watering() }
+    if was.is_watering() and is_watched(was, self, now) and not has_timed_out(was, now) {
+      @zones[at].is_watering()
+    }
   }
 
   // A rest only begins here for the zone's own silent valve or meter, and it ends on time.
@@ -467,9 +515,11 @@ pub fn Scheduler.advance(edit self, now: Duration) -> List<Order> {
     }
   }
 
-  // A zone under a leak alarm, or in a shutdown, is told to close, or was less than a timeout ago.
+  // A zone under a leak or a silent alarm, or in a shutdown, is told to close, or was less than a
+  // timeout ago.
   claim every at, zone in @zones {
-    if zone.valve is not :closed and (@is_stopping or not are_clear(zone.plan.alarms, @alarms)) {
+    is_safe = are_clear(zone.plan.alarms, @alarms) and is_watched(zone, self, now)
+    if zone.valve is not :closed and (@is_stopping or not is_safe) {
       zone.valve is :closing(_)
         and (is_ordered(zone, :close(zone.turn), result)
           or is_still_awaited((old @zones)[at], zone, now))
@@ -482,6 +532,7 @@ pub fn Scheduler.advance(edit self, now: Duration) -> List<Order> {
       or is_still_awaited((old @zones)[at], zone, now)
   }
 
+  @close_under_silent_alarms(now)
   for edit zone in @zones { zone.check_timeouts(now, @timing, @connected_at is not none) }
   prove every at, zone in @zones {
     reply_due(zone) is none or is_still_awaited((old @zones)[at], zone, now)
@@ -491,7 +542,10 @@ pub fn Scheduler.advance(edit self, now: Duration) -> List<Order> {
     if zone.is_watering() { (old @zones)[at].is_watering() }
   }
 
-  prove every at, was in old @zones { has_timed_out(was, now) or has_same_valve(was, @zones[at]) }
+  prove every at, was in old @zones {
+    has_timed_out(was, now) or not is_watched(was, self, now) or has_same_valve(was, @zones[at])
+  }
+
   @open_zones(now)
   collect_orders(edit @zones, now, @timing)
 }

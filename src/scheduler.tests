@@ -120,7 +120,7 @@ test "a leak closes just the zones that list its alarm, until all of theirs are 
 
 test "a leak that clears at once still ends the turn, and the zone keeps its place" {
   var scheduler = all_closed([plan("high", 60, 2, ["east"]), plan("low", 60, 1)])
-  expect scheduler.step(1m) == "open high"
+  expect scheduler.step(1m, [:alarm("east", :clear)]) == "open high"
   expect scheduler.step(1m, [:alarm("east", :leak), :alarm("east", :clear)]) == "close high"
   expect scheduler.step(1m, [:closed("high", 1)]) == ""
   expect scheduler.step(1m, [:meter("high", 10)]) == "open high"
@@ -136,6 +136,8 @@ test "a month of waiting earns a zone neither water nor priority" {
   expect scheduler.step(0s, [:alarm("east", :leak)]) == "open filler"
   expect scheduler.step(1s, [:opened("filler", 1), :meter("patient", 30)]) == ""
 
+  scheduler.hear(:alarm("west", :clear), month)
+
   // The urgent zone has only just come back, and it doesn't take the flow from one that's watering.
   expect scheduler.step(month, [:meter("filler", 99), :alarm("east", :clear)]) == ""
   expect scheduler.step(month, [:meter("filler", 100), :closed("filler", 1)]) == "open urgent"
@@ -147,6 +149,25 @@ test "a zone whose alarm has never spoken stays closed" {
   expect scheduler.step(0s, [:closed("a", 0), :meter("a", 0), :closed("b", 0), :meter("b", 0)])
     == ""
   expect scheduler.step(10s) == "open b"
+}
+
+test "a silent alarm takes its zone out of the line with no rest, and a leak remains a leak" {
+  var scheduler = all_closed([plan("high", 60, 2, ["east"]), plan("low", 60, 1)])
+  expect scheduler.step(0s, [:alarm("west", :leak)]) == "open high"
+  expect scheduler.step(1m - 1us, [:opened("high", 1)]) == "" and scheduler.step(1m) == "close high"
+  expect scheduler.step(1m, [:closed("high", 1)]) == "open low" and scheduler.zones[0].rest is none
+  expect scheduler.is_silent("east", 1m) and not scheduler.is_silent("west", 1m)
+}
+
+test "after an outage longer than the alarm timeout, priority still decides" {
+  var scheduler = all_closed([plan("high", 60, 2, ["east"]), plan("low", 60, 1, ["west"])])
+  expect scheduler.step(0s, [:disconnected]) == ""
+  expect scheduler.step(1h, [:connected, :alarm("west", :clear)]) == ""
+  if each(true, false) {
+    expect scheduler.step(1h + 9s, [:alarm("east", :clear)]) == "open high"
+  } else {
+    expect scheduler.step(1h + 10s) == "open low" and scheduler.is_silent("east", 1h + 10s)
+  }
 }
 
 test "after a lost connection, valves are closed and alarms are heard again" {

@@ -1,5 +1,6 @@
 // Tells the grower what the zones are doing, in the journal.
 import system
+import ./farm { Name }
 import ./journal
 import ./scheduler { Scheduler }
 import ./zone { Zone }
@@ -10,8 +11,10 @@ table Status          | message: LogLine {
   watering            | "watering"
   closing             | "closing"
   closing_for_leak    | "closing for a leak alarm"
+  closing_for_silence | "closing for a silent alarm"
   stuck               | "its valve hasn't confirmed closing, so it counts as open"
   leak                | "stopped until the leak alarm clears"
+  silent_alarm        | "stopped until the silent alarm says it's clear"
   silent_valve        | "resting, since its valve didn't confirm opening"
   valve_closed_itself | "resting, since its valve closed by itself"
   no_flow             | "resting, since its meter recorded no flow"
@@ -27,7 +30,9 @@ fn status_of(scheduler: Scheduler, zone: Zone, now: Duration) -> Status {
     :opening(_) => :opening
     :open(_) => :watering
     :closing(_) if zone.is_stuck() => :stuck
-    :closing(_) => if scheduler.has_leak(zone) { :closing_for_leak } else { :closing }
+    :closing(_) if scheduler.has_leak(zone) => :closing_for_leak
+    :closing(_) if scheduler.has_silent_alarm(zone, now) => :closing_for_silence
+    :closing(_) => :closing
     :closed => reason_for_being_closed(scheduler, zone, now)
   }
 }
@@ -36,6 +41,7 @@ fn reason_for_being_closed(scheduler: Scheduler, zone: Zone, now: Duration) -> S
   if zone.owed() == 0 { return :done }
   if scheduler.is_stopping { return :stopped }
   if scheduler.has_leak(zone) { return :leak }
+  if scheduler.has_silent_alarm(zone, now) { return :silent_alarm }
   if zone.meter_state is :went_back { return :meter_went_back }
   if zone.rest is some(rest) {
     return match rest.fault {
@@ -49,15 +55,30 @@ fn reason_for_being_closed(scheduler: Scheduler, zone: Zone, now: Duration) -> S
   if scheduler.is_ready(zone) or scheduler.is_expected(zone, now) { :waiting } else { :unheard }
 }
 
-// The status that was last logged for each zone, by position.
-pub type Board { shown: List<Status> }
+// What the log has said so far.
+pub type Board {
+  shown: List<Status>,         // each zone's last status, by position
+  is_silent: Map<Name, Bool>,  // for each alarm in the farm file
+}
 
 // Every valve is closing at the start, which isn't news.
-pub fn Board.new(zone_count: Size) -> Board {
-  Board { shown: List.filled(zone_count, Status.closing) }
+pub fn Board.new(zones: [Zone]) -> Board {
+  Board {
+    shown: List.filled(zones.size, Status.closing),
+    is_silent: Map.of(zones.flat_map(zone => zone.plan.alarms), alarm => (alarm, false)),
+  }
 }
 
 pub fn Board.log_changes(edit self, scheduler: Scheduler, now: Duration) {
+  for alarm, edit was_silent in @is_silent {
+    is_silent = scheduler.is_silent(alarm, now)
+    if is_silent and not was_silent {
+      journal.note("alarm {system.unquoted_line(alarm)} is silent")
+    }
+
+    was_silent = is_silent
+  }
+
   for at, zone in scheduler.zones {
     status = status_of(scheduler, zone, now)
     if replace(edit @shown[at], status) != status { log(zone, status.message) }

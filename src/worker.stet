@@ -4,7 +4,7 @@ import cores
 import tasks
 import ./farm { Name }
 import ./journal
-import ./link
+import ./link { Arrival }
 import ./progress { Progress, is_recorded }
 import ./scheduler { Order, Scheduler }
 import ./status
@@ -50,12 +50,11 @@ fn Worker.run_until_finished(edit self) {
   claim @saved_openings.is_empty()
 
   started = Clock.monotonic()
-  var board = status.Board.new(@scheduler.zones.size)
+  var board = status.Board.new(@scheduler.zones)
   var stop_by: Duration? = none
   loop {
-    events = if @saved_openings.is_empty() { link.receive(tick) } else { link.arrived() }
-    now = Clock.monotonic() - started
-    for event in events { @scheduler.hear(event, now) }
+    arrivals = if @saved_openings.is_empty() { link.receive(tick) } else { link.arrived() }
+    now = hear_all(edit @scheduler, arrivals, started)
     if @save_failure is not none { @scheduler.hear(:shutdown, now) }
     @carry_out(@scheduler.advance(now), now)
 
@@ -67,6 +66,14 @@ fn Worker.run_until_finished(edit self) {
     board.log_changes(@scheduler, now)
     if @scheduler.is_finished(now) or (stop_by is some(deadline) and now >= deadline) { return }
   }
+}
+
+// Tells the scheduler what has arrived, and returns how long the worker has been running.
+fn hear_all(edit scheduler: Scheduler, arrivals: [Arrival], started: MonotonicTime) -> Duration {
+  time = Clock.monotonic()
+  now = time - started
+  for arrival in arrivals { scheduler.hear(arrival.event, now, age: time - arrival.at) }
+  now
 }
 
 spec fn has_sent_closings(orders: [Order]) -> Bool {

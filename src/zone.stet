@@ -4,7 +4,12 @@
 import ./farm { Liters, ZonePlan }
 import ./meter { Readings }
 
-pub data Timing { valve_timeout: Duration = 10s, meter_timeout: Duration = 2m, rest: Duration = 1m }
+pub data Timing {
+  valve_timeout: Duration = 10s,
+  meter_timeout: Duration = 2m,
+  alarm_timeout: Duration = 60s,
+  rest: Duration = 1m,
+}
 
 // Each opening of a valve is a turn, with a higher number than the last. Commands and confirmations
 // name their turn, so that one which arrives late can't be taken for a later turn's.
