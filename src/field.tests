@@ -30,6 +30,7 @@ pub data Field {
   patches: Map<Text, Patch>,
   leaks: Set<Text> = Set(),
   dead_alarms: Set<Text> = Set(),
+  orders: List<Text> = [],
   openings: List<Text> = [],
   other_meters: Int = 0,  // These aren't in the farm file, and only make each poll's answer longer.
 }
@@ -58,6 +59,7 @@ pub fn Field.receive(edit self, line: Str) -> List<Text> {
   if line == "poll" { return @report_all() }
   [verb, name, digits] = line.words().list() else panic("not a command: {line}")
   turn = digits.to_int() else panic("not a turn: {line}")
+  @orders.push(line)
   edit patch = @patches[name]
   if patch.is_deaf or (patch.is_jammed and verb == "open") { return [] }
   if verb == "open" and turn > patch.turn {

@@ -12,6 +12,7 @@ pub shared port Land = Ground {
   run_for_a_second,
   set_leak,
   set_dead,
+  set_valve,
   set_deaf,
   jam,
   stick_meter_at,
@@ -37,6 +38,11 @@ pub fn Ground.set_leak(edit self, alarm: Text, is_leaking: Bool) {
 
 pub fn Ground.set_dead(edit self, alarm: Text, is_dead: Bool) {
   if is_dead { @field.dead_alarms.add(alarm) } else { @field.dead_alarms.swap_remove(alarm) }
+}
+
+pub fn Ground.set_valve(edit self, zone: Text, turn: Int, is_open: Bool) {
+  @field.patches[zone].turn = turn
+  @field.patches[zone].is_open = is_open
 }
 
 pub fn Ground.set_deaf(edit self, zone: Text, is_deaf: Bool) {

@@ -585,3 +585,63 @@ test "the alarm timeout can be set, and also covers an alarm that has never spok
     expect opens("", 3100ms) and process.stdout().contains("alarm main is silent")
   })
 }
+
+// Each of these zones draws 120 L a minute.
+fn write_farm(budget: Int, names: [Str]) {
+  rest = `"volume": 600, "flow": 120, "priority": 1, "alarms": ["main"]`
+  zones = names.map(name => "\{\"name\": \"{name}\", {rest}}").join(", ")
+  write_file("farm.json", "\{\"round\": \"r\", \"budget\": {budget}, \"zones\": [{zones}]}")
+}
+
+// Runs a worker that has to refuse this progress, and returns its standard error.
+fn expect_refusal(command: Str, saved: Str, exit_code: Int) -> Text {
+  write_file("state/progress.json", saved)
+  result = run_command(command)
+  expect result.exit_code == exit_code and result.stdout == ""
+  expect read_file("state/progress.json") == saved
+  expect Land.look().orders.all(order => order.starts_with("close"))
+  result.stderr
+}
+
+const vines_left_open = """
+  \{"round": "r", "zones": \{
+    "vines": \{"turn": 7, "is_closed": false, "meter": \{"first": 1000, "latest": 1100}}
+  }}
+  """
+
+test "a worker that finds its progress damaged closes the valves before it refuses to start" {
+  on_the_farm(() => {
+    Land.set_valve("vines", 7, true)
+    Land.set_valve("beans", 3, true)
+    stderr = expect_refusal(arguments, `{`, exit_code: 2)
+    expect Land.look().open_zones() == ""
+    expect stderr.contains("progress.json") and stderr.lines().size == 1
+  })
+}
+
+test "a worker that refuses to start, with the gateway away, names each zone that may be open" {
+  command = "farm.json --gateway 127.0.0.1:1 --state state --valve-timeout 2s"
+  on_the_farm(() => {
+    write_farm(180, ["vines", "beans"])
+    damaged = expect_refusal(command, `{`, exit_code: 1)
+    expect damaged.contains("progress.json") and damaged.contains("zone vines MAY STILL BE OPEN")
+    expect damaged.contains("zone beans MAY STILL BE OPEN")
+
+    write_farm(180, [])
+    removed = expect_refusal(command, vines_left_open, exit_code: 1)
+    expect removed.contains("put it back") and removed.contains("zone vines MAY STILL BE OPEN")
+  })
+}
+
+test "other refusals send nothing" {
+  on_the_farm(() => {
+    write_file("folder/progress.json/stray", "")
+    expect run_command(arguments.replace("--state state", "--state folder")).exit_code == 2
+
+    write_farm(100, ["vines"])
+    expect expect_refusal("{arguments} --alarm-timeout 2s", vines_left_open, 2).contains("vines")
+    write_farm(180, ["vines", "beans"])
+    expect expect_refusal("{arguments} --alarm-timeout 1s", vines_left_open, 2).contains("least")
+    expect Land.look().orders == []
+  })
+}
