@@ -8,6 +8,8 @@ import server/scenarios {
 }
 import ./field
 import ./gateway { Ground, Land }
+import ./progress { SavedZone }
+import ./zone { Turn }
 
 with scenarios, Land = Ground {}
 
@@ -643,5 +645,47 @@ test "other refusals send nothing" {
     write_farm(180, ["vines", "beans"])
     expect expect_refusal("{arguments} --alarm-timeout 1s", vines_left_open, 2).contains("least")
     expect Land.look().orders == []
+  })
+}
+
+// How an earlier run left a zone, and what has happened to it since.
+data Leftover { turn: Turn, saved_turn: Turn, is_open: Bool, is_deaf: Bool, is_removed: Bool }
+
+test "a refusal closes each valve that may be open, or names it, however it was left" (
+  beans: Leftover,
+  vines: Leftover,
+  is_damaged: Bool,
+) {
+  leftovers = [("beans", beans), ("vines", vines)]
+  is_missing_a_zone = leftovers.any(((_, left)) => left.is_removed and left.is_open)
+  is_readable = is_missing_a_zone and not is_damaged
+  on_the_farm(() => {
+    var saved = Progress { round: "r", zones: Map() }, listed: List<Str> = ["hay"]
+    for (name, left) in leftovers {
+      Land.set_valve(name, left.turn, left.is_open)
+      Land.set_deaf(name, left.is_deaf)
+      saved.zones[name] = SavedZone {
+        turn: left.saved_turn,
+        is_closed: not left.is_open,
+        meter: none,
+      }
+
+      if not left.is_removed { listed.push(name) }
+    }
+
+    known = leftovers.filter(((_, left)) => not left.is_removed or (left.is_open and is_readable))
+    deaf_count = known.count(((_, left)) => left.is_deaf)
+    write_farm(180, listed)
+    source = json.encode(saved) + (if is_readable { "" } else { "}" })
+    stderr = expect_refusal(arguments, source, exit_code: if deaf_count == 0 { 2 } else { 1 })
+
+    expect stderr.contains("progress.json") and stderr.count("MAY STILL BE OPEN") == deaf_count
+    land = Land.look()
+    for (name, left) in leftovers {
+      is_known = known.has((name, left))
+      expect land.orders.any(order => order.contains(name)) == is_known
+      expect stderr.contains("zone {name} MAY STILL BE OPEN") == (is_known and left.is_deaf)
+      if is_known and not left.is_deaf { expect not land.patches[name].is_open }
+    }
   })
 }
