@@ -11,8 +11,8 @@
   explain.
 - **May a leak wait for a slow disk?** It waits for a save that's under way, for up to 10 s, or
   whatever `--valve-timeout` is. Saving in a task of its own would end that wait.
-- **Should a worker that refuses to start close the valves first?** It doesn't, so those that a killed
-  run left open stay open. With damaged progress, it could close the farm file's zones and then exit.
+- **Should a progress.json that can't be read at all count as damaged?** A disk error or a missing
+  permission is taken for one of the other refusals, so valves that a killed run left open stay open.
 
 ## Rules that must always hold
 1. The zones that are open together never draw more than the flow budget. A valve counts as open
@@ -27,6 +27,7 @@
 7. Once a gateway that sends `polled` has answered a connection's first polls, an order to close
    waits behind one poll at most.
 8. No zone is kept watering, or opened, under an alarm that has been silent for the alarm timeout.
+9. A worker that refuses to start opens no valve, and leaves progress.json as it was.
 
 ## Other rules
 The times are the defaults, and are kept to within a second.
@@ -64,8 +65,12 @@ The times are the defaults, and are kept to within a second.
 - Progress is saved before each opening, every 30 s and at the end. If a save fails or takes 10 s, the
   worker shuts down. An alarm or a signal that arrives during a save is acted on after it, and
   before the opening that the save was for.
-- Editing a zone's volume within a round keeps what it has had. The worker refuses to start if a zone
-  that may be open has left the farm file, if a zone's flow is over the budget, if progress.json is
-  damaged, or if another worker has the state folder. It closes nothing in those cases.
+- Editing a zone's volume within a round keeps what it has had.
+- The worker refuses to start, and sends nothing, if the arguments or the farm file are wrong, a
+  zone's flow is over the budget, progress.json can't be read, or another worker has the state folder.
+- Nothing is taken from a damaged progress.json, so a zone that has also left the farm file isn't
+  closed. A removed zone whose saved name isn't a valid one can't be closed, and MAY STILL BE OPEN.
+- A signal doesn't cut short the closing that comes before a refusal. Since that saves nothing, the
+  next run refuses again, until the farm file or progress.json is mended.
 - Zones and alarms that aren't in the farm file are ignored, and their flow isn't counted.
 - Log lines are dropped if nobody reads them.

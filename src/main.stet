@@ -2,20 +2,22 @@
 import cli
 import error
 import io
+import json
 import queue { Queue }
 import settings
 import sockets
 import tasks
-import ./farm
+import unix
+import ./farm { Farm }
 import ./journal { Journal }
 import ./link { Arrival, Inbox, Outbox }
-import ./progress { Progress }
+import ./progress { Progress, RemovedWhileOpen }
 import ./scheduler { Scheduler }
 import ./worker { Outcome }
 import ./zone { Timing }
 
-// So the claims of `carry_out` cover every order that's sent.
-claim never uses link.send except [worker.Worker.carry_out]
+// So the claims of `carry_out` and `shut_down` cover every order that's sent.
+claim never uses link.send except [worker.Worker.carry_out, worker.shut_down]
 
 // So the progress in memory can't get ahead of the file without a failed save to show for it.
 claim never uses Progress.update except [worker.Worker.save]
@@ -39,6 +41,8 @@ Options is cli.Cli {
   state as "--state FOLDER"
 }
 
+const stop_signals: List<unix.SignalKind> = [:int, :term, :hup, :quit]
+
 // A signal is an event like any other, and cancels nothing, since closing the valves still takes
 // the link and the worker.
 fn water(scheduler: Scheduler, saved: Progress, file: Path, gateway: settings.Peer) -> Outcome {
@@ -46,7 +50,7 @@ fn water(scheduler: Scheduler, saved: Progress, file: Path, gateway: settings.Pe
   with Inbox = Queue<Arrival>.new(link.inbox_size),
       Outbox = Queue<Text>.new(link.outbox_size),
       Journal = Queue<Text>.new(journal.queue_size) {
-    sockets.receive_signals([:int, :term, :hup, :quit], signals => {
+    sockets.receive_signals(stop_signals, signals => {
       outcome = tasks.cancel_when(
         () => worker.run(scheduler, saved, file),
         () => {
@@ -63,6 +67,26 @@ fn water(scheduler: Scheduler, saved: Progress, file: Path, gateway: settings.Pe
   }
 }
 
+// Closes what an earlier run may have left open, and returns the zones that didn't confirm. As in
+// any shutdown, a signal doesn't cut it short. Its journal is never written out.
+fn close_valves(plan: Farm, saved: Progress, timing: Timing, gateway: settings.Peer) -> List<Text> {
+  proved require farm.has_distinct_names(plan.zones)
+
+  scheduler = Scheduler.new(plan.budget, timing, saved.zones_to_close(plan))
+  with Inbox = Queue<Arrival>.new(link.inbox_size),
+      Outbox = Queue<Text>.new(link.outbox_size),
+      Journal = Queue<Text>.new(1) {
+    unconfirmed = sockets.receive_signals(stop_signals, _ => {
+      tasks.cancel_when(
+        () => worker.shut_down(scheduler),
+        () => link.maintain(gateway, timing.valve_timeout),
+      )
+    })
+
+    unconfirmed.map(name => Text(name)) + saved.misnamed_zones()
+  }
+}
+
 fn forward_signals(signals: sockets.SignalQueue) {
   while signals.next() is not none { link.post(:shutdown) }
 }
@@ -71,15 +95,16 @@ fn forward_signals(signals: sockets.SignalQueue) {
 fn report(outcome: Outcome) -> u8 {
   claim (result == 0) == (outcome.unconfirmed.is_empty() and outcome.save_failure is none)
 
-  for name in outcome.unconfirmed {
-    Log.line("irrigate: zone {name} MAY STILL BE OPEN, as its valve never confirmed closing")
-  }
-
+  for name in outcome.unconfirmed { report_unconfirmed(name) }
   if outcome.save_failure is some(reason) {
     Log.line("irrigate: can't save the progress: {reason}")
   }
 
   if outcome.unconfirmed.is_empty() and outcome.save_failure is none { 0 } else { 1 }
+}
+
+fn report_unconfirmed(name: Str) {
+  Log.line("irrigate: zone {name} MAY STILL BE OPEN, as its valve never confirmed closing")
 }
 
 // Two workers would each spend the whole budget.
@@ -100,21 +125,34 @@ fn main() -> u8 {
       and scheduler.zones == loaded.restore(plan)
   }
 
+  // So a worker that refuses to start opens no valve, and leaves the progress file as it was.
+  claim never uses link.send except [water, worker.shut_down]
+  claim never uses files except [files.read, lock_state, water]
+
   options = cli.read<Options>("irrigate") catch e { return cli.report(e) }
   source = io.read(options.farm.path()) catch e { return io.report(2, "irrigate: {e}") }
   plan = farm.parse(source) catch e { return io.report(2, "irrigate: {options.farm}: {e}") }
-
-  _lock = lock_state(options.state.path()) catch e { return io.report(2, "irrigate: {e}") }
-  file: Path = "{options.state.path()}/progress.json"
-  saved = progress.load(file, plan) catch e {
-    return io.report(2, "irrigate: {file.display()}: {e}")
-  }
 
   timing = Timing {
     valve_timeout: options.valve_timeout,
     meter_timeout: options.meter_timeout,
     alarm_timeout: options.alarm_timeout,
     rest: options.rest,
+  }
+
+  _lock = lock_state(options.state.path()) catch e { return io.report(2, "irrigate: {e}") }
+  file: Path = "{options.state.path()}/progress.json"
+  saved = progress.load(file, plan) catch e {
+    // The valves come first, since writing to standard error can block.
+    unconfirmed: List<Text> = match e {
+      json.Error(_) => close_valves(plan, Progress.new(plan), timing, options.gateway)
+      RemovedWhileOpen(removed) => close_valves(plan, removed.saved, timing, options.gateway)
+      io.Error(_) => []
+    }
+
+    Log.line("irrigate: {file.display()}: {e}")
+    for name in unconfirmed { report_unconfirmed(name) }
+    return if unconfirmed.is_empty() { 2 } else { 1 }
   }
 
   scheduler = Scheduler.new(plan.budget, timing, saved.restore(plan))

@@ -1,7 +1,6 @@
 // These tests run the real main against the fake field, with a simulated network, disk and clock.
 // The field itself checks the flow budget at every command.
 import fake_net
-import json
 import server/scenarios {
   DiskFault, HostProcess, becomes_true, consistently, day, move_clock, power_loss, read_file,
   remove_file, run_command, set_disk_fault, start_command, wait, write_file,
@@ -351,7 +350,7 @@ test "a shutdown saves all that the meters recorded" {
 test "the worker doesn't start on damaged progress, or without a zone that may be open" {
   (file, right, wrong, reason) = each(
     ("state/progress.json", `"first": 5000`, `"first": 9000`, "progress.json"),
-    ("farm.json", "vines", "grapes", "zone vines may be open"),
+    ("farm.json", field.farm_file, vines_alone, "zone beans may be open"),
   )
   on_the_farm(() => {
     start_watering().signal(:kill)
@@ -359,6 +358,7 @@ test "the worker doesn't start on damaged progress, or without a zone that may b
     before = read_file("state/progress.json")
     result = run_command(arguments)
     expect result.exit_code == 2 and result.stderr.contains(reason)
+    expect Land.look().open_zones() == ""
     expect read_file("state/progress.json") == before and Land.look().openings.size == 2
   })
 }
@@ -683,9 +683,35 @@ test "a refusal closes each valve that may be open, or names it, however it was 
     land = Land.look()
     for (name, left) in leftovers {
       is_known = known.has((name, left))
-      expect land.orders.any(order => order.contains(name)) == is_known
+      if not is_known { expect not land.orders.any(order => order.contains(name)) }
       expect stderr.contains("zone {name} MAY STILL BE OPEN") == (is_known and left.is_deaf)
       if is_known and not left.is_deaf { expect not land.patches[name].is_open }
     }
+  })
+}
+
+test "a refusal keeps trying for 30 s, through a signal and a lost connection" {
+  recovers = each(true, false)
+  on_the_farm(() => {
+    Land.set_valve("vines", 7, true)
+    Land.set_deaf("vines", true)
+    write_file("state/progress.json", `{`)
+    process = start_command(arguments)
+    wait(5s)
+    process.signal(:term)
+    fake_net.reset_connections()
+    expect run_command(arguments).stderr.contains("another worker")
+    expect process.wait_for_exit(23s) is none
+
+    Land.set_deaf("vines", not recovers)
+    expect process.wait_for_exit(3100ms) == if recovers { 2 } else { 1 }
+    expect Land.look().patches["vines"].is_open != recovers and process.stdout() == ""
+  })
+}
+
+test "a saved name that isn't one word is reported, and never sent" {
+  on_the_farm(() => {
+    saved = vines_left_open.replace("vines", `hay 0\nopen vines`)
+    expect expect_refusal(arguments, saved, exit_code: 1).count("MAY STILL BE OPEN") == 1
   })
 }

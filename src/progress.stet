@@ -1,7 +1,7 @@
 // What one run leaves for the next: each meter's readings, and each valve's turn.
 import io
 import json { Json }
-import ./farm { Farm, Name }
+import ./farm { Farm, Name, ZonePlan }
 import ./meter { Readings }
 import ./zone { Turn, Zone, has_distinct_names }
 
@@ -13,7 +13,7 @@ pub data Progress { round: Text, zones: Map<Text, SavedZone> }
 pub Progress is Json { is_saved = true }
 
 // The worker can't allow for a valve whose flow it no longer knows.
-pub data RemovedWhileOpen { zone: Text }
+pub data RemovedWhileOpen { zone: Text, saved: Progress }
 
 pub RemovedWhileOpen is Shown {
   fn text(self) -> LogLine {
@@ -28,6 +28,8 @@ pub spec fn is_recorded(zone: Zone, progress: Progress) -> Bool {
     and saved.is_closed == (zone.valve is :closed)
     and saved.meter == zone.readings
 }
+
+pub fn Progress.new(farm: Farm) -> Progress { Progress { round: farm.round, zones: Map() } }
 
 // Fits what was saved to the farm file, which may have been edited since.
 pub fn Progress.adapt(edit self, farm: Farm) {
@@ -46,7 +48,9 @@ pub fn Progress.adapt(edit self, farm: Farm) {
 
   names = Set.of(farm.zones.map(plan => plan.name))
   for name, saved in @zones {
-    if not saved.is_closed and not names.has(name) { fail RemovedWhileOpen { zone: name } }
+    if not saved.is_closed and not names.has(name) {
+      fail RemovedWhileOpen { zone: name, saved: self }
+    }
   }
 
   if @round != farm.round {
@@ -71,6 +75,29 @@ pub fn Progress.restore(self, farm: Farm) -> List<Zone> {
     saved = @zones.get(plan.name) else return Zone.new(plan)
     Zone.new(plan, saved.turn, saved.meter)
   })
+}
+
+// Returns the farm file's zones, and those that have left it and may be open.
+pub fn Progress.zones_to_close(self, plan: Farm) -> List<Zone> {
+  proved require farm.has_distinct_names(plan.zones)
+  claim has_distinct_names(result)
+  claim every zone in result { zone.valve is :closing(pending) and pending.deadline is none }
+
+  var zones = @restore(plan), names = Set.of(plan.zones.map(listed => listed.name))
+  for key, saved in @zones {
+    if not saved.is_closed and Name.of(key) is some(name) and names.add(name) {
+      // Its flow is unknown, which doesn't matter when nothing is going to open.
+      stand_in = ZonePlan { name, volume: 0, flow: 1, priority: 0, alarms: [] }
+      zones.push(Zone.new(stand_in, saved.turn))
+    }
+  }
+
+  zones
+}
+
+// Returns the zones that may be open, but whose names have been edited so that they can't be sent.
+pub fn Progress.misnamed_zones(self) -> List<Text> {
+  @zones.keys().filter(key => not @zones[key].is_closed and Name.of(key) is none)
 }
 
 // Returns whether anything changed.
@@ -126,9 +153,7 @@ pub fn load(file: Path, farm: Farm) -> Progress {
       }
   }
 
-  source = io.read(file) catch io.Error { reason: :missing, .. } {
-    return Progress { round: farm.round, zones: Map() }
-  }
+  source = io.read(file) catch io.Error { reason: :missing, .. } { return Progress.new(farm) }
 
   var progress = json.decode_saved<Progress>(source)
   progress.adapt(farm)

@@ -50,6 +50,7 @@ test "a zone that may be open can't be removed" {
   save_monday(false)
   expect load("progress.json", farm_of(each("monday", "tuesday"), ["hay"])) fails RemovedWhileOpen {
     zone: "vines",
+    ..,
   }
 }
 

@@ -8,7 +8,7 @@ import ./link { Arrival }
 import ./progress { Progress, is_recorded }
 import ./scheduler { Order, Scheduler }
 import ./status
-import ./zone { max_attempts }
+import ./zone { Timing, max_attempts }
 
 const tick = 1s  // Timeouts are checked at least this often.
 
@@ -60,13 +60,32 @@ fn Worker.run_until_finished(edit self) {
 
     if @scheduler.is_stopping and stop_by is none {
       journal.note("shutting down")
-      stop_by = now + @scheduler.timing.valve_timeout * max_attempts
+      stop_by = now + shutdown_time(@scheduler.timing)
     }
 
     board.log_changes(@scheduler, now)
     if @scheduler.is_finished(now) or (stop_by is some(deadline) and now >= deadline) { return }
   }
 }
+
+// A shutdown by itself, which saves nothing. Returns the zones that may still be open.
+pub fn shut_down(take scheduler: Scheduler) -> List<Name> {
+  claim before link.send(sent) {
+    every order in sent { order.command is :close(_) }
+  }
+
+  started = Clock.monotonic()
+  scheduler.hear(:shutdown, 0s)
+  loop {
+    now = hear_all(edit scheduler, link.receive(tick), started)
+    link.send(scheduler.advance(now))
+    if scheduler.is_finished(now) or now >= shutdown_time(scheduler.timing) {
+      return conclude(scheduler)
+    }
+  }
+}
+
+fn shutdown_time(timing: Timing) -> Duration { timing.valve_timeout * max_attempts }
 
 // Tells the scheduler what has arrived, and returns how long the worker has been running.
 fn hear_all(edit scheduler: Scheduler, arrivals: [Arrival], started: MonotonicTime) -> Duration {
