@@ -715,3 +715,23 @@ test "a saved name that isn't one word is reported, and never sent" {
     expect expect_refusal(arguments, saved, exit_code: 1).count("MAY STILL BE OPEN") == 1
   })
 }
+
+test "a meter that jumps finishes its zone, and the grower is told" {
+  on_the_farm(() => {
+    ask_for_600_liters()
+    Land.stick_meter_at("vines", 0)
+    Land.stick_meter_at("beans", 5000)
+    process = start_command(arguments)
+    expect opens("beans vines")
+    Land.stick_meter_at("vines", 48001)
+    Land.stick_meter_at("beans", 6000)
+    expect opens("hay", 2s)
+
+    warning = "vines: check its meter, which jumped from 0 to 48001\n"
+    expect process.stdout().contains(warning) and process.stderr() == ""
+    Land.stick_meter_at("vines", 99000)
+    expect process.wait_for_exit(6m) == 0 and process.stderr() == "irrigate: {warning}"
+    expect process.stdout().count("check its meter") == 1
+    for name in ["vines", "beans"] { expect story_of(name, process).last() == "done" }
+  })
+}
