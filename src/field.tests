@@ -10,6 +10,7 @@ pub data Patch {
   turn: Int = 0,
   is_open: Bool = false,
   is_meter_stuck: Bool = false,
+  is_meter_silent: Bool = false,
   is_deaf: Bool = false,    // The valve neither acts nor reports.
   is_jammed: Bool = false,  // The valve ignores just the orders to open.
 }
@@ -82,7 +83,7 @@ fn Field.report_all(self) -> List<Text> {
   var reports = List<Text>()
   for name, patch in @patches {
     if not patch.is_deaf { reports.push(valve_report(name, patch)) }
-    reports.push("meter {name} {patch.total}")
+    if not patch.is_meter_silent { reports.push("meter {name} {patch.total}") }
   }
 
   for number in 0..@other_meters { reports.push("meter other{number} 0") }

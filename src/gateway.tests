@@ -16,6 +16,7 @@ pub shared port Land = Ground {
   set_deaf,
   jam,
   stick_meter_at,
+  set_meter_silent,
   set_other_meters,
   end_polls_after,
   time_per_poll,
@@ -54,6 +55,10 @@ pub fn Ground.jam(edit self, zone: Text) { @field.patches[zone].is_jammed = true
 pub fn Ground.stick_meter_at(edit self, zone: Text, total: Int) {
   @field.patches[zone].total = total
   @field.patches[zone].is_meter_stuck = true
+}
+
+pub fn Ground.set_meter_silent(edit self, zone: Text, is_silent: Bool) {
+  @field.patches[zone].is_meter_silent = is_silent
 }
 
 pub fn Ground.set_other_meters(edit self, count: Int) { @field.other_meters = count }

@@ -735,3 +735,51 @@ test "a meter that jumps finishes its zone, and the grower is told" {
     for name in ["vines", "beans"] { expect story_of(name, process).last() == "done" }
   })
 }
+
+// A meter's next report: the seconds since its last, and its total, as against the most that's
+// no jump.
+type Gap = Int where 1 <= it <= 20
+type Reading = lower | same | just_within | just_over
+type Reports = List<(Gap, Reading)> where it.size <= 5
+
+test "just the first report that the flow can't explain is a jump, even behind a slow save" (
+  reports: Reports,
+  is_save_slow: Bool,
+) {
+  on_the_farm(() => {
+    ask_for_600_liters()
+    Land.stick_meter_at("vines", 5000)
+    process = start_command("{arguments} --valve-timeout 2m")
+    wait(500ms)
+    if is_save_slow { set_disk_fault(:stalled("state")) }
+    Land.set_leak("east", true)  // The hay's opening needs a save.
+
+    var highest = 5000, warning = ""
+    for (seconds, reading) in reports {
+      most = highest + 1000 + 2 * 2 * seconds  // The vines draw 2 L a second.
+      total = match reading {
+        :lower => 0
+        :same => highest
+        :just_within => most
+        :just_over => most + 1
+      }
+
+      Land.set_meter_silent("vines", true)
+      wait(1s * (seconds - 1))
+      Land.set_meter_silent("vines", false)
+      Land.stick_meter_at("vines", total)
+      wait(1s)
+      if total > most and warning == "" {
+        warning = "vines: check its meter, which jumped from {highest} to {total}\n"
+      }
+
+      highest = max(highest, total)
+    }
+
+    set_disk_fault(:ok)
+    process.signal(:term)
+    expect process.wait_for_exit(5s) == 0 and process.stderr().trim_prefix("irrigate: ") == warning
+    expect process.stdout().contains(warning)
+    expect process.stdout().count("check its meter") == warning.count("check its meter")
+  })
+}
