@@ -5,10 +5,6 @@
   soon as it's back, and the gateway should close them itself when the polls stop.
 - **Should a more urgent crop take flow from a zone that's already watering?** SPEC.md only speaks
   of flow that frees up, so it doesn't.
-- **What if a meter is wrong?** SPEC.md makes it the only judge of what's owed, so water that it
-  misses is delivered again, and a reading that's far too high finishes the zone. So does a false 0
-  as the round's first reading. The worker could instead refuse a jump that the zone's flow can't
-  explain.
 - **May a leak wait for a slow disk?** It waits for a save that's under way, for up to 10 s, or
   whatever `--valve-timeout` is. Saving in a task of its own would end that wait.
 - **Should a progress.json that can't be read at all count as damaged?** A disk error or a missing
@@ -62,6 +58,8 @@ The times are the defaults, and are kept to within a second.
   once, and is on hold, out of the line, until the meter is back up to its highest total. After you
   replace a meter, stop the worker, delete the zone's `meter` from progress.json, and set its volume
   to what's left.
+- The meter is the only judge of what's owed, so water that it misses is delivered again. A jump's
+  warning gives the zone's highest total as where it jumped from, even if its last report was lower.
 - Progress is saved before each opening, every 30 s and at the end. If a save fails or takes 10 s, the
   worker shuts down. An alarm or a signal that arrives during a save is acted on after it, and
   before the opening that the save was for.

@@ -100,6 +100,7 @@ fn report(outcome: Outcome) -> u8 {
     Log.line("irrigate: can't save the progress: {reason}")
   }
 
+  for warning in outcome.jump_warnings { Log.line("irrigate: {warning}") }
   if outcome.unconfirmed.is_empty() and outcome.save_failure is none { 0 } else { 1 }
 }
 

@@ -760,7 +760,7 @@ test "just the first report that the flow can't explain is a jump, even behind a
       total = match reading {
         :lower => 0
         :same => highest
-        :just_within => most
+        :just_within => most - 1  // The network can bring two reports a millisecond closer.
         :just_over => most + 1
       }
 

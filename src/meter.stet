@@ -2,7 +2,7 @@
 //
 // A meter reports a running total, like an odometer. So a report that's lost or repeated does no
 // harm, and water that flows while the worker is down is counted when it's back.
-import ./farm { Liters }
+import ./farm { Flow, Liters }
 
 // The meter's first total in this round, and its highest since.
 pub data Readings { first: Liters, latest: Liters } where first <= latest
@@ -35,4 +35,14 @@ pub proof fn a_report_is_counted_once(volume: Liters, readings: Readings, total:
   claim owed(volume, once) <= owed(volume, readings)
   claim owed(volume, readings) - owed(volume, once) <= max(total - readings.latest, 0)
   claim record(once, total) == once
+}
+
+pub data Jump { from: Liters, to: Liters }
+
+const jump_margin = 1000  // liters
+
+// Whether a total is too far above the highest to be believed, this long after the previous report.
+pub fn is_jump(highest: Liters, total: Liters, flow: Flow, elapsed: Duration) -> Bool {
+  excess = i128(total - highest) - jump_margin
+  excess * 1m.micros() > 2 * i128(flow) * elapsed.micros()
 }

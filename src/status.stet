@@ -58,6 +58,7 @@ fn reason_for_being_closed(scheduler: Scheduler, zone: Zone, now: Duration) -> S
 // What the log has said so far.
 pub type Board {
   shown: List<Status>,         // each zone's last status, by position
+  has_warned: List<Bool>,      // of each zone's first jump, by position
   is_silent: Map<Name, Bool>,  // for each alarm in the farm file
 }
 
@@ -65,6 +66,7 @@ pub type Board {
 pub fn Board.new(zones: [Zone]) -> Board {
   Board {
     shown: List.filled(zones.size, Status.closing),
+    has_warned: List.filled(zones.size, false),
     is_silent: Map.of(zones.flat_map(zone => zone.plan.alarms), alarm => (alarm, false)),
   }
 }
@@ -80,6 +82,11 @@ pub fn Board.log_changes(edit self, scheduler: Scheduler, now: Duration) {
   }
 
   for at, zone in scheduler.zones {
+    if not @has_warned[at] and jump_warning(zone) is some(warning) {
+      journal.note(warning)
+      @has_warned[at] = true
+    }
+
     status = status_of(scheduler, zone, now)
     if replace(edit @shown[at], status) != status { log(zone, status.message) }
   }
@@ -88,4 +95,10 @@ pub fn Board.log_changes(edit self, scheduler: Scheduler, now: Duration) {
 // A zone's name is one plain word, so it needs none of the quotes that the log gives other text.
 fn log(zone: Zone, message: LogLine) {
   journal.note("{system.unquoted_line(zone.plan.name)}: {message} ({zone.owed()} L owed)")
+}
+
+pub fn jump_warning(zone: Zone) -> LogLine? {
+  jump = try zone.first_jump
+  name = system.unquoted_line(zone.plan.name)
+  "{name}: check its meter, which jumped from {jump.from} to {jump.to}"
 }

@@ -36,6 +36,7 @@ spec fn is_saved(opening: Order, progress: Progress) -> Bool {
 pub data Outcome {
   unconfirmed: List<Name>,  // the zones that may still be open
   save_failure: LogLine?,
+  jump_warnings: List<LogLine>,
 }
 
 // Runs until every zone is watered, or a shutdown has ended.
@@ -43,7 +44,11 @@ pub fn run(scheduler: Scheduler, progress: Progress, file: Path) -> Outcome {
   var worker = Worker { scheduler, progress, file }
   worker.run_until_finished()
   _ = worker.save()
-  Outcome { unconfirmed: conclude(worker.scheduler), save_failure: worker.save_failure }
+  Outcome {
+    unconfirmed: conclude(worker.scheduler),
+    save_failure: worker.save_failure,
+    jump_warnings: worker.scheduler.zones.filter_map(status.jump_warning),
+  }
 }
 
 fn Worker.run_until_finished(edit self) {

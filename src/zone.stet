@@ -2,7 +2,7 @@
 //
 // Times here are how long the worker has been running, so setting the date changes nothing.
 import ./farm { Liters, ZonePlan }
-import ./meter { Readings }
+import ./meter { Jump, Readings }
 
 pub data Timing {
   valve_timeout: Duration = 10s,
@@ -41,6 +41,8 @@ pub type Zone {
   pub readonly valve: Valve,
   pub readonly meter_state: MeterState = :awaited(0s),
   pub readonly rest: Rest? = none,
+  pub readonly first_jump: Jump? = none,
+  reported_at: Duration? = none,  // when the meter's last report in this run arrived
   rest_doublings: Doublings = 0,
   // What the last turn left of the meter's timeout, unless it has since moved or the zone rested.
   meter_time_left: Duration? = none,
@@ -190,6 +192,20 @@ pub fn Zone.hear_meter(edit self, total: Liters, now: Duration, timing: Timing) 
     @valve = :open(now + timing.meter_timeout)
     @rest_doublings = 0
   }
+}
+
+// Call this before `hear_meter` records the total. A jump is only for the grower to know about.
+pub fn Zone.watch_for_jump(edit self, total: Liters, arrived_at: Duration) {
+  claim identical(self, Zone { ..old self, first_jump: @first_jump, reported_at: arrived_at })
+
+  if @first_jump is none
+      and @reported_at is some(previous)
+      and @readings is some(readings)
+      and meter.is_jump(readings.latest, total, @plan.flow, arrived_at - previous) {
+    @first_jump = Jump { from: readings.latest, to: total }
+  }
+
+  @reported_at = arrived_at
 }
 
 fn Pending.is_overdue(self, now: Duration) -> Bool { @deadline is some(due) and now >= due }

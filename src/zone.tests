@@ -148,3 +148,15 @@ test "rests double with each fault in a row, and start over once water flows" {
 
   expect minutes == [1, 2, 4, 8, 16, 32, 64, 64, 1]
 }
+
+test "a run's first report is never a jump, and later ones are measured from the highest total" {
+  (first_report, highest) = each((48001, 48001), (0, 100))
+  var zone = Zone.new(new_zone().plan, 7, Readings { first: 90, latest: 100 })
+  for total in [first_report, 99000] {
+    expect zone.first_jump is none
+    zone.watch_for_jump(total, 1s)
+    zone.hear_meter(total, 1s, timing)
+  }
+
+  expect zone.first_jump == Jump { from: highest, to: 99000 }
+}
