@@ -235,3 +235,12 @@ test "an order that a slow answer calls for goes before the next poll" {
     expect read_lines(gateway.connection, 2) == ["close vines 1", "poll"]
   })
 }
+
+test "a line with no end costs the connection at once" {
+  with_link(listener => {
+    connection = accept(listener)
+    connection.add("x".repeat(1_100_000)) catch _ {}  // The link may hang up partway.
+    wait(500ms)
+    expect events_of(arrived()) == [:connected, :disconnected]
+  })
+}
