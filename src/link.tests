@@ -244,3 +244,27 @@ test "a line with no end costs the connection at once" {
     expect events_of(arrived()) == [:connected, :disconnected]
   })
 }
+
+// Whether a line is too long can't depend on how it's split, or on what came before it.
+test "a line is heard up to 1,000,000 bytes, and beyond that costs the connection, ended or not" {
+  size = each(999_999, 1_000_000, 1_000_001, 1_000_002)
+  ending = each("", "\n")
+  pause_at = each(500_000, size)
+  with_link(listener => {
+    connection = accept(listener)
+    line = "leak main".pad_end(size) + ending
+    for piece in ["clear main\n" + line[..pause_at], line[pause_at..]] {
+      connection.add(piece) catch _ {}
+      wait(300ms)
+    }
+
+    var expected: List<Event> = [:connected, :alarm("main", :clear)]
+    if size > 1_000_000 {
+      expected.push(:disconnected)
+    } else if ending != "" {
+      expected.push(:alarm("main", :leak))
+    }
+
+    expect events_of(arrived()) == expected
+  })
+}
