@@ -13,6 +13,7 @@ import ./scheduler { Event, Order }
 
 const poll_interval = 1s
 const reconnect_delay = 1s
+const max_line_bytes = 1_000_000  // without its ending
 pub const outbox_size = 4096
 
 // The pause after a slow answer, which lets the orders that it calls for go before the next poll.
@@ -96,8 +97,11 @@ fn talk(connection: net.Conn, timeout: Duration) {
 }
 
 fn read_reports(connection: net.Conn, timeout: Duration) {
-  var lines = streams.LineReader.new(system.no_limit)
-  while tasks.limit_waits(timeout, () => connection.next_line(edit lines)) {
+  // The reader's own limit includes a line's ending, so it would be a byte late for one that has
+  // none.
+  var lines = streams.LineReader.new(system.no_limit), unended = 0
+  while tasks.limit_waits(timeout, () => lines.next(() => read_more(connection, edit unended))) {
+    check_line_size(lines.line().size)
     if protocol.decode(lines.line()) is some(event) {
       post(event)
     } else if protocol.ends_answer(lines.line()) {
@@ -106,8 +110,21 @@ fn read_reports(connection: net.Conn, timeout: Duration) {
       journal.note("ignored a line from the gateway: {lines.line().utf8_lossy()}")
     }
   }
+}
 
-  fail error.other("it closed the connection")
+// `unended` counts the bytes since the last line's end. This fails at the end of the input, so that
+// a line which was cut off isn't taken for a whole one.
+fn read_more(connection: net.Conn, edit unended: Int) -> List<u8> {
+  check_line_size(unended)
+  bytes = connection.next() else fail error.other("it closed the connection")
+  unended = if bytes.cut_last('\n').1 is some(rest) { rest.size } else { unended + bytes.size }
+  bytes
+}
+
+fn check_line_size(size: Int) {
+  if size > max_line_bytes {
+    fail error.other("it sent a line of over {max_line_bytes} bytes")
+  }
 }
 
 fn write_lines(connection: net.Conn, timeout: Duration) {
