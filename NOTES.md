@@ -1,12 +1,6 @@
 # Notes
 
 ## Open questions
-- **Who closes the valves if the worker is killed, or the line is cut?** It can't. It closes them as
-  soon as it's back, and the gateway should close them itself when the polls stop.
-- **Should a more urgent crop take flow from a zone that's already watering?** SPEC.md only speaks
-  of flow that frees up, so it doesn't.
-- **May a leak wait for a slow disk?** It waits for a save that's under way, for up to 10 s, or
-  whatever `--valve-timeout` is. Saving in a task of its own would end that wait.
 - **Should a progress.json that can't be read at all count as damaged?** A disk error or a missing
   permission is taken for one of the other refusals, so valves that a killed run left open stay open.
 
@@ -27,6 +21,7 @@
 
 ## Other rules
 The times are the defaults, and are kept to within a second.
+- A killed worker's valves are the gateway's job until the worker is back.
 - Every run starts by closing every valve, and counts each as open until it confirms. A lost
   connection, or one that's silent for 10 s, is replaced, and the zones that were watering are closed
   and go back in line.
@@ -62,7 +57,8 @@ The times are the defaults, and are kept to within a second.
   warning gives the zone's highest total as where it jumped from, even if its last report was lower.
 - Progress is saved before each opening, every 30 s and at the end. If a save fails or takes 10 s, the
   worker shuts down. An alarm or a signal that arrives during a save is acted on after it, and
-  before the opening that the save was for.
+  before the opening that the save was for. So a leak may wait for up to the valve timeout, and so
+  may the closing for an alarm that falls silent during the save.
 - Editing a zone's volume within a round keeps what it has had.
 - The worker refuses to start, and sends nothing, if the arguments or the farm file are wrong, a
   zone's flow is over the budget, progress.json can't be read, or another worker has the state folder.
