@@ -95,6 +95,16 @@ spec fn has_reported(zone: Zone, scheduler: Scheduler) -> Bool {
   zone.meter_state is :reported and are_clear(zone.plan.alarms, scheduler.alarms)
 }
 
+// Whether the alarm's timeout is still running, or a new connection is waiting to hear from it.
+spec fn has_time_to_speak(alarm: Name, scheduler: Scheduler, now: Duration) -> Bool {
+  since = scheduler.connected_at else return true
+  timing = scheduler.timing
+  now < (scheduler.spoke_at.get(alarm) else 0s) + timing.alarm_timeout
+    or (not scheduler.alarms.has(alarm)
+      and now < since + timing.valve_timeout
+      and now < since + timing.alarm_timeout)
+}
+
 // Whether the zone is in the line for flow, by the rules in NOTES.md.
 spec fn has_a_place(zone: Zone, scheduler: Scheduler, now: Duration) -> Bool {
   has_time_to_report = (zone.meter_state is :awaited(deadline) and now < deadline)
@@ -107,7 +117,7 @@ spec fn has_a_place(zone: Zone, scheduler: Scheduler, now: Duration) -> Bool {
     and zone.plan.flow + stuck_flow(scheduler.zones) <= scheduler.budget
     and (has_reported(zone, scheduler) or has_time_to_report)
     and every name in zone.plan.alarms { scheduler.alarms.get(name) != :leak }
-    and not scheduler.has_silent_alarm(zone, now)
+    and every name in zone.plan.alarms { has_time_to_speak(name, scheduler, now) }
 }
 
 // Whether no zone in the line has a higher priority than this one, or the same and is listed first.
@@ -379,6 +389,16 @@ pub fn Scheduler.has_silent_alarm(self, zone: Zone, now: Duration) -> Bool {
 }
 
 fn Scheduler.close_under_silent_alarms(edit self, now: Duration) {
+  claim identical(self, Scheduler { ..old self, zones: @zones })
+  claim nothing_is_forgotten(old @zones, @zones) and starts_no_timeout(old @zones, @zones)
+  claim every at, was in old @zones {
+    if was.is_watering() and not is_watched(was, self, now) {
+      @zones[at].valve is :closing(_) and has_same_standing(was, @zones[at])
+    } else {
+      @zones[at] == was
+    }
+  }
+
   for at in 0..@zones.size {
     if @zones[at].is_watering() and @has_silent_alarm(@zones[at], now) { @zones[at].close(now) }
   }
@@ -438,6 +458,7 @@ fn Scheduler.first_in_line(self, now: Duration) -> Size? {
 // Opens the first zone in line if it can. No smaller zone fills in while that one waits for room,
 // since a string of them could keep it waiting all day.
 fn Scheduler.open_next(edit self, now: Duration) -> Bool {
+  claim every at, was in old @zones { @zones[at] == was or is_watched(was, self, now) }
   claim nothing_is_forgotten(old @zones, @zones)
   claim identical(self, Scheduler { ..old self, zones: @zones })
   claim stuck_flow(@zones) == stuck_flow(old @zones)
@@ -468,6 +489,7 @@ fn Scheduler.open_next(edit self, now: Duration) -> Bool {
 }
 
 fn Scheduler.open_zones(edit self, now: Duration) {
+  claim every at, was in old @zones { @zones[at] == was or is_watched(was, self, now) }
   claim nothing_is_forgotten(old @zones, @zones)
   claim identical(self, Scheduler { ..old self, zones: @zones })
   claim nobody_is_passed_over(old @zones, self, now)

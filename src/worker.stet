@@ -94,6 +94,8 @@ fn shutdown_time(timing: Timing) -> Duration { timing.valve_timeout * max_attemp
 
 // Tells the scheduler what has arrived, and returns how long the worker has been running.
 fn hear_all(edit scheduler: Scheduler, arrivals: [Arrival], started: MonotonicTime) -> Duration {
+  claim if (old scheduler).is_stopping { scheduler.is_stopping }
+
   time = Clock.monotonic()
   now = time - started
   for arrival in arrivals { scheduler.hear(arrival.event, now, age: time - arrival.at) }
