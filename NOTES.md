@@ -3,6 +3,8 @@
 ## Open questions
 - **Should a progress.json that can't be read at all count as damaged?** A disk error or a missing
   permission is taken for one of the other refusals, so valves that a killed run left open stay open.
+- **May a silent alarm wait for a save, as a leak may?** It's taken to, so a save that hangs can delay
+  rule 8's closing by up to the valve timeout. Nothing is opened under that alarm in the meantime.
 
 ## Rules that must always hold
 1. The zones that are open together never draw more than the flow budget. A valve counts as open
