@@ -1,16 +1,16 @@
 # Notes
 
 ## Open questions
-- **Should a progress.json that can't be read at all count as damaged?** A disk error or a missing
-  permission is taken for one of the other refusals, so valves that a killed run left open stay open.
-- **May a silent alarm wait for a save, as a leak may?** It's taken to, so a save that hangs can delay
-  rule 8's closing by up to the valve timeout. Nothing is opened under that alarm in the meantime.
+- **Should a date that came from a wrong clock be forgotten?** It's kept, as rule 11 asks. So if the
+  clock is a year ahead for a moment, no zone starts over for a year, or until `round` is changed.
+- **Is a zone that has never had a window short?** It's taken to be, since it's owed its volume. So
+  a first run that begins before its window logs that whole volume as short when the zone starts over.
 
 ## Rules that must always hold
 1. The zones that are open together never draw more than the flow budget. A valve counts as open
    until it has confirmed closing.
 2. A zone is owed exactly the volume that its meter hasn't recorded, however much time has passed,
-   and whether or not the worker was restarted.
+   and whether or not the worker was restarted. That's counted from when it last started over.
 3. Freed flow goes to the waiting zone with the highest crop priority. Waiting earns nothing.
 4. A zone under a leak alarm is told to close, and isn't opened until the alarm clears.
 5. Shutting down tells every open valve to close, and opens none. It only reports success if they
@@ -20,6 +20,8 @@
    waits behind one poll at most.
 8. No zone is kept watering, or opened, under an alarm that has been silent for the alarm timeout.
 9. A worker that refuses to start opens no valve, and leaves progress.json as it was.
+10. Outside a window, no valve is told to open, and every one that may be open is told to close.
+11. Under one `round`, no zone starts over twice for a date, whatever restarts or clock changes come.
 
 ## Other rules
 The times are the defaults, and are kept to within a second.
@@ -38,9 +40,10 @@ The times are the defaults, and are kept to within a second.
 - A zone rests, out of the line, if its valve doesn't confirm opening, or closes by itself, or its
   meter stands still for 2 minutes or goes down while it's watering. The rest is 1 minute, and doubles
   with each fault in a row, up to 64 times that. A restart forgets the rest.
-- The three tries to open and the 2 minutes add up across interruptions, such as a leak or a lost
-  connection, until the meter moves or the worker restarts. A try that's cut short counts, and one
-  that's confirmed in time clears the tries. The 2 minutes run from that until the order to close.
+- The three tries to open and the 2 minutes add up across interruptions, such as a leak, a lost
+  connection or a window's end, until the meter moves or the worker restarts. Starting over doesn't
+  clear them. A try that's cut short counts, and one that's confirmed in time clears the tries. The
+  2 minutes run from that until the order to close.
 - A zone only opens once its meter has reported since it closed, and each of its alarms has said
   `clear` on this connection. It keeps its place for 10 s while they do, and then leaves the line
   until they have. A zone under a leak or a silent alarm is out of the line too, with no rest.
@@ -52,21 +55,33 @@ The times are the defaults, and are kept to within a second.
 - A zone gets a little more than its volume: what flows until the next poll and the valve's closing.
   Water that its meter records while the valve is closed counts as delivered.
 - A meter's total that's lower than an earlier one doesn't change what's owed. The zone is closed at
-  once, and is on hold, out of the line, until the meter is back up to its highest total. After you
-  replace a meter, stop the worker, delete the zone's `meter` from progress.json, and set its volume
-  to what's left.
+  once, and is on hold, out of the line, until the meter is back up to its highest total or the zone
+  starts over. After you replace a meter, stop the worker, delete the zone's `meter` from
+  progress.json, and set its volume to what's left.
 - The meter is the only judge of what's owed, so water that it misses is delivered again. A jump's
   warning gives the zone's highest total as where it jumped from, even if its last report was lower.
 - Progress is saved before each opening, every 30 s and at the end. If a save fails or takes 10 s, the
   worker shuts down. An alarm or a signal that arrives during a save is acted on after it, and
   before the opening that the save was for. So a leak may wait for up to the valve timeout, and so
-  may the closing for an alarm that falls silent during the save.
+  may the closing for an alarm that falls silent, or a window that ends, during the save.
 - Editing a zone's volume within a round keeps what it has had.
 - The worker refuses to start, and sends nothing, if the arguments or the farm file are wrong, a
-  zone's flow is over the budget, progress.json can't be read, or another worker has the state folder.
+  zone's flow is over the budget, or another worker has the state folder.
 - Nothing is taken from a damaged progress.json, so a zone that has also left the farm file isn't
   closed. A removed zone whose saved name isn't a valid one can't be closed, and MAY STILL BE OPEN.
 - A signal doesn't cut short the closing that comes before a refusal. Since that saves nothing, the
   next run refuses again, until the farm file or progress.json is mended.
 - Zones and alarms that aren't in the farm file are ignored, and their flow isn't counted.
 - Log lines are dropped if nobody reads them.
+- A window is logged as begun whenever the worker finds itself in it, as after a restart, and as ended
+  whenever the clock leaves it, even backward. If the clock goes straight from one window into another,
+  the zones are closed and go back in line.
+- A window that summer time skips altogether has 0 minutes. It's still logged, and its zones start over.
+- A zone that missed one of its days starts over as soon as the worker runs, even outside a window.
+  Its shortfall goes by the last reading that was saved, so it leaves out water that flowed after a kill.
+- With `hours`, progress is also saved as soon as a zone starts over, and at its meter's next report.
+  A shortfall is logged once that first save has succeeded. One of 0 L isn't logged.
+- Editing `hours` or `days`, or removing them for a while, keeps the saved dates. A day that's added
+  counts as missed if its latest window began after the zone's saved date.
+- A day that's listed twice counts once.
+- `--calendar` ignores `--gateway` and `--state`. A date is bad if its week's windows pass the year 9999.
