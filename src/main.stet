@@ -146,9 +146,8 @@ fn main() -> u8 {
   saved = progress.load(file, plan) catch e {
     // The valves come first, since writing to standard error can block.
     unconfirmed: List<Text> = match e {
-      json.Error(_) => close_valves(plan, Progress.new(plan), timing, options.gateway)
+      json.Error(_) | io.Error(_) => close_valves(plan, Progress.new(plan), timing, options.gateway)
       RemovedWhileOpen(removed) => close_valves(plan, removed.saved, timing, options.gateway)
-      io.Error(_) => []
     }
 
     Log.line("irrigate: {file.display()}: {e}")

@@ -635,11 +635,24 @@ test "a worker that refuses to start, with the gateway away, names each zone tha
   })
 }
 
+test "progress that's there but can't be read counts as damaged" {
+  on_the_farm(() => {
+    Land.set_valve("vines", 7, true)
+    write_farm(180, ["vines"])
+    write_file("state/progress.json/stray", "x")
+    away = run_command("farm.json --gateway 127.0.0.1:1 --state state --valve-timeout 2s")
+    expect away.exit_code == 1 and away.stdout == ""
+    expect away.stderr.contains("zone vines MAY STILL BE OPEN")
+
+    result = run_command(arguments)
+    expect result.exit_code == 2 and result.stderr.contains("progress.json")
+    expect Land.look().open_zones() == "" and Land.look().openings == []
+    expect read_file("state/progress.json/stray") == "x"
+  })
+}
+
 test "other refusals send nothing" {
   on_the_farm(() => {
-    write_file("folder/progress.json/stray", "")
-    expect run_command(arguments.replace("--state state", "--state folder")).exit_code == 2
-
     write_farm(100, ["vines"])
     expect expect_refusal("{arguments} --alarm-timeout 2s", vines_left_open, 2).contains("vines")
     write_farm(180, ["vines", "beans"])
