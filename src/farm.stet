@@ -1,5 +1,6 @@
 // The farm file, in which the grower says what to water.
 import json { Json }
+import ./hours { Hours }
 
 // Names travel as single words in the gateway's lines.
 pub type Name = Text where is_name(it), "must be ASCII letters, digits, '-', '_' or '.'"
@@ -8,29 +9,35 @@ pub type Liters = Int where it >= 0
 // In liters a minute. The upper end is far beyond any pipe, and keeps a farm's total in range.
 pub type Flow = Int where 1 <= it <= 1_000_000_000
 
+pub type Weekday = mon | tue | wed | thu | fri | sat | sun
+pub type Days = List<Weekday> where not it.is_empty(), "can't be empty"
+
 pub data ZonePlan {
   name: Name,
   volume: Liters,
   flow: Flow,
   priority: Int,       // The highest goes first.
   alarms: List<Name>,  // A leak at any of these stops the zone.
+  days: Days? = none,  // The zone starts over on these, or else on every day.
 }
 
 pub data Farm {
   round: Text,  // A new name starts every zone's volume over.
   budget: Flow,
+  hours: Hours? = none,
   zones: List<ZonePlan>,
 }
 
 pub Farm is Json
 
-pub type FarmError = repeated_zone(Name) | over_budget(Name)
+pub type FarmError = repeated_zone(Name) | over_budget(Name) | days_without_hours(Name)
 
 pub FarmError is Shown {
   fn text(self) -> LogLine {
     match self {
       :repeated_zone(name) => "there are two zones named {name}"
       :over_budget(name) => "zone {name} could never open, since its flow is over the budget"
+      :days_without_hours(name) => "zone {name} has days, but the farm has no hours"
     }
   }
 }
@@ -54,6 +61,7 @@ pub fn parse(source: [u8]) -> Farm {
   for zone in farm.zones {
     if not names.add(zone.name) { fail FarmError.repeated_zone(zone.name) }
     if zone.flow > farm.budget { fail FarmError.over_budget(zone.name) }
+    if zone.days is not none and farm.hours is none { fail FarmError.days_without_hours(zone.name) }
   }
 
   farm

@@ -1,0 +1,47 @@
+// The hours in which the farm may water, and the window that they give each date.
+import time { Date, TimeOfDay }
+import tzdata
+import zone { LocalTime }
+
+pub type ClockTime = Text where is_clock_time(it), "must be a time as HH:MM, from 00:00 to 23:59"
+
+pub type TimeZoneName = Text
+  where is_time_zone(it), "must be a known time zone, as Europe/Madrid is"
+
+// As the farm file has them.
+pub data Hours { from: ClockTime, to: ClockTime, time_zone: TimeZoneName }
+  where from != to, "from and to can't be equal"
+
+fn is_clock_time(text: Str) -> Bool { text.size == 5 and TimeOfDay.parse(text) is not none }
+
+fn is_time_zone(name: Str) -> Bool { tzdata.load(name) is not none }
+
+// It includes its start but not its end, and is empty if the clocks skip all of it.
+pub data Window { start: Moment, end: Moment }
+
+pub type Timetable { from: TimeOfDay, to: TimeOfDay, time_zone: zone.Zone }
+
+pub fn Timetable.new(hours: Hours) -> Timetable {
+  Timetable {
+    from: TimeOfDay.parse(hours.from) else panic("a ClockTime parses"),
+    to: TimeOfDay.parse(hours.to) else panic("a ClockTime parses"),
+    time_zone: tzdata.load(hours.time_zone) else panic("a TimeZoneName loads"),
+  }
+}
+
+// Returns none if the window would end after the year 9999.
+pub fn Timetable.window(self, date: Date) -> Window? {
+  last_date = if @to < @from { try date.plus_days(1) } else { date }
+  Window {
+    start: @first_reaches(LocalTime { date, time: @from }),
+    end: @first_reaches(LocalTime { date: last_date, time: @to }),
+  }
+}
+
+// When the time zone's clock first reaches or passes this time.
+fn Timetable.first_reaches(self, local: LocalTime) -> Moment {
+  match @time_zone.to_moment(local) {
+    :unique(first) | :ambiguous(first, _) => first
+    :skipped(before, _) => @time_zone.next_change(before) else panic("a change skipped this time")
+  }
+}
