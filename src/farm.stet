@@ -1,5 +1,6 @@
 // The farm file, in which the grower says what to water.
 import json { Json }
+import time { Date }
 import ./hours { Hours }
 
 // Names travel as single words in the gateway's lines.
@@ -19,6 +20,13 @@ pub data ZonePlan {
   priority: Int,       // The highest goes first.
   alarms: List<Name>,  // A leak at any of these stops the zone.
   days: Days? = none,  // The zone starts over on these, or else on every day.
+}
+
+pub fn weekday_of(date: Date) -> Weekday { Weekday.all[date.weekday() - 1] }
+
+pub fn ZonePlan.has_day(self, date: Date) -> Bool {
+  days = @days else return true
+  days.has(weekday_of(date))
 }
 
 pub data Farm {

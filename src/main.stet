@@ -1,4 +1,5 @@
 // irrigate FARM --gateway HOST:PORT --state FOLDER
+// irrigate FARM --calendar DATE
 import cli
 import error
 import io
@@ -7,8 +8,11 @@ import queue { Queue }
 import settings
 import sockets
 import tasks
+import time { Date }
 import unix
+import ./calendar
 import ./farm { Farm }
+import ./hours { Timetable }
 import ./journal { Journal }
 import ./link { Arrival, Inbox, Outbox }
 import ./progress { Progress, RemovedWhileOpen }
@@ -22,16 +26,19 @@ claim never uses link.send except [worker.Worker.carry_out, worker.shut_down]
 // So the progress in memory can't get ahead of the file without a failed save to show for it.
 claim never uses Progress.update except [worker.Worker.save]
 
-// Waters a farm's zones within its flow budget.
+// Waters a farm's zones within its flow budget. It needs --gateway and --state, or else --calendar.
 data Options {
   farm: cli.File,                // the JSON file that lists the zones
-  gateway: settings.Peer,        // where the valves, meters and alarms are reached
-  state: cli.File,               // the folder in which progress is kept
+  gateway: settings.Peer?,       // where the valves, meters and alarms are reached
+  state: cli.File?,              // the folder in which progress is kept
+  calendar: Date?,               // only print a week's windows, starting with this date
   valve_timeout: Timeout = 10s,  // how long a device may take to answer
   meter_timeout: Timeout = 2m,   // how long an open zone's meter may stand still
   alarm_timeout: Timeout = 60s,  // how long an alarm may be silent before its zones stop
   rest: Timeout = 1m,            // how long a zone rests after its first fault
 }
+  where calendar is not none or gateway is not none, "--gateway is needed",
+    calendar is not none or state is not none, "--state is needed"
 
 type Timeout = Duration where it >= 2s, "must be at least 2s, since devices are polled each second"
 
@@ -39,6 +46,7 @@ Options is cli.Cli {
   farm as "FARM"
   gateway as "--gateway HOST:PORT"
   state as "--state FOLDER"
+  calendar as "--calendar YYYY-MM-DD"
 }
 
 const stop_signals: List<unix.SignalKind> = [:int, :term, :hup, :quit]
@@ -116,6 +124,18 @@ fn lock_state(folder: Path) -> io.Lock {
   }
 }
 
+fn print_calendar(plan: Farm, first: Date) -> u8 {
+  claim never uses files
+  claim never uses network
+
+  farm_hours = plan.hours else return io.report(2, "irrigate: --calendar needs a farm with hours")
+  lines = calendar.week(plan, Timetable.new(farm_hours), first)
+    else return io.report(2, "irrigate: --calendar: that date's week passes the year 9999")
+
+  for line in lines { Console.print(line) }
+  0
+}
+
 fn main() -> u8 {
   // The scheduler starts from the farm file's budget and zones, and the progress that was loaded.
   claim before water(scheduler, saved, _, _) {
@@ -133,7 +153,10 @@ fn main() -> u8 {
   options = cli.read<Options>("irrigate") catch e { return cli.report(e) }
   source = io.read(options.farm.path()) catch e { return io.report(2, "irrigate: {e}") }
   plan = farm.parse(source) catch e { return io.report(2, "irrigate: {options.farm}: {e}") }
+  if options.calendar is some(first) { return print_calendar(plan, first) }
 
+  gateway = options.gateway else panic("Options has one unless it has a calendar")
+  state = options.state?.path() else panic("Options has one unless it has a calendar")
   timing = Timing {
     valve_timeout: options.valve_timeout,
     meter_timeout: options.meter_timeout,
@@ -141,13 +164,13 @@ fn main() -> u8 {
     rest: options.rest,
   }
 
-  _lock = lock_state(options.state.path()) catch e { return io.report(2, "irrigate: {e}") }
-  file: Path = "{options.state.path()}/progress.json"
+  _lock = lock_state(state) catch e { return io.report(2, "irrigate: {e}") }
+  file: Path = "{state}/progress.json"
   saved = progress.load(file, plan) catch e {
     // The valves come first, since writing to standard error can block.
     unconfirmed: List<Text> = match e {
-      json.Error(_) | io.Error(_) => close_valves(plan, Progress.new(plan), timing, options.gateway)
-      RemovedWhileOpen(removed) => close_valves(plan, removed.saved, timing, options.gateway)
+      json.Error(_) | io.Error(_) => close_valves(plan, Progress.new(plan), timing, gateway)
+      RemovedWhileOpen(removed) => close_valves(plan, removed.saved, timing, gateway)
     }
 
     Log.line("irrigate: {file.display()}: {e}")
@@ -156,5 +179,5 @@ fn main() -> u8 {
   }
 
   scheduler = Scheduler.new(plan.budget, timing, saved.restore(plan))
-  report(water(scheduler, saved, file, options.gateway))
+  report(water(scheduler, saved, file, gateway))
 }

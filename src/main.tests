@@ -796,3 +796,95 @@ test "just the first report that the flow can't explain is a jump, even behind a
     expect process.stdout().count("check its meter") == warning.count("check its meter")
   })
 }
+
+fn expect_calendar(farm_file: Str, first: Str, lines: [Str]) {
+  on_the_farm(() => {
+    write_file("farm.json", farm_file)
+    for command in ["farm.json", arguments] {
+      result = run_command("{command} --calendar {first}")
+      expect result.exit_code == 0 and result.stdout == lines.join("\n") + "\n"
+    }
+
+    expect Land.look().orders == [] and read_file("state/progress.json") is none
+  })
+}
+
+test "the calendar shows the night that summer time makes too short" {
+  expect_calendar(field.season_file, "2027-03-26", [
+    "2027-03-26 fri: has 480 min, needs 101",
+    "2027-03-27 sat: has 420 min, needs 450, short: hay",
+    "2027-03-28 sun: has 480 min, needs 101",
+    "2027-03-29 mon: has 480 min, needs 450",
+    "2027-03-30 tue: has 480 min, needs 101",
+    "2027-03-31 wed: has 480 min, needs 150",
+    "2027-04-01 thu: has 480 min, needs 101",
+  ])
+}
+
+const early_in_madrid = """
+  \{"round": "r", "budget": 180,
+  "hours": \{"from": "02:30", "to": "05:00", "time_zone": "Europe/Madrid"},
+  "zones": [
+    \{"name": "herbs", "volume": 1500, "flow": 30, "priority": 1, "alarms": ["main"]},
+    \{"name": "vines", "volume": 12000, "flow": 120, "priority": 3, "alarms": ["main"]},
+    \{"name": "hay", "volume": 3600, "flow": 120, "priority": 2, "alarms": ["main"]}
+  ]}
+  """
+
+test "the calendar starts a window when the clock passes a skipped time" {
+  expect_calendar(early_in_madrid, "2027-03-27", [
+    "2027-03-27 sat: has 150 min, needs 150",
+    "2027-03-28 sun: has 120 min, needs 150, short: herbs hay",
+    "2027-03-29 mon: has 150 min, needs 150",
+    "2027-03-30 tue: has 150 min, needs 150",
+    "2027-03-31 wed: has 150 min, needs 150",
+    "2027-04-01 thu: has 150 min, needs 150",
+    "2027-04-02 fri: has 150 min, needs 150",
+  ])
+}
+
+const early_in_new_york = """
+  \{"round": "r", "budget": 180,
+  "hours": \{"from": "01:30", "to": "03:00", "time_zone": "America/New_York"},
+  "zones": [
+    \{"name": "vines", "volume": 18000, "flow": 120, "priority": 3, "alarms": ["main"],
+      "days": ["sat", "sun"]},
+    \{"name": "fallow", "volume": 0, "flow": 180, "priority": 2, "alarms": ["main"]},
+    \{"name": "beans", "volume": 5400, "flow": 60, "priority": 1, "alarms": ["main"],
+      "days": ["sun", "mon"]}
+  ]}
+  """
+
+test "the calendar starts a window at the first of a repeated time" {
+  expect_calendar(early_in_new_york, "2027-11-05", [
+    "2027-11-05 fri: has 90 min, needs 0",
+    "2027-11-06 sat: has 90 min, needs 150, short: vines",
+    "2027-11-07 sun: has 150 min, needs 150",
+    "2027-11-08 mon: has 90 min, needs 90",
+    "2027-11-09 tue: has 90 min, needs 0",
+    "2027-11-10 wed: has 90 min, needs 0",
+    "2027-11-11 thu: has 90 min, needs 0",
+  ])
+}
+
+test "wrong hours, a bad date or a missing option is refused, and nothing is sent" {
+  season = field.season_file
+  on_the_farm(() => {
+    refusals: List<(Text, Str, Str)> = [
+      (season.replace("Madrid", "Atlantis"), arguments, "time zone"),
+      (season, "farm.json --calendar 2027-02-29", "--calendar"),
+      (season, "farm.json --calendar 2027-3-1", "--calendar"),
+      (season, "farm.json --calendar 9999-12-25", "9999"),
+      (field.farm_file, "farm.json --calendar 2027-03-26", "hours"),
+      (season, "farm.json --state state", "irrigate: --gateway is needed (see --help)"),
+      (season, "farm.json --gateway 127.0.0.1:7400", "irrigate: --state is needed (see --help)"),
+    ]
+    for (farm_file, command, reason) in refusals {
+      write_file("farm.json", farm_file)
+      result = run_command(command)
+      expect result.exit_code == 2 and result.stdout == "" and result.stderr.contains(reason)
+    }
+
+    expect Land.look().orders == []
+  })
+}
