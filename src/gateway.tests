@@ -10,6 +10,7 @@ pub shared port Land = Ground {
   look,
   receive,
   run_for_a_second,
+  run_for,
   set_leak,
   set_dead,
   set_valve,
@@ -32,6 +33,10 @@ pub fn Ground.look(self) -> Field { @field }
 pub fn Ground.receive(edit self, line: Text) -> List<Text> { @field.receive(line) }
 
 pub fn Ground.run_for_a_second(edit self) { @field.run_for_a_second() }
+
+pub fn Ground.run_for(edit self, time: Duration) {
+  for _ in 0..time / 1s { @field.run_for_a_second() }
+}
 
 pub fn Ground.set_leak(edit self, alarm: Text, is_leaking: Bool) {
   if is_leaking { @field.leaks.add(alarm) } else { @field.leaks.swap_remove(alarm) }

@@ -19,6 +19,9 @@ fn is_time_zone(name: Str) -> Bool { tzdata.load(name) is not none }
 // It includes its start but not its end, and is empty if the clocks skip all of it.
 pub data Window { start: Moment, end: Moment }
 
+// The latest date whose window has begun, and whether that window is still going on.
+pub data Period { date: Date, is_in_window: Bool }
+
 pub type Timetable { from: TimeOfDay, to: TimeOfDay, time_zone: zone.Zone }
 
 pub fn Timetable.new(hours: Hours) -> Timetable {
@@ -36,6 +39,23 @@ pub fn Timetable.window(self, date: Date) -> Window? {
     start: @first_reaches(LocalTime { date, time: @from }),
     end: @first_reaches(LocalTime { date: last_date, time: @to }),
   }
+}
+
+pub fn Timetable.period_at(self, now: Moment) -> Period {
+  // Tomorrow's window may have begun, if the clocks have just gone back over midnight.
+  today = @time_zone.to_local(now).date
+  var date = today.plus_days(1) else today
+  loop {
+    if @window(date) is some(window) and window.start <= now {
+      return Period { date, is_in_window: now < window.end }
+    }
+
+    date = date.plus_days(-1) else panic("the clock is past the first day of the year 0")
+  }
+}
+
+pub fn Timetable.has_empty_window(self, date: Date) -> Bool {
+  @window(date) is some(window) and window.start == window.end
 }
 
 // When the time zone's clock first reaches or passes this time.

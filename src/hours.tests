@@ -20,3 +20,34 @@ test window_of {
   "9999-12-31", "00:00", "23:59", "UTC"              => ("9999-12-31 00:00", 1439)
   "9999-12-31", "23:59", "00:00", "UTC"              => none
 }
+
+// Each is two days before the clocks change.
+table Change   | time_zone: Str        | begins: Str {
+  spring       | "Europe/Madrid"       | "2027-03-26T00:00:00Z"
+  autumn       | "America/New_York"    | "2027-11-05T00:00:00Z"
+  half_an_hour | "Australia/Lord_Howe" | "2027-10-01T00:00:00Z"
+  at_midnight  | "America/Santiago"    | "2027-09-03T00:00:00Z"
+  to_yesterday | "America/St_Johns"    | "2006-10-27T00:00:00Z"
+  a_whole_day  | "Pacific/Apia"        | "2011-12-28T00:00:00Z"
+}
+
+test "a window lasts from when the clock first gets to one time until it first gets to the other" {
+  change = each(Change.all)
+  from = each("00:00", "01:30", "02:00", "02:15", "23:30")
+  to = each("00:30", "01:00", "02:20", "03:00")
+  real = timetable(from, to, change.time_zone)
+  begins = time.parse(change.begins) else panic("not a time")
+
+  // The model just watches the clock, and remembers the furthest that it has got.
+  var furthest = ""
+  for step in 0..4 * 24 * 12 {
+    now = begins + 5m * step
+    shown = real.time_zone.format("%F %R", now)
+    if shown > furthest { furthest = shown }
+    today = Date.parse(furthest[..10]) else panic("not a date")
+    clock = furthest[11..]
+    date = if clock >= from { today } else { today.plus_days(-1) else panic("too early") }
+    is_in_window = if from < to { from <= clock < to } else { clock >= from or clock < to }
+    expect real.period_at(now) == Period { date, is_in_window }
+  }
+}

@@ -53,14 +53,20 @@ const stop_signals: List<unix.SignalKind> = [:int, :term, :hup, :quit]
 
 // A signal is an event like any other, and cancels nothing, since closing the valves still takes
 // the link and the worker.
-fn water(scheduler: Scheduler, saved: Progress, file: Path, gateway: settings.Peer) -> Outcome {
+fn water(
+  scheduler: Scheduler,
+  saved: Progress,
+  file: Path,
+  gateway: settings.Peer,
+  timetable: Timetable?,
+) -> Outcome {
   timeout = scheduler.timing.valve_timeout
   with Inbox = Queue<Arrival>.new(link.inbox_size),
       Outbox = Queue<Text>.new(link.outbox_size),
       Journal = Queue<Text>.new(journal.queue_size) {
     sockets.receive_signals(stop_signals, signals => {
       outcome = tasks.cancel_when(
-        () => worker.run(scheduler, saved, file),
+        () => worker.run(scheduler, saved, file, timetable),
         () => {
           _ = tasks.all(
             () => link.maintain(gateway, timeout),
@@ -138,7 +144,7 @@ fn print_calendar(plan: Farm, first: Date) -> u8 {
 
 fn main() -> u8 {
   // The scheduler starts from the farm file's budget and zones, and the progress that was loaded.
-  claim before water(scheduler, saved, _, _) {
+  claim before water(scheduler, saved, _, _, _) {
     last farm.parse returned plan
       and last progress.load returned loaded
       and identical(saved, loaded)
@@ -179,5 +185,5 @@ fn main() -> u8 {
   }
 
   scheduler = Scheduler.new(plan.budget, timing, saved.restore(plan))
-  report(water(scheduler, saved, file, gateway))
+  report(water(scheduler, saved, file, gateway, plan.hours.map(Timetable.new)))
 }

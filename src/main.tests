@@ -2,8 +2,8 @@
 // The field itself checks the flow budget at every command.
 import fake_net
 import server/scenarios {
-  DiskFault, HostProcess, becomes_true, consistently, day, move_clock, power_loss, read_file,
-  remove_file, run_command, set_disk_fault, start_command, wait, write_file,
+  DiskFault, HostProcess, becomes_true, consistently, day, main_host, move_clock, power_loss,
+  read_file, remove_file, run_command, set_disk_fault, start_command, wait, write_file,
 }
 import ./field
 import ./gateway { Ground, Land }
@@ -886,5 +886,120 @@ test "wrong hours, a bad date or a missing option is refused, and nothing is sen
     }
 
     expect Land.look().orders == []
+  })
+}
+
+// Times in the tests of hours are Madrid's, in 2027, when summer time begins on March 28.
+fn time_until(local: Str) -> Duration {
+  offset = if local < "03-28 02:00" { "+01:00" } else { "+02:00" }
+  moment = time.parse("2027-{local}:00{offset}") else panic("not a time: {local}")
+  moment - main_host().run_function(() => Clock.now())
+}
+
+fn set_clock(local: Str) { move_clock(time_until(local)) }
+
+// Hurries the clock and the water along, giving the worker 3 s of each 5 minutes.
+fn hurry_to(local: Str) {
+  while time_until(local) > 3s {
+    wait(3s)
+    step = min(time_until(local), 297s)
+    Land.run_for(step)
+    move_clock(step)
+  }
+
+  set_clock(local)
+}
+
+fn start_season(local: Str, farm_file: Str = field.season_file) -> HostProcess {
+  write_file("farm.json", farm_file)
+  set_clock(local)
+  start_command(arguments)
+}
+
+// Returns the log's lines that have this text, without their times.
+fn lines_with(text: Str, process: HostProcess) -> List<Text> {
+  process.stdout()
+    .lines()
+    .filter(line => line.contains(text))
+    .filter_map(line => copy try line.cut(' ').1)
+}
+
+// Returns with the vines watering and the beans done, at 01:00 on Sunday.
+fn start_saturday_night() -> HostProcess {
+  process = start_season("03-27 21:00")
+  hurry_to("03-27 21:59")
+  expect stays_open("", 59s) and Land.look().openings == [] and opens("beans vines", 3100ms)
+  hurry_to("03-28 01:00")
+  expect opens("vines")
+  process
+}
+
+// Returns 1 s before the window ends, with the hay watering and 3600 L short.
+fn water_saturday_night() -> HostProcess {
+  process = start_saturday_night()
+  hurry_to("03-28 05:59")
+  Land.stick_meter_at("hay", 5000 + 14400)
+  expect stays_open("hay", 59s) and Land.look().openings == ["vines", "beans", "hay"]
+  process
+}
+
+test "a window's end closes its zones, and the next gives them what they're still owed" {
+  on_the_farm(() => {
+    process = water_saturday_night()
+    expect opens("", 2100ms)
+    hurry_to("03-28 22:00")
+    expect Land.look().openings.size == 3 and opens("hay", 2100ms)
+    expect lines_with("hay: opening", process).last() == "hay: opening (3600 L owed)"
+    expect story_of("hay", process).count(line => line == "waiting for the next window") == 2
+    expect lines_with("resting", process) == []
+    expect lines_with("window 2027", process) == [
+      "window 2027-03-27 began",
+      "window 2027-03-27 ended; zones still owed water: 1",
+      "window 2027-03-28 began",
+    ]
+  })
+}
+
+test "an opening is dropped if the window ends while it waits for its save" {
+  on_the_farm(() => {
+    Land.set_leak("main", true)
+    _ = start_season("03-28 05:59")
+    wait(55s)
+    set_disk_fault(:stalled("state"))
+    Land.set_leak("main", false)
+    wait(6s)
+    set_disk_fault(:ok)
+    expect stays_open("", 20s) and Land.look().openings == []
+  })
+}
+
+test "a leak between windows carries into the next" {
+  on_the_farm(() => {
+    _ = start_season("03-27 21:59")
+    wait(5s)
+    Land.set_leak("main", true)
+    expect stays_open("", 2m)
+    Land.set_leak("main", false)
+    expect opens("beans vines", 2s)
+  })
+}
+
+test "a farm with hours runs until it's shut down, even with nothing to water" {
+  on_the_farm(() => {
+    process = start_season("03-27 22:00", field.season_file.cut('[').0 + "[]}")
+    expect process.wait_for_exit(1m) is none
+    process.signal(:term)
+    expect process.wait_for_exit(2s) == 0
+  })
+}
+
+test "a window that summer time skips is logged, and opens nothing" {
+  on_the_farm(() => {
+    farm_file = field.season_file.replace("22:00", "02:10").replace("06:00", "02:50")
+    process = start_season("03-28 01:59", farm_file)
+    wait(2m)
+    expect Land.look().openings == []
+    expect lines_with("window 2027", process)
+      == ["window 2027-03-28 began", "window 2027-03-28 ended; zones still owed water: 3"]
   })
 }

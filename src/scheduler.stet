@@ -1,6 +1,7 @@
 // Decides which zones water. It's given what the devices report and the time, and returns the
 // commands to send, so it uses no ports.
 import ./farm { Flow, Liters, Name }
+import ./hours { Period }
 import ./meter
 import ./zone { Command, Timing, Turn, Zone, has_distinct_names, max_turn }
 
@@ -23,6 +24,7 @@ pub type Scheduler {
   pub readonly zones: List<Zone>,  // in the farm file's order
   pub readonly is_stopping: Bool = false,
   pub readonly connected_at: Duration? = none,
+  pub readonly period: Period? = none,  // A farm without hours has none.
   positions: Map<Text, Size>,
   // What each alarm last said on this connection. One that hasn't spoken can't be taken as clear.
   alarms: Map<Text, Alarm> = Map(),
@@ -37,6 +39,7 @@ pub type Scheduler {
   }
   claim every name, _ in @alarms { @spoke_at.has(name) }
   claim if @is_stopping or @connected_at is none { none_watering(@zones) }
+  claim if @period is some(period) and not period.is_in_window { none_watering(@zones) }
   // Nor does one water without a reading to count from, or while its meter reads less than it did.
   claim every zone in @zones {
     if zone.is_watering() { zone.meter_state is :reported and zone.readings is not none }
@@ -142,7 +145,11 @@ spec fn opens_in_order(was: [Zone], scheduler: Scheduler, now: Duration) -> Bool
 
 // Whether the first zone in line has a reason to wait.
 spec fn leaves_no_flow_idle(scheduler: Scheduler, now: Duration) -> Bool {
-  scheduler.is_stopping or scheduler.connected_at is none or every at, zone in scheduler.zones {
+  is_halted = scheduler.is_stopping
+    or scheduler.connected_at is none
+    or (scheduler.period is some(period) and not period.is_in_window)
+
+  is_halted or every at, zone in scheduler.zones {
     if has_a_place(zone, scheduler, now) and nobody_is_ahead(at, scheduler, now) {
       not has_reported(zone, scheduler)
         or counted_flow(scheduler.zones) + zone.plan.flow > scheduler.budget
@@ -231,6 +238,7 @@ pub fn Scheduler.new(budget: Flow, timing: Timing, take zones: List<Zone>) -> Sc
 
   // Nothing can open until there's a connection, and the alarms have spoken.
   claim result.connected_at is none and result.alarms.is_empty() and not result.is_stopping
+  claim result.period is none
 
   var positions = Map<Text, Size>()
   for at, zone in zones { positions[zone.plan.name] = at }
@@ -310,6 +318,7 @@ pub fn Scheduler.hear(edit self, event: Event, now: Duration, age: Duration = 0s
   claim if event is :disconnected { @connected_at is none and @alarms.is_empty() }
   claim if event is :connected { @connected_at == now }
   claim @is_stopping == (old @is_stopping or event is :shutdown)
+  claim @period == old @period
 
   match event {
     :opened(name, turn) => if @positions.get(name) is some(at) {
@@ -367,6 +376,18 @@ fn close_all(edit zones: List<Zone>, now: Duration) {
   claim starts_no_timeout(old zones, zones)
 
   for edit zone in zones { zone.close(now) }
+}
+
+// Moves to another period, which may be an earlier one. No zone's turn outlasts its window.
+pub fn Scheduler.enter(edit self, period: Period, now: Duration) {
+  claim identical(self, Scheduler { ..old self, zones: @zones, period })
+
+  close_all(edit @zones, now)
+  @period = period
+}
+
+pub fn Scheduler.is_between_windows(self) -> Bool {
+  @period is some(period) and not period.is_in_window
 }
 
 pub fn Scheduler.has_leak(self, zone: Zone) -> Bool {
@@ -473,6 +494,7 @@ fn Scheduler.open_next(edit self, now: Duration) -> Bool {
   // Flow isn't left idle when the first in line could use it.
   claim if (old self).first_in_line(now) is some(at)
       and not @is_stopping
+      and not @is_between_windows()
       and @connected_at is not none {
     spec first = (old @zones)[at]
     if @is_ready(first) and counted_flow(old @zones) + first.plan.flow <= @budget {
@@ -480,7 +502,7 @@ fn Scheduler.open_next(edit self, now: Duration) -> Bool {
     }
   }
 
-  if @is_stopping or @connected_at is none { return false }
+  if @is_stopping or @connected_at is none or @is_between_windows() { return false }
   at = @first_in_line(now) else return false
   if not @is_ready(@zones[at]) { return false }
   if flow_in_use(@zones) + @zones[at].plan.flow > @budget { return false }
@@ -529,7 +551,7 @@ pub fn Scheduler.advance(edit self, now: Duration) -> List<Order> {
         == if was.rest is some(rest) and now < rest.until { was.rest } else { none }
   }
 
-  // So the type's claims about the budget, leaks and stopping cover every order to open.
+  // So the type's claims about the budget, leaks, windows and stopping cover every order to open.
   claim every order in result {
     if order.command is :open(turn) {
       any zone in @zones {
@@ -538,11 +560,12 @@ pub fn Scheduler.advance(edit self, now: Duration) -> List<Order> {
     }
   }
 
-  // A zone under a leak or a silent alarm, or in a shutdown, is told to close, or was less than a
-  // timeout ago.
+  // A zone under a leak or a silent alarm, outside a window or in a shutdown, is told to close, or
+  // was less than a timeout ago.
   claim every at, zone in @zones {
     is_safe = are_clear(zone.plan.alarms, @alarms) and is_watched(zone, self, now)
-    if zone.valve is not :closed and (@is_stopping or not is_safe) {
+    is_outside = @period is some(period) and not period.is_in_window
+    if zone.valve is not :closed and (@is_stopping or is_outside or not is_safe) {
       zone.valve is :closing(_)
         and (is_ordered(zone, :close(zone.turn), result)
           or is_still_awaited((old @zones)[at], zone, now))
@@ -625,12 +648,16 @@ pub fn Scheduler.is_finished(self, now: Duration) -> Bool {
     every zone in @zones { zone.valve is :closed and (@is_stopping or zone.owed() == 0) }
   }
 
-  claim result or any zone in @zones {
+  // A farm with hours runs until it's shut down.
+  spec runs_on = @period is not none and not @is_stopping
+  claim if runs_on { not result }
+  claim result or runs_on or any zone in @zones {
     zone.valve is not :closed
       or (zone.owed() > 0 and not @is_stopping)
       or (zone.meter_state is :awaited(deadline) and now < deadline)
   }
 
+  if @period is not none and not @is_stopping { return false }
   @zones.all(zone => {
     is_measured = not (zone.meter_state is :awaited(deadline) and now < deadline)
     not zone.counts_as_open() and is_measured and (@is_stopping or zone.owed() == 0)

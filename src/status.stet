@@ -7,6 +7,7 @@ import ./zone { Zone }
 
 table Status          | message: LogLine {
   waiting             | "waiting for its turn"
+  between_windows     | "waiting for the next window"
   opening             | "opening"
   watering            | "watering"
   closing             | "closing"
@@ -52,6 +53,7 @@ fn reason_for_being_closed(scheduler: Scheduler, zone: Zone, now: Duration) -> S
     }
   }
 
+  if scheduler.is_between_windows() { return :between_windows }
   if scheduler.is_ready(zone) or scheduler.is_expected(zone, now) { :waiting } else { :unheard }
 }
 

@@ -2,7 +2,9 @@
 // its orders.
 import cores
 import tasks
+import time { Date }
 import ./farm { Name }
+import ./hours { Timetable }
 import ./journal
 import ./link { Arrival }
 import ./progress { Progress, is_recorded }
@@ -19,6 +21,7 @@ type Worker {
   scheduler: Scheduler,
   progress: Progress,
   file: Path,
+  timetable: Timetable?,
   next_save: Duration = 0s,
   save_failure: LogLine? = none,
   saved_openings: List<Order> = [],  // These go out once what came during their save is heard.
@@ -39,9 +42,9 @@ pub data Outcome {
   jump_warnings: List<LogLine>,
 }
 
-// Runs until every zone is watered, or a shutdown has ended.
-pub fn run(scheduler: Scheduler, progress: Progress, file: Path) -> Outcome {
-  var worker = Worker { scheduler, progress, file }
+// Runs until a shutdown has ended, or with no timetable until every zone is watered.
+pub fn run(scheduler: Scheduler, progress: Progress, file: Path, timetable: Timetable?) -> Outcome {
+  var worker = Worker { scheduler, progress, file, timetable }
   worker.run_until_finished()
   _ = worker.save()
   Outcome {
@@ -60,6 +63,7 @@ fn Worker.run_until_finished(edit self) {
   loop {
     arrivals = if @saved_openings.is_empty() { link.receive(tick) } else { link.arrived() }
     now = hear_all(edit @scheduler, arrivals, started)
+    @follow_clock(Clock.now(), now)
     if @save_failure is not none { @scheduler.hear(:shutdown, now) }
     @carry_out(@scheduler.advance(now), now)
 
@@ -72,6 +76,25 @@ fn Worker.run_until_finished(edit self) {
     if @scheduler.is_finished(now) or (stop_by is some(deadline) and now >= deadline) { return }
   }
 }
+
+// The clock may have been set to any time since the last call.
+fn Worker.follow_clock(edit self, moment: Moment, now: Duration) {
+  timetable = @timetable else return
+  period = timetable.period_at(moment)
+  if @scheduler.period == period { return }
+
+  if @scheduler.period is some(left) and left.is_in_window { log_end(left.date, @scheduler) }
+  is_skipped = @scheduler.period is not none and timetable.has_empty_window(period.date)
+  if period.is_in_window or is_skipped { journal.note("window {period.date} began") }
+  @scheduler.enter(period, now)
+  if is_skipped { log_end(period.date, @scheduler) }
+}
+
+fn log_end(date: Date, scheduler: Scheduler) {
+  journal.note("window {date} ended; zones still owed water: {count_unfinished(scheduler)}")
+}
+
+fn count_unfinished(scheduler: Scheduler) -> Int { scheduler.zones.count(zone => zone.owed() > 0) }
 
 // A shutdown by itself, which saves nothing. Returns the zones that may still be open.
 pub fn shut_down(take scheduler: Scheduler) -> List<Name> {
@@ -110,7 +133,8 @@ spec fn has_sent_closings(orders: [Order]) -> Bool {
 
 // Orders to close go out first. Those to open wait for a save, so that a run after a crash knows
 // the turn to close, and the reading to count from. A save can take seconds, so they then wait for
-// the next call, and are dropped if a leak, a signal or a lost connection came in between.
+// the next call, and are dropped if a leak, a signal, a lost connection or the window's end came in
+// between.
 fn Worker.carry_out(edit self, orders: [Order], now: Duration) {
   proved require @save_failure is none or @scheduler.is_stopping
   proved require every order in orders {
@@ -175,8 +199,7 @@ fn conclude(scheduler: Scheduler) -> List<Name> {
 
   unconfirmed = scheduler.zones.filter(zone => zone.counts_as_open()).map(zone => zone.plan.name)
   if unconfirmed.is_empty() {
-    unfinished = scheduler.zones.count(zone => zone.owed() > 0)
-    journal.note("every valve is closed; zones still owed water: {unfinished}")
+    journal.note("every valve is closed; zones still owed water: {count_unfinished(scheduler)}")
   }
 
   unconfirmed
