@@ -29,6 +29,16 @@ pub fn ZonePlan.has_day(self, date: Date) -> Bool {
   days.has(weekday_of(date))
 }
 
+// Returns the latest of the zone's days, up to and including this date.
+pub fn ZonePlan.latest_day(self, date: Date) -> Date? {
+  for days_back in 0..7 {
+    day = try date.plus_days(-days_back)
+    if @has_day(day) { return day }
+  }
+
+  none
+}
+
 pub data Farm {
   round: Text,  // A new name starts every zone's volume over.
   budget: Flow,

@@ -1,11 +1,13 @@
-// What one run leaves for the next: each meter's readings, and each valve's turn.
+// What one run leaves for the next: each meter's readings, each valve's turn, and the date for
+// which each zone last started over.
 import io
 import json { Json }
+import time { Date }
 import ./farm { Farm, Name, ZonePlan }
 import ./meter { Readings }
 import ./zone { Turn, Zone, has_distinct_names }
 
-pub data SavedZone { turn: Turn, is_closed: Bool, meter: Readings? }
+pub data SavedZone { turn: Turn, is_closed: Bool, meter: Readings?, started_over: Date? = none }
 
 // Zones that have left the farm file are kept, in case they come back.
 pub data Progress { round: Text, zones: Map<Text, SavedZone> }
@@ -27,6 +29,7 @@ pub spec fn is_recorded(zone: Zone, progress: Progress) -> Bool {
     and saved.turn == zone.turn
     and saved.is_closed == (zone.valve is :closed)
     and saved.meter == zone.readings
+    and saved.started_over == zone.started_over
 }
 
 pub fn Progress.new(farm: Farm) -> Progress { Progress { round: farm.round, zones: Map() } }
@@ -39,10 +42,11 @@ pub fn Progress.adapt(edit self, farm: Farm) {
 
   claim if fails or old @round == farm.round { identical(self, old self) }
 
-  // A new round forgets the readings, but not the turns, which the valves remember too.
+  // A new round forgets the readings and dates, but not the turns, which the valves remember too.
   claim if succeeds and old @round != farm.round {
     @round == farm.round and every name: Text {
-      @zones.get(name) == (old @zones).get(name).map(saved => SavedZone { ..saved, meter: none })
+      @zones.get(name) == (old @zones).get(name)
+        .map(saved => SavedZone { ..saved, meter: none, started_over: none })
     }
   }
 
@@ -55,7 +59,10 @@ pub fn Progress.adapt(edit self, farm: Farm) {
 
   if @round != farm.round {
     @round = farm.round
-    for _, edit saved in @zones { saved.meter = none }
+    for _, edit saved in @zones {
+      saved.meter = none
+      saved.started_over = none
+    }
   }
 }
 
@@ -65,15 +72,17 @@ pub fn Progress.restore(self, farm: Farm) -> List<Zone> {
   claim every zone in result { zone.valve is :closing(pending) and pending.deadline is none }
   claim every zone in result {
     if @zones.get(zone.plan.name) is some(saved) {
-      zone.turn == saved.turn and zone.readings == saved.meter
+      zone.turn == saved.turn
+        and zone.readings == saved.meter
+        and zone.started_over == saved.started_over
     } else {
-      zone.turn == 0 and zone.readings is none
+      zone.turn == 0 and zone.readings is none and zone.started_over is none
     }
   }
 
   farm.zones.map(plan => {
     saved = @zones.get(plan.name) else return Zone.new(plan)
-    Zone.new(plan, saved.turn, saved.meter)
+    Zone.new(plan, saved.turn, saved.meter, saved.started_over)
   })
 }
 
@@ -100,6 +109,13 @@ pub fn Progress.misnamed_zones(self) -> List<Text> {
   @zones.keys().filter(key => not @zones[key].is_closed and Name.of(key) is none)
 }
 
+// Whether this has the zone's date, and the reading that it counts from. A run after a crash
+// couldn't get those from the meter.
+pub fn Progress.has_start_of(self, zone: Zone) -> Bool {
+  saved = @zones.get(zone.plan.name) else return false
+  saved.started_over == zone.started_over and saved.meter?.first == zone.readings?.first
+}
+
 // Returns whether anything changed.
 pub fn Progress.update(edit self, zones: [Zone]) -> Bool {
   proved require has_distinct_names(zones)
@@ -117,6 +133,7 @@ pub fn Progress.update(edit self, zones: [Zone]) -> Bool {
       turn: zone.turn,
       is_closed: not zone.counts_as_open(),
       meter: zone.readings,
+      started_over: zone.started_over,
     }
 
     if @zones.get(zone.plan.name) == saved { continue }
@@ -136,6 +153,7 @@ pub proof fn a_restart_loses_nothing(zone: Zone, progress: Progress, farm: Farm,
   spec resumed = progress.restore(farm)[at]
   spec volume = farm.zones[at].volume
   claim resumed.turn == zone.turn and resumed.counts_as_open()
+  claim resumed.started_over == zone.started_over
   claim if volume == zone.plan.volume { resumed.owed() == zone.owed() }
   claim resumed.owed() == match zone.readings {
     some(readings) => max(volume - (readings.latest - readings.first), 0)

@@ -83,3 +83,18 @@ test "a file that can't be read isn't taken for a fresh start" {
   io.make_folders("progress.json")
   expect load("progress.json", farm_of("monday", ["vines"])) fails io.Error { .. }
 }
+
+test "an older file has no dates, and a new round forgets them" {
+  older =
+    `{"round":"r","zones":{"vines":{"turn":7,"is_closed":true,"meter":{"first":0,"latest":30}}}}`
+  (plan, date) = (farm_of("r", ["vines"]), Date { year: 2027, month: 3, day: 27 })
+  io.save("progress.json", older)
+  var progress = load("progress.json", plan)
+  var zones = progress.restore(plan)
+  expect zones[0].start_over_if_due(date, 0s, Timing {}) == 0 and zones[0].owed() == 70
+  expect progress.update(zones)
+  progress.save("progress.json")
+
+  expect load("progress.json", plan).restore(plan)[0].started_over == date
+  expect load("progress.json", farm_of("next", ["vines"])).zones["vines"].started_over is none
+}

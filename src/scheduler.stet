@@ -1,5 +1,6 @@
 // Decides which zones water. It's given what the devices report and the time, and returns the
 // commands to send, so it uses no ports.
+import time { Date }
 import ./farm { Flow, Liters, Name }
 import ./hours { Period }
 import ./meter
@@ -17,6 +18,8 @@ pub type Event =
 pub type Alarm = leak | clear
 
 pub data Order { zone: Name, command: Command }
+
+pub data Shortfall { zone: Name, liters: Liters }
 
 pub type Scheduler {
   pub readonly budget: Flow,
@@ -378,12 +381,29 @@ fn close_all(edit zones: List<Zone>, now: Duration) {
   for edit zone in zones { zone.close(now) }
 }
 
-// Moves to another period, which may be an earlier one. No zone's turn outlasts its window.
-pub fn Scheduler.enter(edit self, period: Period, now: Duration) {
+// Moves to another period, which may be an earlier one. No zone's turn outlasts its window. Returns
+// what the zones that start over were still owed.
+pub fn Scheduler.enter(edit self, period: Period, now: Duration) -> List<Shortfall> {
   claim identical(self, Scheduler { ..old self, zones: @zones, period })
 
   close_all(edit @zones, now)
   @period = period
+  start_over_due_zones(edit @zones, period.date, now, @timing)
+}
+
+fn start_over_due_zones(
+  edit zones: List<Zone>,
+  date: Date,
+  now: Duration,
+  timing: Timing,
+) -> List<Shortfall> {
+  var shortfalls = List<Shortfall>()
+  for edit zone in zones {
+    liters = zone.start_over_if_due(date, now, timing)
+    if liters > 0 { shortfalls.push(Shortfall { zone: zone.plan.name, liters }) }
+  }
+
+  shortfalls
 }
 
 pub fn Scheduler.is_between_windows(self) -> Bool {

@@ -2,7 +2,7 @@
 import system
 import ./farm { Name }
 import ./journal
-import ./scheduler { Scheduler }
+import ./scheduler { Scheduler, Shortfall }
 import ./zone { Zone }
 
 table Status          | message: LogLine {
@@ -97,6 +97,10 @@ pub fn Board.log_changes(edit self, scheduler: Scheduler, now: Duration) {
 // A zone's name is one plain word, so it needs none of the quotes that the log gives other text.
 fn log(zone: Zone, message: LogLine) {
   journal.note("{system.unquoted_line(zone.plan.name)}: {message} ({zone.owed()} L owed)")
+}
+
+pub fn log_shortfall(shortfall: Shortfall) {
+  journal.note("{system.unquoted_line(shortfall.zone)}: starts over, {shortfall.liters} L short")
 }
 
 pub fn jump_warning(zone: Zone) -> LogLine? {

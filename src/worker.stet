@@ -4,17 +4,17 @@ import cores
 import tasks
 import time { Date }
 import ./farm { Name }
-import ./hours { Timetable }
+import ./hours { Period, Timetable }
 import ./journal
 import ./link { Arrival }
 import ./progress { Progress, is_recorded }
-import ./scheduler { Order, Scheduler }
+import ./scheduler { Order, Scheduler, Shortfall }
 import ./status
 import ./zone { Timing, max_attempts }
 
 const tick = 1s  // Timeouts are checked at least this often.
 
-// Only an opening needs a save first. Other progress can be had again from the meters.
+// Only opening or starting over needs a save at once. Other progress can be had from the meters.
 const save_interval = 30s
 
 type Worker {
@@ -25,6 +25,7 @@ type Worker {
   next_save: Duration = 0s,
   save_failure: LogLine? = none,
   saved_openings: List<Order> = [],  // These go out once what came during their save is heard.
+  shortfalls: List<Shortfall> = [],  // These wait for a save, or a restart could log them again.
 }
   claim every order in @saved_openings { @save_failure is none and is_saved(order, @progress) }
 
@@ -81,13 +82,25 @@ fn Worker.run_until_finished(edit self) {
 fn Worker.follow_clock(edit self, moment: Moment, now: Duration) {
   timetable = @timetable else return
   period = timetable.period_at(moment)
-  if @scheduler.period == period { return }
+  if @scheduler.period != period {
+    @shortfalls.append(change_period(edit @scheduler, period, timetable, now))
+  }
 
-  if @scheduler.period is some(left) and left.is_in_window { log_end(left.date, @scheduler) }
-  is_skipped = @scheduler.period is not none and timetable.has_empty_window(period.date)
+  if not @scheduler.zones.all(zone => @progress.has_start_of(zone)) { @next_save = now }
+}
+
+fn change_period(
+  edit scheduler: Scheduler,
+  period: Period,
+  timetable: Timetable,
+  now: Duration,
+) -> List<Shortfall> {
+  if scheduler.period is some(left) and left.is_in_window { log_end(left.date, scheduler) }
+  is_skipped = scheduler.period is not none and timetable.has_empty_window(period.date)
   if period.is_in_window or is_skipped { journal.note("window {period.date} began") }
-  @scheduler.enter(period, now)
-  if is_skipped { log_end(period.date, @scheduler) }
+  shortfalls = scheduler.enter(period, now)
+  if is_skipped { log_end(period.date, scheduler) }
+  shortfalls
 }
 
 fn log_end(date: Date, scheduler: Scheduler) {
@@ -171,7 +184,13 @@ fn Worker.carry_out(edit self, orders: [Order], now: Duration) {
 // The link keeps running during a save, and a disk that hangs is given up on.
 fn Worker.save(edit self) -> Bool {
   proved require @saved_openings.is_empty()
-  claim identical(self, Worker { ..old self, progress: @progress, save_failure: @save_failure })
+  claim identical(self, Worker {
+    ..old self,
+    progress: @progress,
+    save_failure: @save_failure,
+    shortfalls: @shortfalls,
+  })
+
   claim every zone in @scheduler.zones { is_recorded(zone, @progress) }
   claim if result { @save_failure == old @save_failure } else { @save_failure is not none }
 
@@ -190,6 +209,8 @@ fn Worker.save(edit self) -> Bool {
     return false
   }
 
+  for shortfall in @shortfalls { status.log_shortfall(shortfall) }
+  @shortfalls.clear()
   true
 }
 

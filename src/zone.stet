@@ -1,6 +1,7 @@
 // One zone: what's known of its valve and its meter, and what to ask of the valve next.
 //
 // Times here are how long the worker has been running, so setting the date changes nothing.
+import time { Date }
 import ./farm { Liters, ZonePlan }
 import ./meter { Jump, Readings }
 
@@ -38,6 +39,7 @@ pub type Zone {
   pub readonly plan: ZonePlan,
   pub readonly turn: Turn,
   pub readonly readings: Readings?,
+  pub readonly started_over: Date?,  // the last date for which it did
   pub readonly valve: Valve,
   pub readonly meter_state: MeterState = :awaited(0s),
   pub readonly rest: Rest? = none,
@@ -59,8 +61,13 @@ pub type Zone {
   // A turn is never used twice, so an old confirmation can't become current again.
   claim every method { @turn >= old @turn }
 
-  // Nothing but the meter changes what's owed.
-  claim every method except [hear_meter] { @owed() == (old self).owed() }
+  // The date never goes back, so the zone can't start over for the same one again.
+  claim every method {
+    if old @started_over is some(last) { @started_over is some(date) and date >= last }
+  }
+
+  // Until it starts over, nothing but the meter changes what's owed.
+  claim every method except [hear_meter, start_over_if_due] { @owed() == (old self).owed() }
   // Nor does anything else end a wait for the meter.
   claim every method except [hear_meter] {
     if @meter_state is :reported { old @meter_state is :reported }
@@ -71,11 +78,17 @@ pub spec fn has_distinct_names(zones: [Zone]) -> Bool {
 }
 
 // An earlier run may have left the valve open, so a zone starts by closing it.
-pub fn Zone.new(take plan: ZonePlan, turn: Turn = 0, readings: Readings? = none) -> Zone {
+pub fn Zone.new(
+  take plan: ZonePlan,
+  turn: Turn = 0,
+  readings: Readings? = none,
+  started_over: Date? = none,
+) -> Zone {
   claim result.plan == plan and result.turn == turn and result.readings == readings
+  claim result.started_over == started_over
   claim result.valve is :closing(pending) and pending.deadline is none
 
-  Zone { plan, turn, readings, valve: :closing(Pending {}) }
+  Zone { plan, turn, readings, started_over, valve: :closing(Pending {}) }
 }
 
 pub fn Zone.owed(self) -> Liters { meter.owed(@plan.volume, @readings) }
@@ -176,7 +189,7 @@ pub fn Zone.hear_meter(edit self, total: Liters, now: Duration, timing: Timing) 
   }
 
   readings = meter.record(@readings, total)
-  has_moved = @readings != readings
+  has_moved = @readings is some(earlier) and total > earlier.latest
   if meter.owed(@plan.volume, readings) == 0 { @close(now) }
 
   // Water would go unrecorded. Without a rest, a meter that flickers would keep reopening it.
@@ -192,6 +205,29 @@ pub fn Zone.hear_meter(edit self, total: Liters, now: Duration, timing: Timing) 
     @valve = :open(now + timing.meter_timeout)
     @rest_doublings = 0
   }
+}
+
+// Whether one of its days has come since the zone last started over.
+pub spec fn Zone.is_due(self, date: Date) -> Bool {
+  @started_over is some(last) and @plan.latest_day(date) is some(day) and last < day
+}
+
+// `date` is the latest whose window has begun. Returns the shortfall that's written off, if any.
+pub fn Zone.start_over_if_due(edit self, date: Date, now: Duration, timing: Timing) -> Liters {
+  require not @is_watering()
+
+  day = @plan.latest_day(date) else return 0
+  last = @started_over else {
+    @started_over = day
+    return 0
+  }
+
+  if day <= last { return 0 }
+  shortfall = @owed()
+  @started_over = day
+  @meter_state = :awaited(now + timing.valve_timeout)  // It keeps its place in line meanwhile.
+  @readings = none
+  shortfall
 }
 
 // Call this before `hear_meter` records the total. A jump is only for the grower to know about.

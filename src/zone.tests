@@ -160,3 +160,18 @@ test "a run's first report is never a jump, and later ones are measured from the
 
   expect zone.first_jump == Jump { from: highest, to: 99000 }
 }
+
+test "starting over ends no rest, and gives a stuck meter no more time" {
+  var zone = open_zone()
+  zone.close(100s)
+  zone.hear_closed(1, 100s, timing)
+  expect zone.start_over_if_due(Date { year: 2027, month: 3, day: 1 }, 100s, timing) == 0
+  expect zone.start_over_if_due(Date { year: 2027, month: 3, day: 2 }, 999s, timing) == 100
+  zone.hear_meter(5000, 1000s, timing)
+  zone.open()
+  zone.hear_opened(2, 1000s, timing)
+  expect zone.run(1000, 1020) == [(1020, :close(2))]
+
+  expect zone.start_over_if_due(Date { year: 2027, month: 3, day: 3 }, 1021s, timing) == 100
+  expect zone.rest == Rest { fault: :no_flow, until: 1080s } and zone.counts_as_open()
+}
