@@ -1102,3 +1102,29 @@ test "whatever fails as a window begins, no zone starts over twice" {
     }
   })
 }
+
+test "starting over allows another jump warning, and the latest is repeated at the end" {
+  on_the_farm(() => {
+    process = start_season("03-27 21:00")
+    nights = [("03-27", 90000), ("03-28", 90000), ("03-29", 70000), ("03-30", 5000)]
+    for (date, total) in nights {
+      for zone in ["beans", "hay"] { Land.stick_meter_at(zone, 5000) }
+      set_clock("{date} 22:00")
+      for reading in [total, total + (total - 5000)] {
+        wait(3s)
+        for zone in ["beans", "hay"] { Land.stick_meter_at(zone, reading) }
+      }
+
+      wait(3s)
+    }
+
+    expect lines_with("beans: check", process).size == 3
+    expect lines_with("hay: check", process).size == 2
+    process.signal(:term)
+    expect process.wait_for_exit(2s) == 0
+    expect process.stderr().lines() == [
+      "irrigate: beans: check its meter, which jumped from 5000 to 70000",
+      "irrigate: hay: check its meter, which jumped from 5000 to 70000",
+    ]
+  })
+}

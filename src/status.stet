@@ -60,7 +60,7 @@ fn reason_for_being_closed(scheduler: Scheduler, zone: Zone, now: Duration) -> S
 // What the log has said so far.
 pub type Board {
   shown: List<Status>,         // each zone's last status, by position
-  has_warned: List<Bool>,      // of each zone's first jump, by position
+  warning_counts: List<Int>,   // of each zone's jumps, by position
   is_silent: Map<Name, Bool>,  // for each alarm in the farm file
 }
 
@@ -68,7 +68,7 @@ pub type Board {
 pub fn Board.new(zones: [Zone]) -> Board {
   Board {
     shown: List.filled(zones.size, Status.closing),
-    has_warned: List.filled(zones.size, false),
+    warning_counts: List.filled(zones.size, 0),
     is_silent: Map.of(zones.flat_map(zone => zone.plan.alarms), alarm => (alarm, false)),
   }
 }
@@ -84,9 +84,9 @@ pub fn Board.log_changes(edit self, scheduler: Scheduler, now: Duration) {
   }
 
   for at, zone in scheduler.zones {
-    if not @has_warned[at] and jump_warning(zone) is some(warning) {
+    if @warning_counts[at] < zone.warning_count and jump_warning(zone) is some(warning) {
       journal.note(warning)
-      @has_warned[at] = true
+      @warning_counts[at] = zone.warning_count
     }
 
     status = status_of(scheduler, zone, now)
@@ -104,7 +104,7 @@ pub fn log_shortfall(shortfall: Shortfall) {
 }
 
 pub fn jump_warning(zone: Zone) -> LogLine? {
-  jump = try zone.first_jump
+  jump = try zone.latest_warning
   name = system.unquoted_line(zone.plan.name)
   "{name}: check its meter, which jumped from {jump.from} to {jump.to}"
 }

@@ -43,7 +43,10 @@ pub type Zone {
   pub readonly valve: Valve,
   pub readonly meter_state: MeterState = :awaited(0s),
   pub readonly rest: Rest? = none,
-  pub readonly first_jump: Jump? = none,
+  // Only the first jump since the run began or the zone started over gets a warning.
+  pub readonly latest_warning: Jump? = none,
+  pub readonly warning_count: Size = 0,
+  has_jumped: Bool = false,
   reported_at: Duration? = none,  // when the meter's last report in this run arrived
   rest_doublings: Doublings = 0,
   // What the last turn left of the meter's timeout, unless it has since moved or the zone rested.
@@ -227,18 +230,27 @@ pub fn Zone.start_over_if_due(edit self, date: Date, now: Duration, timing: Timi
   @started_over = day
   @meter_state = :awaited(now + timing.valve_timeout)  // It keeps its place in line meanwhile.
   @readings = none
+  @has_jumped = false
   shortfall
 }
 
 // Call this before `hear_meter` records the total. A jump is only for the grower to know about.
 pub fn Zone.watch_for_jump(edit self, total: Liters, arrived_at: Duration) {
-  claim identical(self, Zone { ..old self, first_jump: @first_jump, reported_at: arrived_at })
+  claim identical(self, Zone {
+    ..old self,
+    latest_warning: @latest_warning,
+    warning_count: @warning_count,
+    has_jumped: @has_jumped,
+    reported_at: arrived_at,
+  })
 
-  if @first_jump is none
+  if not @has_jumped
       and @reported_at is some(previous)
       and @readings is some(readings)
       and meter.is_jump(readings.latest, total, @plan.flow, arrived_at - previous) {
-    @first_jump = Jump { from: readings.latest, to: total }
+    @latest_warning = Jump { from: readings.latest, to: total }
+    @warning_count += 1
+    @has_jumped = true
   }
 
   @reported_at = arrived_at
