@@ -1,10 +1,12 @@
 // Runs the scheduler against the fake field, over a radio that loses, delays, repeats and reorders
 // what the valves are told and what they answer.
+import time { Date }
 import ./farm
 import ./field { Field }
+import ./hours { Period }
 import ./progress { Progress }
 import ./protocol
-import ./scheduler { Event, Scheduler }
+import ./scheduler { Event, Scheduler, Shortfall }
 import ./zone { Timing }
 
 type Seconds = Int where 1 <= it <= 12
@@ -24,6 +26,7 @@ type Step =
 type World {
   scheduler: Scheduler,
   saved: Progress,
+  farm_file: Text,
   field: Field = Field.new(),
   now: Duration = 0s,
   commands: List<Text> = [],
@@ -33,16 +36,16 @@ type World {
   cleared_at: Map<Text, Duration> = Map(),
 }
 
-fn start(saved: Progress, now: Duration, farm_file: Str = field.farm_file) -> Scheduler {
+fn start(saved: Progress, now: Duration, farm_file: Str) -> Scheduler {
   plan = farm.parse(farm_file) catch e { panic("{e}") }
   var started = Scheduler.new(plan.budget, Timing {}, saved.restore(plan))
   started.hear(:connected, now)
   started
 }
 
-fn World.new() -> World {
+fn World.new(farm_file: Str = field.farm_file) -> World {
   saved = Progress { round: "monday", zones: Map() }
-  World { scheduler: start(saved, 0s), saved }
+  World { scheduler: start(saved, 0s, farm_file), saved, farm_file }
 }
 
 fn World.hear(edit self, report: Str) {
@@ -123,14 +126,16 @@ fn World.take_step(edit self, step: Step) {
     }
     :restart => {
       _ = @saved.update(@scheduler.zones)
-      @scheduler = start(@saved, @now)
+      period = @scheduler.period
+      @scheduler = start(@saved, @now, @farm_file)
+      if period is some(same) { expect @scheduler.enter(same, @now) == [] }
     }
   }
 
   for each_zone in @scheduler.zones {
     name = each_zone.plan.name
     (first, last) = @heard_totals.get(name) else (0, 0)
-    expect each_zone.owed() == max(field.volume - (last - first), 0)
+    expect each_zone.owed() == max(each_zone.plan.volume - (last - first), 0)
     if @field.patches[name].is_open { expect each_zone.counts_as_open() }
   }
 }
@@ -265,8 +270,7 @@ test "zones water just while their alarms are watching, however those die and co
     .replace(`"hay", "volume": 60`, `"hay", "volume": 0`)
     .replace(`"volume": 60`, `"volume": 60000000`)
 
-  var world = World.new()
-  world.scheduler = start(world.saved, 0s, farm_file)
+  var world = World.new(farm_file)
   world.run(1, true)
   for (alarm, seconds) in stretches {
     world.toggle_dead(alarm)
@@ -276,6 +280,54 @@ test "zones water just while their alarms are watching, however those die and co
       world.run(1, true)
       expect world.field.patches["beans"].is_open == is_main_watching
       expect world.field.patches["vines"].is_open == (is_main_watching and is_east_watching)
+    }
+  }
+}
+
+// Counted from Monday 2027-03-01. The clock may go either way between them.
+type Night = Int where 0 <= it <= 20
+
+// The latest of a zone's nights, by the days in `field.season_file`.
+fn latest_night(name: Str, night: Int) -> Int {
+  is_its_own = match name {
+    "vines" => night.floor_mod(7) is 0 | 5
+    "hay" => night.floor_mod(7) is 0 | 2 | 5
+    else => true
+  }
+
+  if is_its_own { night } else { latest_night(name, night - 1) }
+}
+
+test "the rules hold from night to night, whatever the radio and the clock do" (
+  periods: List<(Night, Bool, List<Step>)>,
+) {
+  // The vines hang on the east alarm too, as in the other tests, and can finish in a few steps.
+  farm_file = field.season_file
+    .replace(`3, "alarms": ["main"]`, `3, "alarms": ["main", "east"]`)
+    .replace("36000", "20")
+
+  var world = World.new(farm_file), started_over = Map<Text, Int>()
+  for (night, is_in_window, steps) in periods {
+    var expected = List<Shortfall>()
+    for each_zone in world.scheduler.zones {
+      name = each_zone.plan.name
+      latest = latest_night(name, night)
+      if started_over.get_or_insert(name, latest) >= latest { continue }
+      started_over[name] = latest
+      _ = world.heard_totals.swap_remove(name)
+      if each_zone.owed() > 0 {
+        expected.push(Shortfall { zone: name, liters: each_zone.owed() })
+      }
+    }
+
+    date = Date { year: 2027, month: 3, day: night + 1 }
+    expect world.scheduler.enter(Period { date, is_in_window }, world.now) == expected
+    sent_before = world.commands.size
+    for step in steps { world.take_step(step) }
+    if not is_in_window {
+      world.take_step(:work(11))
+      expect world.field.open_zones() == ""
+      expect world.commands[sent_before..].all(command => command.starts_with("close"))
     }
   }
 }

@@ -219,3 +219,19 @@ test "a meter that flickers between two totals can't keep its valve open" {
 
   expect opened_at == [0, 60, 180, 420]
 }
+
+test "a zone that starts over keeps its place until its meter's next report is overdue" {
+  var scheduler = all_closed([plan("high", 60, 2), ZonePlan { ..plan("low", 60, 1), days: [:sat] }])
+  (saturday, sunday) =
+    (Date { year: 2027, month: 3, day: 27 }, Date { year: 2027, month: 3, day: 28 })
+  expect scheduler.enter(Period { date: saturday, is_in_window: false }, 0s) == []
+  expect scheduler.step(0s) == ""
+  expect scheduler.enter(Period { date: sunday, is_in_window: true }, 1h)
+    == [Shortfall { zone: "high", liters: 100 }]
+  expect scheduler.step(1h) == ""
+  if each(true, false) {
+    expect scheduler.step(1h + 9s, [:meter("high", 0)]) == "open high"
+  } else {
+    expect scheduler.step(1h + 10s) == "open low"
+  }
+}
