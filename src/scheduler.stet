@@ -165,6 +165,7 @@ spec fn nothing_is_forgotten(was: [Zone], now: [Zone]) -> Bool {
   now.size == was.size and every at in 0..now.size {
     now[at].plan == was[at].plan
       and now[at].readings == was[at].readings
+      and now[at].started_over == was[at].started_over
       and (now[at].counts_as_open() or not was[at].counts_as_open())
   }
 }
@@ -252,7 +253,9 @@ pub fn Scheduler.new(budget: Flow, timing: Timing, take zones: List<Zone>) -> Sc
 // how long ago the event arrived.
 pub fn Scheduler.hear(edit self, event: Event, now: Duration, age: Duration = 0s) {
   claim @zones.size == (old @zones).size and @budget == old @budget and @timing == old @timing
-  claim every at, was in old @zones { @zones[at].plan == was.plan }
+  claim every at, was in old @zones {
+    @zones[at].plan == was.plan and @zones[at].started_over == was.started_over
+  }
 
   // Only `advance` opens zones, so its claims about priority cover every opening.
   claim every at, was in old @zones { was.is_watering() or not @zones[at].is_watering() }
@@ -385,6 +388,29 @@ fn close_all(edit zones: List<Zone>, now: Duration) {
 // what the zones that start over were still owed.
 pub fn Scheduler.enter(edit self, period: Period, now: Duration) -> List<Shortfall> {
   claim identical(self, Scheduler { ..old self, zones: @zones, period })
+  claim starts_no_timeout(old @zones, @zones) and none_watering(@zones)
+
+  // Rests and unconfirmed valves carry across.
+  claim every at, was in old @zones {
+    @zones[at].plan == was.plan
+      and @zones[at].rest == was.rest
+      and @zones[at].counts_as_open() == was.counts_as_open()
+  }
+
+  claim every at, was in old @zones {
+    if was.is_due(period.date) {
+      @zones[at].readings is none and @zones[at].started_over == was.plan.latest_day(period.date)
+    } else {
+      @zones[at].readings == was.readings
+    }
+  }
+
+  // No water is forgotten without a later date to show for it, so never twice for the same one.
+  claim every at, was in old @zones {
+    if @zones[at].readings != was.readings {
+      was.started_over is some(last) and @zones[at].started_over is some(date) and last < date
+    }
+  }
 
   close_all(edit @zones, now)
   @period = period

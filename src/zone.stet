@@ -218,6 +218,19 @@ pub spec fn Zone.is_due(self, date: Date) -> Bool {
 // `date` is the latest whose window has begun. Returns the shortfall that's written off, if any.
 pub fn Zone.start_over_if_due(edit self, date: Date, now: Duration, timing: Timing) -> Liters {
   require not @is_watering()
+  claim if (old self).is_due(date) {
+    @started_over == @plan.latest_day(date)
+      and @readings is none
+      and @owed() == @plan.volume
+      and @meter_state == :awaited(now + timing.valve_timeout)
+      and result == (old self).owed()
+  } else {
+    @started_over == (old @started_over else @plan.latest_day(date))
+      and identical(self, Zone { ..old self, started_over: @started_over })
+      and result == 0
+  }
+
+  claim @plan == old @plan and @valve == old @valve and @turn == old @turn and @rest == old @rest
 
   day = @plan.latest_day(date) else return 0
   last = @started_over else {
