@@ -69,6 +69,7 @@ The times are the defaults, and are kept to within a second.
   zone's flow is over the budget, or another worker has the state folder.
 - Nothing is taken from a damaged progress.json, so a zone that has also left the farm file isn't
   closed. A removed zone whose saved name isn't a valid one can't be closed, and MAY STILL BE OPEN.
+- A progress.json that's a link to a missing file in the state folder counts as not being there.
 - A signal doesn't cut short the closing that comes before a refusal. Since that saves nothing, the
   next run refuses again, until the farm file or progress.json is mended.
 - Zones and alarms that aren't in the farm file are ignored, and their flow isn't counted.

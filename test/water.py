@@ -15,8 +15,8 @@ from gateway import Gateway
 workers = []
 
 
-def set_up(name, budget, zones):
-    farm = {"round": "test", "budget": budget, "zones": zones}
+def set_up(name, budget, zones, **more):
+    farm = {"round": "test", "budget": budget, "zones": zones, **more}
     Path(f"{name}.json").write_text(json.dumps(farm))
     return Gateway(farm, 0)
 
@@ -75,11 +75,48 @@ def a_farm_of_5000_zones():
     assert all(gateway.total(name) >= 5 for name in gateway.flows)
 
 
+def a_farm_of_5000_zones_starts_over_and_keeps_running():
+    begins, ends = time.gmtime(time.time() - 3600), time.gmtime(time.time() + 3600)
+    hours = {"from": time.strftime("%R", begins), "to": time.strftime("%R", ends), "time_zone": "UTC"}
+    zones = [zone(f"z{n}", 5, 600, n % 7) for n in range(5000)]
+    gateway = set_up("season", 600_000, zones, hours=hours)
+    done = {"turn": 0, "is_closed": True, "meter": {"first": 0, "latest": 5}}
+    saved = dict.fromkeys(gateway.flows, {**done, "started_over": "2000-01-01"})
+    file = Path("season/progress.json")
+    file.parent.mkdir()
+    file.write_text(json.dumps({"round": "test", "zones": saved}))
+
+    worker = start("season", gateway)
+    deadline = time.monotonic() + 50
+    while gateway.opened_at or min(gateway.totals.values()) < 5:
+        assert time.monotonic() < deadline
+        time.sleep(0.1)
+    time.sleep(2)
+    assert worker.poll() is None
+    worker.send_signal(signal.SIGTERM)
+    assert worker.wait(40) == 0 and gateway.peak_flow == 600_000
+    dates = {saved["started_over"] for saved in json.loads(file.read_text())["zones"].values()}
+    assert dates == {time.strftime("%F", begins)}
+
+
+def a_calendar_of_100_000_zones():
+    hours = {"from": "22:00", "to": "06:00", "time_zone": "Europe/Madrid"}
+    set_up("ahead", 99_999, [zone(f"z{n}", 240, 1, 0) for n in range(100_000)], hours=hours)
+    command = [os.environ["PROGRAM"], "ahead.json", "--calendar", "2027-03-26", "--state", "ahead"]
+    assert subprocess.check_output(command, text=True, timeout=40).splitlines()[:2] == [
+        "2027-03-26 fri: has 480 min, needs 480",
+        "2027-03-27 sat: has 420 min, needs 480, short: z99999",
+    ]
+    assert not Path("ahead").exists()
+
+
 try:
     a_leak_a_kill_and_a_shutdown()
     a_log_that_nobody_reads_leaves_no_valve_open("closed", True)
     a_log_that_nobody_reads_leaves_no_valve_open("stalled", False)
     a_farm_of_5000_zones()
+    a_farm_of_5000_zones_starts_over_and_keeps_running()
+    a_calendar_of_100_000_zones()
 finally:
     for worker in workers:
         worker.kill()
