@@ -81,7 +81,8 @@ The times are the defaults, and are kept to within a second.
 - A zone that missed one of its days starts over as soon as the worker runs, even outside a window.
   Its shortfall goes by the last reading that was saved, so it leaves out water that flowed after a kill.
 - With `hours`, progress is also saved as soon as a zone starts over, and at its meter's next report.
-  A shortfall is logged once that first save has succeeded. One of 0 L isn't logged.
+  In a shutdown, those wait for the last save. A shortfall is logged once its starting over has been
+  saved. One of 0 L isn't logged.
 - Editing `hours` or `days`, or removing them for a while, keeps the saved dates. A day that's added
   counts as missed if its latest window began after the zone's saved date.
 - A day that's listed twice counts once.
