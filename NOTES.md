@@ -1,10 +1,10 @@
 # Notes
 
 ## Open questions
-- **Should a date that came from a wrong clock be forgotten?** It's kept, as rule 11 asks. So if the
-  clock is a year ahead for a moment, no zone starts over for a year, or until `round` is changed.
-- **Is a zone that has never had a window short?** It's taken to be, since it's owed its volume. So
-  a first run that begins before its window logs that whole volume as short when the zone starts over.
+- **Should other zones make way at a start time?** The ticket says that the zone then opens, but the
+  budget may be full, or a more urgent zone waiting. Rules 1, 3, 4 and 8 come first, so it joins the
+  line, and opens as any zone would. Nothing is stopped for it, and it passes no zone that's waiting
+  for room. So it can start late, or miss the window, which `--calendar` shows as short.
 
 ## Rules that must always hold
 1. The zones that are open together never draw more than the flow budget. A valve counts as open
@@ -22,6 +22,7 @@
 9. A worker that refuses to start opens no valve, and leaves progress.json as it was.
 10. Outside a window, no valve is told to open, and every one that may be open is told to close.
 11. Under one `round`, no zone starts over twice for a date, whatever restarts or clock changes come.
+12. In a window, no zone is told to open before its start time.
 
 ## Other rules
 The times are the defaults, and are kept to within a second.
@@ -41,9 +42,9 @@ The times are the defaults, and are kept to within a second.
   meter stands still for 2 minutes or goes down while it's watering. The rest is 1 minute, and doubles
   with each fault in a row, up to 64 times that. A restart forgets the rest.
 - The three tries to open and the 2 minutes add up across interruptions, such as a leak, a lost
-  connection or a window's end, until the meter moves or the worker restarts. Starting over doesn't
-  clear them. A try that's cut short counts, and one that's confirmed in time clears the tries. The
-  2 minutes run from that until the order to close.
+  connection, a window's end or a clock that's set back, until the meter moves or the worker restarts.
+  Starting over doesn't clear them. A try that's cut short counts, and one that's confirmed in time
+  clears the tries. The 2 minutes run from that until the order to close.
 - A zone only opens once its meter has reported since it closed, and each of its alarms has said
   `clear` on this connection. It keeps its place for 10 s while they do, and then leaves the line
   until they have. A zone under a leak or a silent alarm is out of the line too, with no rest.
@@ -85,5 +86,8 @@ The times are the defaults, and are kept to within a second.
   saved. One of 0 L isn't logged.
 - Editing `hours` or `days`, or removing them for a while, keeps the saved dates. A day that's added
   counts as missed if its latest window began after the zone's saved date.
+- A start time that summer time skips comes when the clocks change, and one that's repeated comes the
+  first time. The end of summer time isn't a clock that's set back, so it holds no zone again.
+- Before its start time, a zone with another reason to be closed, such as a leak, is logged with that.
 - A day that's listed twice counts once.
 - `--calendar` ignores `--gateway` and `--state`. A date is bad if its week's windows pass the year 9999.
