@@ -1,7 +1,7 @@
 // The farm file, in which the grower says what to water.
 import json { Json }
 import time { Date }
-import ./hours { Hours }
+import ./hours { ClockTime, Hours }
 
 // Names travel as single words in the gateway's lines.
 pub type Name = Text where is_name(it), "must be ASCII letters, digits, '-', '_' or '.'"
@@ -17,9 +17,10 @@ pub data ZonePlan {
   name: Name,
   volume: Liters,
   flow: Flow,
-  priority: Int,       // The highest goes first.
-  alarms: List<Name>,  // A leak at any of these stops the zone.
-  days: Days? = none,  // The zone starts over on these, or else on every day.
+  priority: Int,             // The highest goes first.
+  alarms: List<Name>,        // A leak at any of these stops the zone.
+  days: Days? = none,        // The zone starts over on these, or else on every day.
+  start: ClockTime? = none,  // In each window, the zone is held until this time.
 }
 
 pub fn weekday_of(date: Date) -> Weekday { Weekday.all[date.weekday() - 1] }
@@ -48,7 +49,12 @@ pub data Farm {
 
 pub Farm is Json
 
-pub type FarmError = repeated_zone(Name) | over_budget(Name) | days_without_hours(Name)
+pub type FarmError =
+  | repeated_zone(Name)
+  | over_budget(Name)
+  | days_without_hours(Name)
+  | start_without_hours(Name)
+  | start_outside_hours(Name)
 
 pub FarmError is Shown {
   fn text(self) -> LogLine {
@@ -56,6 +62,8 @@ pub FarmError is Shown {
       :repeated_zone(name) => "there are two zones named {name}"
       :over_budget(name) => "zone {name} could never open, since its flow is over the budget"
       :days_without_hours(name) => "zone {name} has days, but the farm has no hours"
+      :start_without_hours(name) => "zone {name} has a start, but the farm has no hours"
+      :start_outside_hours(name) => "zone {name} has a start that's outside the farm's hours"
     }
   }
 }
@@ -80,6 +88,10 @@ pub fn parse(source: [u8]) -> Farm {
     if not names.add(zone.name) { fail FarmError.repeated_zone(zone.name) }
     if zone.flow > farm.budget { fail FarmError.over_budget(zone.name) }
     if zone.days is not none and farm.hours is none { fail FarmError.days_without_hours(zone.name) }
+    if zone.start is some(start) {
+      farm_hours = farm.hours else fail FarmError.start_without_hours(zone.name)
+      if not farm_hours.has(start) { fail FarmError.start_outside_hours(zone.name) }
+    }
   }
 
   farm

@@ -65,3 +65,33 @@ test "a wrong time, time zone or day is refused, with the reason" {
 test "days need hours" {
   expect parse(with_hours().replace(nights, "")) fails FarmError.days_without_hours("vines")
 }
+
+fn with_start(start: Str) -> Text {
+  with_hours().replace(`"days"`, `"start":` + start + `,"days"`)
+}
+
+test "a start that isn't HH:MM is refused, with the field's name" {
+  start = each(`"24:00"`, `"04:60"`, `"4:30"`, `"04:30:00"`, `"04.30"`, `"T0430"`, `""`, "430")
+  _ = parse(with_start(start)) catch e {
+    expect e is json.Error(_) and "{e}".contains("start")
+    return
+  }
+
+  panic("{start} was accepted")
+}
+
+test "a start has to be within the hours, which include from but not to" {
+  (to, inside, outside) = each(
+    ("06:00", "22:00 23:59 00:00 05:59", "06:00 12:00 21:59"),
+    ("23:00", "22:00 22:59", "23:00 23:59 00:00 21:59"),
+    ("00:00", "22:00 23:59", "00:00 21:59"),
+  )
+  source = with_start(`"?"`).replace("06:00", to)
+  for start in inside.words() {
+    expect parse(source.replace("?", start)).zones[0].start == start
+  }
+
+  for start in outside.words() {
+    expect parse(source.replace("?", start)) fails FarmError.start_outside_hours("vines")
+  }
+}

@@ -40,6 +40,18 @@ pub const season_file = """
   ]}
   """
 
+// The lettuce takes 60 minutes and the vines 300, and they don't fit together.
+pub const lettuce_file = """
+  \{"round": "r", "budget": 180,
+  "hours": \{"from": "22:00", "to": "06:00", "time_zone": "Europe/Madrid"},
+  "zones": [
+    \{"name": "lettuce", "volume": 7200, "flow": 120, "priority": 5, "alarms": ["main"],
+      "start": "04:30"},
+    \{"name": "vines", "volume": 36000, "flow": 120, "priority": 3, "alarms": ["main"],
+      "days": ["mon", "sat"]}
+  ]}
+  """
+
 pub data Field {
   patches: Map<Text, Patch>,
   leaks: Set<Text> = Set(),

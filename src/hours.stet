@@ -12,6 +12,10 @@ pub type TimeZoneName = Text
 pub data Hours { from: ClockTime, to: ClockTime, time_zone: TimeZoneName }
   where from != to, "from and to can't be equal"
 
+pub fn Hours.has(self, clock: ClockTime) -> Bool {
+  if @from < @to { @from <= clock < @to } else { clock >= @from or clock < @to }
+}
+
 fn is_clock_time(text: Str) -> Bool { text.size == 5 and TimeOfDay.parse(text) is not none }
 
 fn is_time_zone(name: Str) -> Bool { tzdata.load(name) is not none }

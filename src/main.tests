@@ -867,11 +867,21 @@ test "the calendar starts a window at the first of a repeated time" {
   ])
 }
 
-test "wrong hours, a bad date or a missing option is refused, and nothing is sent" {
+const lettuce_without_hours = """
+  \{"round": "r", "budget": 180, "zones": [
+    \{"name": "lettuce", "volume": 7200, "flow": 120, "priority": 5, "alarms": ["main"],
+      "start": "04:30"}
+  ]}
+  """
+
+test "wrong hours, a bad start or date, or a missing option is refused, and nothing is sent" {
   season = field.season_file
   on_the_farm(() => {
     refusals: List<(Text, Str, Str)> = [
       (season.replace("Madrid", "Atlantis"), arguments, "time zone"),
+      (field.lettuce_file.replace("04:30", "4:30"), arguments, "start"),
+      (field.lettuce_file.replace("04:30", "06:00"), arguments, "start that's outside"),
+      (lettuce_without_hours, arguments, "start, but the farm has no hours"),
       (season, "farm.json --calendar 2027-02-29", "--calendar"),
       (season, "farm.json --calendar 2027-3-1", "--calendar"),
       (season, "farm.json --calendar 9999-12-25", "9999"),
