@@ -40,6 +40,10 @@ pub fn ZonePlan.latest_day(self, date: Date) -> Date? {
   none
 }
 
+pub fn ZonePlan.is_held(self, starts_reached: Set<Text>) -> Bool {
+  @start is some(start) and not starts_reached.has(start)
+}
+
 pub data Farm {
   round: Text,  // A new name starts every zone's volume over.
   budget: Flow,

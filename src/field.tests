@@ -68,6 +68,10 @@ pub fn Field.new() -> Field {
   }
 }
 
+pub fn Field.plant(edit self, name: Str, flow: Int) {
+  @patches[name] = Patch { flow, total: first_total }
+}
+
 pub fn Field.delivered(self, name: Str) -> Int { @patches[name].total - first_total }
 
 pub fn Field.open_zones(self) -> Text {

@@ -8,6 +8,7 @@ pub const port = 7400
 
 pub shared port Land = Ground {
   look,
+  plant,
   receive,
   run_for_a_second,
   run_for,
@@ -29,6 +30,8 @@ pub data Ground {
 }
 
 pub fn Ground.look(self) -> Field { @field }
+
+pub fn Ground.plant(edit self, zone: Text, flow: Int) { @field.plant(zone, flow) }
 
 pub fn Ground.receive(edit self, line: Text) -> List<Text> { @field.receive(line) }
 

@@ -18,6 +18,10 @@ pub fn Hours.has(self, clock: ClockTime) -> Bool {
 
 fn is_clock_time(text: Str) -> Bool { text.size == 5 and TimeOfDay.parse(text) is not none }
 
+fn time_of_day(clock: ClockTime) -> TimeOfDay {
+  TimeOfDay.parse(clock) else panic("a ClockTime parses")
+}
+
 fn is_time_zone(name: Str) -> Bool { tzdata.load(name) is not none }
 
 // It includes its start but not its end, and is empty if the clocks skip all of it.
@@ -30,19 +34,41 @@ pub type Timetable { from: TimeOfDay, to: TimeOfDay, time_zone: zone.Zone }
 
 pub fn Timetable.new(hours: Hours) -> Timetable {
   Timetable {
-    from: TimeOfDay.parse(hours.from) else panic("a ClockTime parses"),
-    to: TimeOfDay.parse(hours.to) else panic("a ClockTime parses"),
+    from: time_of_day(hours.from),
+    to: time_of_day(hours.to),
     time_zone: tzdata.load(hours.time_zone) else panic("a TimeZoneName loads"),
   }
 }
 
 // Returns none if the window would end after the year 9999.
 pub fn Timetable.window(self, date: Date) -> Window? {
-  last_date = if @to < @from { try date.plus_days(1) } else { date }
-  Window {
-    start: @first_reaches(LocalTime { date, time: @from }),
-    end: @first_reaches(LocalTime { date: last_date, time: @to }),
+  Window { start: try @moment_of(date, @from), end: try @moment_of(date, @to) }
+}
+
+// When a zone's start time comes in this date's window.
+pub fn Timetable.start_time(self, date: Date, start: ClockTime) -> Moment {
+  @moment_of(date, time_of_day(start)) else panic("the date has a window, and the start is in it")
+}
+
+// Returns those of the start times that have come in this date's window.
+pub fn Timetable.starts_reached(
+  self,
+  date: Date,
+  starts: Set<ClockTime>,
+  now: Moment,
+) -> Set<Text> {
+  var reached = Set<Text>()
+  for start in starts {
+    if @start_time(date, start) <= now { reached.add(start) }
   }
+
+  reached
+}
+
+// A time that's earlier than `from` is on the next date.
+fn Timetable.moment_of(self, window_date: Date, clock: TimeOfDay) -> Moment? {
+  date = if clock < @from { try window_date.plus_days(1) } else { window_date }
+  @first_reaches(LocalTime { date, time: clock })
 }
 
 pub fn Timetable.period_at(self, now: Moment) -> Period {

@@ -31,12 +31,15 @@ table Change   | time_zone: Str        | begins: Str {
   a_whole_day  | "Pacific/Apia"        | "2011-12-28T00:00:00Z"
 }
 
-test "a window lasts from when the clock first gets to one time until it first gets to the other" {
+test "a window's beginning, start times and end each come when the clock first gets to them" {
   change = each(Change.all)
   from = each("00:00", "01:30", "02:00", "02:15", "23:30")
   to = each("00:30", "01:00", "02:20", "03:00")
   real = timetable(from, to, change.time_zone)
   begins = time.parse(change.begins) else panic("not a time")
+  hours = Hours { from, to, time_zone: change.time_zone }
+  times: List<ClockTime> = [from, "23:45", "00:00", "01:45", "02:10", "02:30"]
+  starts = Set.of(times.filter(start => hours.has(start)))
 
   // The model just watches the clock, and remembers the furthest that it has got.
   var furthest = ""
@@ -49,5 +52,11 @@ test "a window lasts from when the clock first gets to one time until it first g
     date = if clock >= from { today } else { today.plus_days(-1) else panic("too early") }
     is_in_window = if from < to { from <= clock < to } else { clock >= from or clock < to }
     expect real.period_at(now) == Period { date, is_in_window }
+
+    reached = real.starts_reached(date, starts, now)
+    for start in starts {
+      // A window's times are in order once those past midnight are put last.
+      expect reached.has(start) == ((start < from, start[..]) <= (clock < from, clock))
+    }
   }
 }

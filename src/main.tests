@@ -1138,3 +1138,98 @@ test "starting over allows another jump warning, and the latest is repeated at t
     ]
   })
 }
+
+fn start_with_lettuce(local: Str, farm_file: Str = field.lettuce_file) -> HostProcess {
+  Land.plant("lettuce", 120)
+  start_season(local, farm_file)
+}
+
+fn lettuce_opens_at(local: Str) -> Bool {
+  stays_open("", time_until(local) - 1ms) and opens("lettuce", 1100ms)
+}
+
+// Returns as the lettuce opens, at 04:30 on Tuesday.
+fn water_until_dawn() -> HostProcess {
+  process = start_with_lettuce("03-29 21:00")
+  hurry_to("03-29 22:00")
+  expect opens("vines", 2100ms)
+  hurry_to("03-30 03:00")
+  expect opens("") and becomes_true(1s, () => story_of("vines", process).last() == "done")
+  hurry_to("03-30 04:29")
+  expect lines_with("lettuce", process).last() == "lettuce: held until its start time (7200 L owed)"
+  expect lettuce_opens_at("03-30 04:30") and Land.look().openings == ["vines", "lettuce"]
+  process
+}
+
+test "a zone is held until its start time each night, but not by a restart after it" {
+  on_the_farm(() => {
+    first = water_until_dawn()
+    hurry_to("03-30 05:00")
+    first.signal(:kill)
+    Land.stick_meter_at("lettuce", 5000 + 3600)
+    second = start_command(arguments)
+    wait(3s)
+    expect Land.look().open_zones() == "lettuce" and owed_at_opening("lettuce", second) == 3600
+
+    Land.stick_meter_at("lettuce", 5000 + 7200)
+    hurry_to("03-31 04:29")
+    expect Land.look().openings.size == 3 and lettuce_opens_at("03-31 04:30")
+    expect owed_at_opening("lettuce", second) == 7200
+  })
+}
+
+test "a clock that's set back to before a zone's start time closes it until then" {
+  on_the_farm(() => {
+    process = water_until_dawn()
+    hurry_to("03-30 04:40")
+    Land.stick_meter_at("lettuce", 5000 + 1200)
+    set_clock("03-30 04:20")
+    expect opens("", 1100ms) and lettuce_opens_at("03-30 04:30")
+    expect owed_at_opening("lettuce", process) == 6000 and lines_with("resting", process) == []
+  })
+}
+
+test "leftovers wait for the start time too" {
+  on_the_farm(() => {
+    mondays = field.lettuce_file.replace(`"start"`, `"days": ["mon"], "start"`)
+    process = start_with_lettuce("03-30 05:59", mondays.replace("36000", "0"))
+    expect opens("lettuce")
+    Land.stick_meter_at("lettuce", 5000 + 100)
+    hurry_to("03-31 04:29")
+    expect Land.look().openings.size == 1 and lettuce_opens_at("03-31 04:30")
+    expect owed_at_opening("lettuce", process) == 7100
+  })
+}
+
+test "a held zone starts over as the window begins, and its log gives any other reason first" {
+  on_the_farm(() => {
+    process = start_with_lettuce("03-30 21:59")
+    wait(65s)
+    for is_leaking in [true, false] {
+      Land.set_leak("main", is_leaking)
+      wait(3s)
+    }
+
+    expect story_of("lettuce", process) == [
+      "waiting for the next window",
+      "starts over, 7200 L short",
+      "held until its start time",
+      "stopped until the leak alarm clears",
+      "held until its start time",
+    ]
+  })
+}
+
+test "an opening is dropped if the clock goes back past its start time during its save" {
+  on_the_farm(() => {
+    _ = start_with_lettuce("03-30 04:29", field.lettuce_file.replace("36000", "0"))
+    wait(5s)
+    set_disk_fault(:stalled("state"))
+    set_clock("03-30 04:30")
+    wait(3s)
+    set_clock("03-30 04:29")
+    set_disk_fault(:ok)
+    expect lettuce_opens_at("03-30 04:30")
+    expect Land.look().orders.filter(order => order.starts_with("open")) == ["open lettuce 2"]
+  })
+}

@@ -2,7 +2,7 @@
 // commands to send, so it uses no ports.
 import time { Date }
 import ./farm { Flow, Liters, Name }
-import ./hours { Period }
+import ./hours { ClockTime, Period }
 import ./meter
 import ./zone { Command, Timing, Turn, Zone, has_distinct_names, max_turn }
 
@@ -27,7 +27,8 @@ pub type Scheduler {
   pub readonly zones: List<Zone>,  // in the farm file's order
   pub readonly is_stopping: Bool = false,
   pub readonly connected_at: Duration? = none,
-  pub readonly period: Period? = none,  // A farm without hours has none.
+  pub readonly period: Period? = none,             // A farm without hours has none.
+  pub readonly starts_reached: Set<Text> = Set(),  // the start times that have come in this period
   positions: Map<Text, Size>,
   // What each alarm last said on this connection. One that hasn't spoken can't be taken as clear.
   alarms: Map<Text, Alarm> = Map(),
@@ -43,6 +44,9 @@ pub type Scheduler {
   claim every name, _ in @alarms { @spoke_at.has(name) }
   claim if @is_stopping or @connected_at is none { none_watering(@zones) }
   claim if @period is some(period) and not period.is_in_window { none_watering(@zones) }
+  claim every zone in @zones {
+    if zone.is_watering() { has_start_come(zone, @starts_reached) }
+  }
   // Nor does one water without a reading to count from, or while its meter reads less than it did.
   claim every zone in @zones {
     if zone.is_watering() { zone.meter_state is :reported and zone.readings is not none }
@@ -63,6 +67,11 @@ spec fn are_clear(names: [Name], alarms: Map<Text, Alarm>) -> Bool {
   every name in names { alarms.get(name) == :clear }
 }
 
+spec fn has_start_come(zone: Zone, starts_reached: Set<Text>) -> Bool {
+  start = zone.plan.start else return true
+  starts_reached.has(start)
+}
+
 // Whether each of the zone's alarms has spoken within the alarm timeout.
 spec fn is_watched(zone: Zone, scheduler: Scheduler, now: Duration) -> Bool {
   every name in zone.plan.alarms {
@@ -80,6 +89,7 @@ spec fn could_water(zone: Zone, scheduler: Scheduler, now: Duration) -> Bool {
     and zone.owed() > 0
     and zone.rest is none
     and zone.turn < max_turn
+    and has_start_come(zone, scheduler.starts_reached)
     and zone.meter_state is :reported
     and are_clear(zone.plan.alarms, scheduler.alarms)
     and is_watched(zone, scheduler, now)
@@ -120,6 +130,7 @@ spec fn has_a_place(zone: Zone, scheduler: Scheduler, now: Duration) -> Bool {
     and zone.owed() > 0
     and zone.rest is none
     and zone.turn < max_turn
+    and has_start_come(zone, scheduler.starts_reached)
     and zone.plan.flow + stuck_flow(scheduler.zones) <= scheduler.budget
     and (has_reported(zone, scheduler) or has_time_to_report)
     and every name in zone.plan.alarms { scheduler.alarms.get(name) != :leak }
@@ -242,7 +253,7 @@ pub fn Scheduler.new(budget: Flow, timing: Timing, take zones: List<Zone>) -> Sc
 
   // Nothing can open until there's a connection, and the alarms have spoken.
   claim result.connected_at is none and result.alarms.is_empty() and not result.is_stopping
-  claim result.period is none
+  claim result.period is none and result.starts_reached.is_empty()
 
   var positions = Map<Text, Size>()
   for at, zone in zones { positions[zone.plan.name] = at }
@@ -324,7 +335,7 @@ pub fn Scheduler.hear(edit self, event: Event, now: Duration, age: Duration = 0s
   claim if event is :disconnected { @connected_at is none and @alarms.is_empty() }
   claim if event is :connected { @connected_at == now }
   claim @is_stopping == (old @is_stopping or event is :shutdown)
-  claim @period == old @period
+  claim @period == old @period and identical(@starts_reached, old @starts_reached)
 
   match event {
     :opened(name, turn) => if @positions.get(name) is some(at) {
@@ -387,7 +398,14 @@ fn close_all(edit zones: List<Zone>, now: Duration) {
 // Moves to another period, which may be an earlier one. No zone's turn outlasts its window. Returns
 // what the zones that start over were still owed.
 pub fn Scheduler.enter(edit self, period: Period, now: Duration) -> List<Shortfall> {
-  claim identical(self, Scheduler { ..old self, zones: @zones, period })
+  claim identical(self, Scheduler {
+    ..old self,
+    zones: @zones,
+    period,
+    starts_reached: @starts_reached,
+  })
+
+  claim @starts_reached.is_empty()
   claim starts_no_timeout(old @zones, @zones) and none_watering(@zones)
 
   // Rests and unconfirmed valves carry across.
@@ -414,6 +432,7 @@ pub fn Scheduler.enter(edit self, period: Period, now: Duration) -> List<Shortfa
 
   close_all(edit @zones, now)
   @period = period
+  @starts_reached.clear()
   start_over_due_zones(edit @zones, period.date, now, @timing)
 }
 
@@ -430,6 +449,28 @@ fn start_over_due_zones(
   }
 
   shortfalls
+}
+
+// Takes all the start times that have come in this period. There are fewer than before if the clock
+// has been set back.
+pub fn Scheduler.set_starts_reached(edit self, starts: Set<Text>, now: Duration) {
+  claim identical(self, Scheduler { ..old self, zones: @zones, starts_reached: starts })
+  claim nothing_is_forgotten(old @zones, @zones) and starts_no_timeout(old @zones, @zones)
+
+  // A zone that's watering before its start time is closed, with no rest, and no other is touched.
+  claim every at, was in old @zones {
+    if was.is_watering() and not has_start_come(was, starts) {
+      @zones[at].valve is :closing(_) and has_same_standing(was, @zones[at])
+    } else {
+      @zones[at] == was
+    }
+  }
+
+  for edit zone in @zones {
+    if zone.plan.is_held(starts) { zone.close(now) }
+  }
+
+  @starts_reached = starts
 }
 
 pub fn Scheduler.is_between_windows(self) -> Bool {
@@ -492,6 +533,7 @@ fn Scheduler.reachable_flow(self) -> Int {
 
 fn Scheduler.is_in_line(self, zone: Zone, reachable_flow: Int, now: Duration) -> Bool {
   zone.wants_water()
+    and not zone.plan.is_held(@starts_reached)
     and not @has_leak(zone)
     and not @has_silent_alarm(zone, now)
     and zone.plan.flow <= reachable_flow
@@ -597,7 +639,7 @@ pub fn Scheduler.advance(edit self, now: Duration) -> List<Order> {
         == if was.rest is some(rest) and now < rest.until { was.rest } else { none }
   }
 
-  // So the type's claims about the budget, leaks, windows and stopping cover every order to open.
+  // So the type's claims about the budget, leaks, the clock and stopping cover every order to open.
   claim every order in result {
     if order.command is :open(turn) {
       any zone in @zones {
@@ -606,12 +648,13 @@ pub fn Scheduler.advance(edit self, now: Duration) -> List<Order> {
     }
   }
 
-  // A zone under a leak or a silent alarm, outside a window or in a shutdown, is told to close, or
-  // was less than a timeout ago.
+  // A zone under a leak or a silent alarm, outside a window, before its start time or in a
+  // shutdown, is told to close, or was less than a timeout ago.
   claim every at, zone in @zones {
     is_safe = are_clear(zone.plan.alarms, @alarms) and is_watched(zone, self, now)
     is_outside = @period is some(period) and not period.is_in_window
-    if zone.valve is not :closed and (@is_stopping or is_outside or not is_safe) {
+    is_early = not has_start_come(zone, @starts_reached)
+    if zone.valve is not :closed and (@is_stopping or is_outside or is_early or not is_safe) {
       zone.valve is :closing(_)
         and (is_ordered(zone, :close(zone.turn), result)
           or is_still_awaited((old @zones)[at], zone, now))

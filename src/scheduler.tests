@@ -235,3 +235,41 @@ test "a zone that starts over keeps its place until its meter's next report is o
     expect scheduler.step(1h + 10s) == "open low"
   }
 }
+
+fn at_dawn(name: Name, flow: Flow, priority: Int) -> ZonePlan {
+  ZonePlan { ..plan(name, flow, priority, ["east"]), start: "04:30" }
+}
+
+const dawn: Set<Text> = Set.of(["04:30"])
+
+test "a held zone holds up no other, and at its start time it waits for room" {
+  var scheduler = all_closed([at_dawn("lettuce", 60, 3), plan("a", 60, 2), plan("b", 60, 1)])
+  expect scheduler.step(0s) == "open a"
+  scheduler.set_starts_reached(dawn, 1s)
+  expect scheduler.step(1s) == ""
+  expect scheduler.step(2s, [:meter("a", 100), :closed("a", 1)]) == "open lettuce"
+}
+
+test "at its start time, a zone only passes one that's waiting for room if it's more urgent" {
+  (priority, orders) = each((1, ""), (3, "open lettuce"))
+  var scheduler = all_closed([plan("a", 60, 2), plan("b", 60, 2), at_dawn("lettuce", 10, priority)])
+  expect scheduler.step(0s) == "open a"
+  scheduler.set_starts_reached(dawn, 1s)
+  expect scheduler.step(1s) == orders
+}
+
+test "a start time opens no zone under a leak" {
+  var scheduler = all_closed([at_dawn("lettuce", 60, 1)])
+  scheduler.set_starts_reached(dawn, 0s)
+  expect scheduler.step(0s, [:alarm("east", :leak)]) == ""
+  expect scheduler.step(1s, [:alarm("east", :clear)]) == "open lettuce"
+}
+
+test "a clock that's set back closes just the zones whose start times it's now before" {
+  early = ZonePlan { ..plan("early", 10, 1), start: "23:00" }
+  var scheduler = all_closed([at_dawn("lettuce", 10, 1), early, plan("a", 10, 1)])
+  scheduler.set_starts_reached(Set.of(["23:00", "04:30"]), 0s)
+  expect scheduler.step(0s) == "open lettuce, open early, open a"
+  scheduler.set_starts_reached(Set.of(["23:00"]), 1s)
+  expect scheduler.step(1s) == "close lettuce" and scheduler.zones[0].rest is none
+}

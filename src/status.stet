@@ -7,6 +7,7 @@ import ./zone { Zone }
 
 table Status          | message: LogLine {
   waiting             | "waiting for its turn"
+  held                | "held until its start time"
   between_windows     | "waiting for the next window"
   opening             | "opening"
   watering            | "watering"
@@ -54,7 +55,8 @@ fn reason_for_being_closed(scheduler: Scheduler, zone: Zone, now: Duration) -> S
   }
 
   if scheduler.is_between_windows() { return :between_windows }
-  if scheduler.is_ready(zone) or scheduler.is_expected(zone, now) { :waiting } else { :unheard }
+  if not (scheduler.is_ready(zone) or scheduler.is_expected(zone, now)) { return :unheard }
+  if zone.plan.is_held(scheduler.starts_reached) { :held } else { :waiting }
 }
 
 // What the log has said so far.

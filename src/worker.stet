@@ -4,7 +4,7 @@ import cores
 import tasks
 import time { Date }
 import ./farm { Name }
-import ./hours { Period, Timetable }
+import ./hours { ClockTime, Period, Timetable }
 import ./journal
 import ./link { Arrival }
 import ./progress { Progress, is_recorded }
@@ -22,6 +22,7 @@ type Worker {
   progress: Progress,
   file: Path,
   timetable: Timetable?,
+  starts: Set<ClockTime>,  // all that the zones have
   next_save: Duration = 0s,
   save_failure: LogLine? = none,
   saved_openings: List<Order> = [],  // These go out once what came during their save is heard.
@@ -45,7 +46,8 @@ pub data Outcome {
 
 // Runs until a shutdown has ended, or with no timetable until every zone is watered.
 pub fn run(scheduler: Scheduler, progress: Progress, file: Path, timetable: Timetable?) -> Outcome {
-  var worker = Worker { scheduler, progress, file, timetable }
+  starts = Set.of(scheduler.zones.filter_map(zone => zone.plan.start))
+  var worker = Worker { scheduler, progress, file, timetable, starts }
   worker.run_until_finished()
   _ = worker.save()
   Outcome {
@@ -85,6 +87,9 @@ fn Worker.follow_clock(edit self, moment: Moment, now: Duration) {
   if @scheduler.period != period {
     @shortfalls.append(change_period(edit @scheduler, period, timetable, now))
   }
+
+  reached = timetable.starts_reached(period.date, @starts, moment)
+  if reached != @scheduler.starts_reached { @scheduler.set_starts_reached(reached, now) }
 
   if not @scheduler.zones.all(zone => @progress.has_start_of(zone)) { @next_save = now }
 }
@@ -147,7 +152,7 @@ spec fn has_sent_closings(orders: [Order]) -> Bool {
 // Orders to close go out first. Those to open wait for a save, so that a run after a crash knows
 // the turn to close, and the reading to count from. A save can take seconds, so they then wait for
 // the next call, and are dropped if a leak, a signal, a lost connection or the window's end came in
-// between.
+// between, or the clock went back to before the zone's start time.
 fn Worker.carry_out(edit self, orders: [Order], now: Duration) {
   proved require @save_failure is none or @scheduler.is_stopping
   proved require every order in orders {
