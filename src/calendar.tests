@@ -1,8 +1,19 @@
 import ./farm { ZonePlan }
+import ./hours { ClockTime, Hours }
 import ./scheduler { Scheduler }
 import ./zone { Timing, Zone }
 
 const monday = Date { year: 2027, month: 3, day: 29 }
+
+fn on_monday(plan: Farm) -> List<i128>? {
+  timetable = Timetable.new(Hours { from: "23:50", to: "23:00", time_zone: "UTC" })
+  finish_minutes(plan, timetable, monday, try timetable.window(monday))
+}
+
+// What the clock shows this far into that window, in its first hour.
+fn clock_at(minute: Int) -> ClockTime {
+  if minute < 10 { "23:{50 + minute}" } else { "00:{(minute - 10).zero_pad(2)}" }
+}
 
 // Runs the real scheduler on perfect devices, a minute at a time.
 fn watered_at(plan: Farm) -> List<i128> {
@@ -25,6 +36,10 @@ fn watered_at(plan: Farm) -> List<i128> {
       }
     }
 
+    if Wait.of(minute) is some(wait) {
+      real.set_starts_reached(Set.of(List.filled_by(wait + 1, past => Text(clock_at(past)))), now)
+    }
+
     if real.is_finished(now) { return minutes }
     _ = real.advance(now)
   }
@@ -35,15 +50,28 @@ fn watered_at(plan: Farm) -> List<i128> {
 type SmallVolume = Int where 0 <= it <= 30
 type SmallFlow = Int where 1 <= it <= 6
 type Rank = Int where -1 <= it <= 1
-type SmallZones = List<(SmallVolume, SmallFlow, Rank)> where it.size <= 12
+type Wait = Int where 0 <= it <= 30
+type SmallZones = List<(SmallVolume, SmallFlow, Rank, Wait?)> where it.size <= 12
 
 test "each zone finishes just when the scheduler would finish it" (drawn: SmallZones) {
   var plan = Farm { round: "r", budget: 6, zones: [] }
-  for at, (volume, flow, priority) in drawn {
-    plan.zones.push(ZonePlan { name: "z{at}", volume, flow, priority, alarms: [] })
+  for at, (volume, flow, priority, wait) in drawn {
+    start = wait.map(minute => clock_at(minute))
+    plan.zones.push(ZonePlan { name: "z{at}", volume, flow, priority, alarms: [], start })
   }
 
-  expect finish_minutes(plan, monday) == watered_at(plan)
+  expect on_monday(plan) == watered_at(plan)
+  for edit listed in plan.zones { listed.start = none }
+  expect on_monday(plan) == watered_at(plan)
+}
+
+test "a zone is in line for the flow that's freed at its start time, but not a minute before" {
+  (wait, finishes) = each((9, 20), (10, 20), (11, 30), (25, 35))
+  first = ZonePlan { name: "first", volume: 10, flow: 1, priority: 1, alarms: [] }
+  second = ZonePlan { ..first, name: "second" }
+  urgent = ZonePlan { ..first, name: "urgent", priority: 2, start: clock_at(wait) }
+  expect on_monday(Farm { round: "r", budget: 1, zones: [first, second, urgent] })?.last()
+    == i128(finishes)
 }
 
 test "the largest volumes and priorities are exact" {
@@ -51,6 +79,5 @@ test "the largest volumes and priorities are exact" {
   low = ZonePlan { name: "low", volume: most, flow: 1, priority: Int.min_value(), alarms: [] }
   high = ZonePlan { ..low, name: "high", flow: 2, priority: most }
   half = i128(most / 2 + 1)
-  expect finish_minutes(Farm { round: "r", budget: 2, zones: [low, high] }, monday)
-    == [half + most, half]
+  expect on_monday(Farm { round: "r", budget: 2, zones: [low, high] }) == [half + most, half]
 }

@@ -867,6 +867,80 @@ test "the calendar starts a window at the first of a repeated time" {
   ])
 }
 
+test "the calendar includes the wait for a start time" {
+  expect_calendar(field.lettuce_file, "2027-03-26", [
+    "2027-03-26 fri: has 480 min, needs 450",
+    "2027-03-27 sat: has 420 min, needs 390",
+    "2027-03-28 sun: has 480 min, needs 450",
+    "2027-03-29 mon: has 480 min, needs 450",
+    "2027-03-30 tue: has 480 min, needs 450",
+    "2027-03-31 wed: has 480 min, needs 450",
+    "2027-04-01 thu: has 480 min, needs 450",
+  ])
+}
+
+const five_starts = """
+  \{"round": "r", "budget": 180,
+  "hours": \{"from": "22:00", "to": "06:00", "time_zone": "Europe/Madrid"},
+  "zones": [
+    \{"name": "herbs", "volume": 1500, "flow": 30, "priority": 1, "alarms": ["main"],
+      "start": "22:00"},
+    \{"name": "beans", "volume": 6001, "flow": 60, "priority": 2, "alarms": ["main"],
+      "days": ["tue", "thu"], "start": "23:15"},
+    \{"name": "lettuce", "volume": 3600, "flow": 60, "priority": 5, "alarms": ["main"],
+      "days": ["wed"], "start": "05:00"},
+    \{"name": "cress", "volume": 3601, "flow": 60, "priority": 4, "alarms": ["main"],
+      "days": ["thu"], "start": "05:00"},
+    \{"name": "fallow", "volume": 0, "flow": 30, "priority": 3, "alarms": ["main"],
+      "start": "05:59"}
+  ]}
+  """
+
+test "the calendar doesn't wait for a zone that takes no water that night" {
+  expect_calendar(five_starts, "2027-06-07", [
+    "2027-06-07 mon: has 480 min, needs 50",
+    "2027-06-08 tue: has 480 min, needs 176",
+    "2027-06-09 wed: has 480 min, needs 480",
+    "2027-06-10 thu: has 480 min, needs 481, short: cress",
+    "2027-06-11 fri: has 480 min, needs 50",
+    "2027-06-12 sat: has 480 min, needs 50",
+    "2027-06-13 sun: has 480 min, needs 50",
+  ])
+}
+
+const lettuce_as_clocks_change = """
+  \{"round": "r", "budget": 180,
+  "hours": \{"from": "22:00", "to": "06:00", "time_zone": "Europe/Madrid"},
+  "zones": [
+    \{"name": "lettuce", "volume": 7200, "flow": 120, "priority": 5, "alarms": ["main"],
+      "start": "02:30"}
+  ]}
+  """
+
+test "the calendar starts a zone when the clock passes a skipped time" {
+  expect_calendar(lettuce_as_clocks_change, "2027-03-26", [
+    "2027-03-26 fri: has 480 min, needs 330",
+    "2027-03-27 sat: has 420 min, needs 300",
+    "2027-03-28 sun: has 480 min, needs 330",
+    "2027-03-29 mon: has 480 min, needs 330",
+    "2027-03-30 tue: has 480 min, needs 330",
+    "2027-03-31 wed: has 480 min, needs 330",
+    "2027-04-01 thu: has 480 min, needs 330",
+  ])
+}
+
+test "the calendar starts a zone at the first of a repeated time" {
+  expect_calendar(lettuce_as_clocks_change, "2027-10-29", [
+    "2027-10-29 fri: has 480 min, needs 330",
+    "2027-10-30 sat: has 540 min, needs 330",
+    "2027-10-31 sun: has 480 min, needs 330",
+    "2027-11-01 mon: has 480 min, needs 330",
+    "2027-11-02 tue: has 480 min, needs 330",
+    "2027-11-03 wed: has 480 min, needs 330",
+    "2027-11-04 thu: has 480 min, needs 330",
+  ])
+}
+
 const lettuce_without_hours = """
   \{"round": "r", "budget": 180, "zones": [
     \{"name": "lettuce", "volume": 7200, "flow": 120, "priority": 5, "alarms": ["main"],
