@@ -127,8 +127,10 @@ fn World.take_step(edit self, step: Step) {
     :restart => {
       _ = @saved.update(@scheduler.zones)
       period = @scheduler.period
+      reached = @scheduler.starts_reached
       @scheduler = start(@saved, @now, @farm_file)
       if period is some(same) { expect @scheduler.enter(same, @now) == [] }
+      @scheduler.set_starts_reached(reached, @now)
     }
   }
 
@@ -328,6 +330,38 @@ test "the rules hold from night to night, whatever the radio and the clock do" (
       world.take_step(:work(11))
       expect world.field.open_zones() == ""
       expect world.commands[sent_before..].all(command => command.starts_with("close"))
+    }
+  }
+}
+
+// How many of the two start times have come. The clock may go either way between them.
+type StartCount = Int where 0 <= it <= 2
+
+test "zones water just once their start times have come, whatever the radio and the clock do" (
+  stretches: List<(StartCount, List<Step>)>,
+) {
+  // The vines and beans never finish, and nothing else wants their flow.
+  farm_file = field.season_file
+    .replace("6001,", `60000000, "start": "23:00",`)
+    .replace("36000,", `60000000, "start": "04:30",`)
+    .replace("18000", "0")
+    .replace(`3, "alarms": ["main"]`, `3, "alarms": ["main", "east"]`)
+
+  starts: List<Text> = ["23:00", "04:30"]
+  names: List<Text> = ["beans", "vines"]
+  var world = World.new(farm_file)
+  for (count, steps) in stretches {
+    world.scheduler.set_starts_reached(Set.of(starts[..count]), world.now)
+    sent_before = world.commands.size
+    for step in steps { world.take_step(step) }
+
+    world.field.leaks.clear()
+    world.field.dead_alarms.clear()
+    world.take_step(:work(12))
+    while world.scheduler.zones.any(each_zone => each_zone.rest is not none) { world.run(1, true) }
+    expect world.field.open_zones() == names[..count].join(" ")
+    for name in names[count..] {
+      expect not world.commands[sent_before..].any(command => command.starts_with("open {name}"))
     }
   }
 }

@@ -110,6 +110,36 @@ def a_calendar_of_100_000_zones():
     assert not Path("ahead").exists()
 
 
+def a_farm_of_5000_zones_with_1400_start_times():
+    def clock(minutes):
+        return time.strftime("%R", time.gmtime(now + 60 * minutes))
+
+    now = time.time()
+    hours = {"from": clock(-700), "to": clock(710), "time_zone": "UTC"}
+    due = [{**zone(f"due{n}", 5, 600, 1), "start": clock(-(n % 700))} for n in range(2500)]
+    held = [{**zone(f"held{n}", 5, 600, 2), "start": clock(10 + n % 700)} for n in range(2500)]
+    gateway = set_up("dawn", 600_000, held + due, hours=hours)
+    worker = start("dawn", gateway)
+    deadline = time.monotonic() + 50
+    while gateway.opened_at or min(gateway.totals[each["name"]] for each in due) < 5:
+        assert time.monotonic() < deadline
+        time.sleep(0.1)
+    worker.send_signal(signal.SIGTERM)
+    assert worker.wait(40) == 0 and gateway.peak_flow == 600_000
+    assert all(gateway.total(each["name"]) == 0 for each in held)
+
+
+def a_calendar_of_100_000_start_times():
+    hours = {"from": "22:00", "to": "06:00", "time_zone": "Europe/Madrid"}
+    zones = [{**zone(f"z{n}", 60, 1, 0), "start": f"04:{n % 59 + 1:02}"} for n in range(100_000)]
+    set_up("starts", 100_000, zones + [{**zone("late", 60, 1, 9), "start": "05:00"}], hours=hours)
+    command = [os.environ["PROGRAM"], "starts.json", "--calendar", "2027-03-26"]
+    assert subprocess.check_output(command, text=True, timeout=40).splitlines()[:2] == [
+        "2027-03-26 fri: has 480 min, needs 481, short: late",
+        "2027-03-27 sat: has 420 min, needs 421, short: late",
+    ]
+
+
 try:
     a_leak_a_kill_and_a_shutdown()
     a_log_that_nobody_reads_leaves_no_valve_open("closed", True)
@@ -117,6 +147,8 @@ try:
     a_farm_of_5000_zones()
     a_farm_of_5000_zones_starts_over_and_keeps_running()
     a_calendar_of_100_000_zones()
+    a_farm_of_5000_zones_with_1400_start_times()
+    a_calendar_of_100_000_start_times()
 finally:
     for worker in workers:
         worker.kill()
