@@ -57,6 +57,8 @@ pub fn Timetable.starts_reached(
   starts: Set<ClockTime>,
   now: Moment,
 ) -> Set<Text> {
+  claim every start in starts { result.has(start) == (@start_time(date, start) <= now) }
+
   var reached = Set<Text>()
   for start in starts {
     if @start_time(date, start) <= now { reached.add(start) }
