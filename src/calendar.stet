@@ -9,16 +9,16 @@ data Finish { minute: i128, flow: Flow }
 // The minute at which the zone at this position joins the line.
 data Entry { minute: Int, priority: Int, at: Size }
 
-// Returns the zones that take water on this date, with the last to join the line first.
+// Returns the zones that take water on this date, with the one that's ahead of all the others last.
 fn entries(plan: Farm, timetable: Timetable, date: Date, window: Window) -> List<Entry> {
   var found = List<Entry>()
-  for at, zone in plan.zones {
+  for at, zone in reverse plan.zones {
     if zone.volume == 0 or not zone.has_day(date) { continue }
     joins = zone.start.map(start => timetable.start_time(date, start)) else window.start
     found.push(Entry { minute: (joins - window.start) / 1m, priority: zone.priority, at })
   }
 
-  found.sort_by_int(entry => -entry.minute)
+  found.sort_by_int(entry => entry.priority)
   found
 }
 
@@ -26,20 +26,23 @@ fn entries(plan: Farm, timetable: Timetable, date: Date, window: Window) -> List
 // one that takes no water on this date.
 fn finish_minutes(plan: Farm, timetable: Timetable, date: Date, window: Window) -> List<i128> {
   var minutes = List.filled(plan.zones.size, i128(0))
-  var held = entries(plan, timetable, date, window), line = Heap<Entry>()
+  var behind = entries(plan, timetable, date, window), held = Heap<Entry>(), line = Heap<Entry>()
   var watering = Heap<Finish>(), now = i128(0), free_flow = Int(plan.budget)
-  while not (held.is_empty() and line.is_empty()) {
-    if held.last() is some(entry) and entry.minute <= now {
+  while not (behind.is_empty() and held.is_empty() and line.is_empty()) {
+    if held.peek() is some(entry) and entry.minute <= now {
       // This comes first, so a zone is in line for the flow that's freed at its start time.
       line.push(entry, is_ahead)
-      held.pop()
+      held.pop(joins_sooner)
+    } else if line.is_empty() and behind.pop() is some(entry) {
+      // A zone can't matter while one that's ahead of it is in line, so the heaps stay small.
+      held.push(entry, joins_sooner)
     } else if line.peek()?.at is some(at) and plan.zones[at].flow <= free_flow {
       zone = plan.zones[at]
       line.pop(is_ahead)
       minutes[at] = now + zone.volume.ceil_div(zone.flow)
       free_flow -= zone.flow
       watering.push(Finish { minute: minutes[at], flow: zone.flow }, is_sooner)
-    } else if held.last() is some(entry)
+    } else if held.peek() is some(entry)
         and not (watering.peek() is some(next) and next.minute < entry.minute) {
       now = entry.minute
     } else {
@@ -55,6 +58,8 @@ fn finish_minutes(plan: Farm, timetable: Timetable, date: Date, window: Window) 
 fn is_ahead(a: Entry, b: Entry) -> Bool {
   a.priority > b.priority or (a.priority == b.priority and a.at < b.at)
 }
+
+fn joins_sooner(a: Entry, b: Entry) -> Bool { a.minute < b.minute }
 
 fn is_sooner(a: Finish, b: Finish) -> Bool { a.minute < b.minute }
 
