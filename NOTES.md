@@ -89,5 +89,6 @@ The times are the defaults, and are kept to within a second.
 - A start time that summer time skips comes when the clocks change, and one that's repeated comes the
   first time. The end of summer time isn't a clock that's set back, so it holds no zone again.
 - Before its start time, a zone with another reason to be closed, such as a leak, is logged with that.
+- A `start` that's `null` is the same as none.
 - A day that's listed twice counts once.
 - `--calendar` ignores `--gateway` and `--state`. A date is bad if its week's windows pass the year 9999.

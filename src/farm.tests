@@ -80,6 +80,10 @@ test "a start that isn't HH:MM is refused, with the field's name" {
   panic("{start} was accepted")
 }
 
+test "a start that's null is the same as none" {
+  expect parse(with_start("null")) == parse(with_hours())
+}
+
 test "a start has to be within the hours, which include from but not to" {
   (to, inside, outside) = each(
     ("06:00", "22:00 23:59 00:00 05:59", "06:00 12:00 21:59"),
