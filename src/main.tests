@@ -1307,3 +1307,29 @@ test "an opening is dropped if the clock goes back past its start time during it
     expect Land.look().orders.filter(order => order.starts_with("open")) == ["open lettuce 2"]
   })
 }
+
+// The zone takes its water in less than a minute.
+fn one_zone_nightly(volume: Int) -> Text {
+  """
+    \{"round": "r", "budget": 180,
+    "hours": \{"from": "22:00", "to": "06:00", "time_zone": "Europe/Madrid"},
+    "zones": [\{"name": "a", "volume": {volume}, "flow": 120, "priority": 1, "alarms": ["main"]}]}
+    """
+}
+
+test "a zone that's finished by one step of its meter gets the shortest rest the next night" {
+  on_the_farm(() => {
+    Land.plant("a", 120)
+    Land.stick_meter_at("a", 0)
+    process = start_season("03-29 21:00", one_zone_nightly(100))
+    for night, date in ["03-29", "03-30", "03-31"] {
+      set_clock("{date} 22:00")
+      expect opens("a") and stays_open("a", 10s)
+      Land.set_valve("a", Land.look().patches["a"].turn, false)
+      expect stays_open("", 1m) and opens("a", 2100ms) and stays_open("a", 50s)
+      Land.stick_meter_at("a", 100 * (night + 1))
+      wait(3s)
+      expect story_of("a", process).last() == "done"
+    }
+  })
+}
