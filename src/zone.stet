@@ -56,6 +56,10 @@ pub type Zone {
 }
   // A zone that has had its volume is never left watering.
   claim if @is_watering() { @owed() > 0 }
+  // Nor is anything from before that held against it, so its next fault is the first in a row.
+  claim if @owed() == 0 {
+    @rest_doublings == 0 and @tries_used == 0 and @meter_time_left is none
+  }
   claim if @meter_state is :reported { @readings is not none }
   // Nothing but the valve's own confirmation makes it count as closed.
   claim every method except [hear_closed] {
@@ -147,6 +151,8 @@ pub fn Zone.resume_closing(edit self) {
 // Closes the valve and rests the zone, for twice as long at each fault in a row. Otherwise a meter
 // that's stuck would let a field flood.
 fn Zone.give_up(edit self, fault: Fault, now: Duration, timing: Timing) {
+  proved require @owed() > 0
+
   @rest = Rest { fault, until: now + timing.rest * (1 << @rest_doublings) }
   if @rest_doublings < max_rest_doublings { @rest_doublings += 1 }
   @close(now)

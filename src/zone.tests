@@ -1,3 +1,5 @@
+import ./farm { Liters }
+
 const timing = Timing {}
 
 fn new_zone() -> Zone {
@@ -174,4 +176,70 @@ test "starting over ends no rest, and gives a stuck meter no more time" {
 
   expect zone.start_over_if_due(Date { year: 2027, month: 3, day: 3 }, 1021s, timing) == 100
   expect zone.rest == Rest { fault: :no_flow, until: 1080s } and zone.counts_as_open()
+}
+
+// Where the valve stands when the report comes that finishes the zone.
+type Stage = opening | open | closing | resting
+
+// How a turn ends, and whether the zone then starts over.
+type Ending = fault(Fault) | fault_after_a_liter | finished(Stage)
+type Turns = List<(Ending, Bool)> where it.size <= 20
+
+fn Zone.have_fault(edit self, fault: Fault, total: Liters, edit now: Duration) {
+  if fault is not :silent_valve { @hear_opened(@turn, now, timing) }
+  if fault is :valve_closed_itself { @hear_closed(@turn, now, timing) }
+  if fault is :meter_went_back { @hear_meter(total - 1, now, timing) }
+  while @is_watering() {
+    _ = @next_command(now, timing)
+    now += timing.valve_timeout
+    @check_timeouts(now, timing, is_connected: true)
+  }
+
+  @hear_closed(@turn, now, timing)
+}
+
+test "a rest goes by the faults since the zone was last seen to water, or had its volume" (
+  turns: Turns,
+) {
+  var zone = new_zone(), now = 0s, total = 5000, faults_in_a_row = 0
+  var date = Date { year: 2027, month: 3, day: 1 }
+  _ = zone.start_over_if_due(date, now, timing)
+  for (ending, starts_over) in turns {
+    zone.hear_closed(zone.turn, now, timing)
+    zone.hear_meter(total, now, timing)
+    zone.open()
+    if ending is :fault_after_a_liter | :finished(:open | :closing) {
+      zone.hear_opened(zone.turn, now, timing)
+    }
+
+    if ending is :finished(:closing) { zone.close(now) }
+    if ending is :fault_after_a_liter {
+      total += 1
+      zone.hear_meter(total, now, timing)
+      faults_in_a_row = 0
+    }
+
+    var rest: Rest? = none
+    if ending is not :finished(:opening | :open | :closing) {
+      fault = if ending is :fault(drawn) { drawn } else { :valve_closed_itself }
+      zone.have_fault(fault, total, edit now)
+      rest = Rest { fault, until: now + 1m * min(2.pow(faults_in_a_row), 64) }
+      faults_in_a_row += 1
+    }
+
+    if ending is :finished(_) {
+      total += zone.owed()
+      zone.hear_meter(total, now, timing)
+      faults_in_a_row = 0
+    }
+
+    if starts_over or zone.owed() == 0 {
+      date = date.plus_days(1) else panic("it's 2027")
+      _ = zone.start_over_if_due(date, now, timing)
+    }
+
+    expect zone.rest == rest
+    now = rest?.until else now
+    zone.check_timeouts(now, timing, is_connected: true)
+  }
 }
