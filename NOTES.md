@@ -41,6 +41,8 @@ The times are the defaults, and are kept to within a second.
 - A zone rests, out of the line, if its valve doesn't confirm opening, or closes by itself, or its
   meter stands still for 2 minutes or goes down while it's watering. The rest is 1 minute, and doubles
   with each fault in a row, up to 64 times that. A restart forgets the rest.
+- A row of faults ends when the meter moves while the valve is open, or once the zone has had its
+  volume. That doesn't cut short a rest that's under way. Starting over while short doesn't end a row.
 - The three tries to open and the 2 minutes add up across interruptions, such as a leak, a lost
   connection, a window's end or a clock that's set back, until the meter moves or the worker restarts.
   Starting over doesn't clear them. A try that's cut short counts, and one that's confirmed in time

@@ -199,7 +199,10 @@ pub fn Zone.hear_meter(edit self, total: Liters, now: Duration, timing: Timing) 
 
   readings = meter.record(@readings, total)
   has_moved = @readings is some(earlier) and total > earlier.latest
-  if meter.owed(@plan.volume, readings) == 0 { @close(now) }
+  if meter.owed(@plan.volume, readings) == 0 {
+    @close(now)
+    @rest_doublings = 0
+  }
 
   // Water would go unrecorded. Without a rest, a meter that flickers would keep reopening it.
   if total < readings.latest and @is_watering() { @give_up(:meter_went_back, now, timing) }
