@@ -941,6 +941,107 @@ test "the calendar starts a zone at the first of a repeated time" {
   ])
 }
 
+const lettuce_behind_vines = """
+  \{"round": "r", "budget": 180,
+  "hours": \{"from": "22:00", "to": "06:00", "time_zone": "Europe/Madrid"},
+  "zones": [
+    \{"name": "lettuce", "volume": 4800, "flow": 60, "priority": 5, "alarms": ["main"],
+      "start": "04:30"},
+    \{"name": "vines", "volume": 70100, "flow": 180, "priority": 3, "alarms": ["main"]},
+    \{"name": "beans", "volume": 4800, "flow": 120, "priority": 2, "alarms": ["main"]},
+    \{"name": "hay", "volume": 2400, "flow": 60, "priority": 1, "alarms": ["main"]}
+  ]}
+  """
+
+test "the calendar sees that other zones take the flow just before a start time" {
+  expect_calendar(lettuce_behind_vines, "2027-03-26", [
+    "2027-03-26 fri: has 480 min, needs 510, short: lettuce",
+    "2027-03-27 sat: has 420 min, needs 470, short: lettuce beans hay",
+    "2027-03-28 sun: has 480 min, needs 510, short: lettuce",
+    "2027-03-29 mon: has 480 min, needs 510, short: lettuce",
+    "2027-03-30 tue: has 480 min, needs 510, short: lettuce",
+    "2027-03-31 wed: has 480 min, needs 510, short: lettuce",
+    "2027-04-01 thu: has 480 min, needs 510, short: lettuce",
+  ])
+}
+
+const five_minutes = """
+  \{"round": "r", "budget": 180,
+  "hours": \{"from": "22:00", "to": "22:05", "time_zone": "Europe/Madrid"},
+  "zones": [
+    \{"name": "lettuce", "volume": 120, "flow": 120, "priority": 5, "alarms": ["main"],
+      "start": "22:01"},
+    \{"name": "vines", "volume": 60, "flow": 120, "priority": 3, "alarms": ["main"]},
+    \{"name": "hay", "volume": 1200, "flow": 120, "priority": 1, "alarms": ["main"]}
+  ]}
+  """
+
+test "the calendar names a zone that never gets its turn" {
+  expect_calendar(five_minutes, "2027-06-07", [
+    "2027-06-07 mon: has 5 min, needs 12, short: lettuce hay",
+    "2027-06-08 tue: has 5 min, needs 12, short: lettuce hay",
+    "2027-06-09 wed: has 5 min, needs 12, short: lettuce hay",
+    "2027-06-10 thu: has 5 min, needs 12, short: lettuce hay",
+    "2027-06-11 fri: has 5 min, needs 12, short: lettuce hay",
+    "2027-06-12 sat: has 5 min, needs 12, short: lettuce hay",
+    "2027-06-13 sun: has 5 min, needs 12, short: lettuce hay",
+  ])
+}
+
+// The vines finish 1 s before the lettuce's start time, and the olives a third of a second later.
+const a_liter_apart = """
+  \{"round": "r", "budget": 180,
+  "hours": \{"from": "22:00", "to": "06:00", "time_zone": "Europe/Madrid"},
+  "zones": [
+    \{"name": "lettuce", "volume": 4800, "flow": 60, "priority": 5, "alarms": ["main"],
+      "start": "04:30"},
+    \{"name": "vines", "volume": 70197, "flow": 180, "priority": 3, "alarms": ["main"],
+      "days": ["mon"]},
+    \{"name": "olives", "volume": 70198, "flow": 180, "priority": 3, "alarms": ["main"],
+      "days": ["tue"]},
+    \{"name": "beans", "volume": 4800, "flow": 120, "priority": 2, "alarms": ["main"]},
+    \{"name": "hay", "volume": 2400, "flow": 60, "priority": 1, "alarms": ["main"]}
+  ]}
+  """
+
+test "the calendar rounds each zone's time up to a whole second" {
+  expect_calendar(a_liter_apart, "2027-06-07", [
+    "2027-06-07 mon: has 480 min, needs 510, short: lettuce",
+    "2027-06-08 tue: has 480 min, needs 470",
+    "2027-06-09 wed: has 480 min, needs 470",
+    "2027-06-10 thu: has 480 min, needs 470",
+    "2027-06-11 fri: has 480 min, needs 470",
+    "2027-06-12 sat: has 480 min, needs 470",
+    "2027-06-13 sun: has 480 min, needs 470",
+  ])
+}
+
+const six_beds = """
+  \{"round": "r", "budget": 120,
+  "hours": \{"from": "22:00", "to": "22:03", "time_zone": "Europe/Madrid"},
+  "zones": [
+    \{"name": "bed1", "volume": 60, "flow": 120, "priority": 2, "alarms": ["main"]},
+    \{"name": "bed2", "volume": 60, "flow": 120, "priority": 2, "alarms": ["main"]},
+    \{"name": "bed3", "volume": 60, "flow": 120, "priority": 2, "alarms": ["main"]},
+    \{"name": "bed4", "volume": 60, "flow": 120, "priority": 2, "alarms": ["main"]},
+    \{"name": "bed5", "volume": 60, "flow": 120, "priority": 2, "alarms": ["main"]},
+    \{"name": "bed6", "volume": 60, "flow": 120, "priority": 2, "alarms": ["main"]},
+    \{"name": "pot", "volume": 1, "flow": 120, "priority": 1, "alarms": ["main"], "days": ["sun"]}
+  ]}
+  """
+
+test "the calendar fits zones into parts of a minute, and one that's a second late is short" {
+  expect_calendar(six_beds, "2027-06-07", [
+    "2027-06-07 mon: has 3 min, needs 3",
+    "2027-06-08 tue: has 3 min, needs 3",
+    "2027-06-09 wed: has 3 min, needs 3",
+    "2027-06-10 thu: has 3 min, needs 3",
+    "2027-06-11 fri: has 3 min, needs 3",
+    "2027-06-12 sat: has 3 min, needs 3",
+    "2027-06-13 sun: has 3 min, needs 4, short: pot",
+  ])
+}
+
 const lettuce_without_hours = """
   \{"round": "r", "budget": 180, "zones": [
     \{"name": "lettuce", "volume": 7200, "flow": 120, "priority": 5, "alarms": ["main"],
