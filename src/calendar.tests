@@ -5,9 +5,10 @@ import ./zone { Timing, Zone }
 
 const monday = Date { year: 2027, month: 3, day: 29 }
 
+// Returns the second at which each zone would finish.
 fn on_monday(plan: Farm) -> List<i128>? {
   timetable = Timetable.new(Hours { from: "23:50", to: "23:00", time_zone: "UTC" })
-  finish_minutes(plan, timetable, monday, try timetable.window(monday))
+  finish_minutes(plan, timetable, monday, try timetable.window(monday)).map(minute => minute * 60)
 }
 
 // What the clock shows this far into that window, in its first hour.
@@ -15,32 +16,33 @@ fn clock_at(minute: Int) -> ClockTime {
   if minute < 10 { "23:{50 + minute}" } else { "00:{(minute - 10).zero_pad(2)}" }
 }
 
-// Runs the real scheduler on perfect devices, a minute at a time.
+// Runs the real scheduler on perfect devices, a second at a time, as the worker does.
 fn watered_at(plan: Farm) -> List<i128> {
   var real = Scheduler.new(plan.budget, Timing {}, plan.zones.map(listed => Zone.new(listed)))
-  var totals = List.filled(plan.zones.size, 0), minutes = List.filled(plan.zones.size, i128(0))
+  var open_for = List.filled(plan.zones.size, 0), seconds = List.filled(plan.zones.size, i128(0))
   real.hear(:connected, 0s)
-  for minute in 0..1000 {
-    now = 1m * minute
+  for second in 0..60_000 {
+    now = 1s * second
     for at, listed in plan.zones {
+      if not real.zones[at].counts_as_open() { continue }
       if real.zones[at].is_watering() {
-        totals[at] += listed.flow
-        minutes[at] = minute
+        open_for[at] += 1
+        seconds[at] = second
         real.hear(:opened(listed.name, 1), now)
-        real.hear(:meter(listed.name, totals[at]), now)
+        real.hear(:meter(listed.name, listed.flow * open_for[at] / 60), now)
       }
 
       if not real.zones[at].is_watering() {
         real.hear(:closed(listed.name, real.zones[at].turn), now)
-        real.hear(:meter(listed.name, totals[at]), now)
+        real.hear(:meter(listed.name, listed.flow * open_for[at] / 60), now)
       }
     }
 
-    if Wait.of(minute) is some(wait) {
+    if second % 60 == 0 and Wait.of(second / 60) is some(wait) {
       real.set_starts_reached(Set.of(List.filled_by(wait + 1, past => Text(clock_at(past)))), now)
     }
 
-    if real.is_finished(now) { return minutes }
+    if real.is_finished(now) { return seconds }
     _ = real.advance(now)
   }
 
@@ -54,8 +56,10 @@ type Wait = Int where 0 <= it <= 30
 type SmallZones = List<(SmallVolume, SmallFlow, Rank, Wait?)> where it.size <= 12
 
 test "each zone finishes just when the scheduler would finish it" (drawn: SmallZones) {
-  var plan = Farm { round: "r", budget: 6, zones: [] }
-  for at, (volume, flow, priority, wait) in drawn {
+  unit = each(1, 7)  // A liter takes whole seconds at flows of 1 to 6, but not at 7 times those.
+  var plan = Farm { round: "r", budget: 6 * unit, zones: [] }
+  for at, (volume, units, priority, wait) in drawn {
+    flow = units * unit
     start = wait.map(minute => clock_at(minute))
     plan.zones.push(ZonePlan { name: "z{at}", volume, flow, priority, alarms: [], start })
   }
@@ -71,13 +75,13 @@ test "a zone is in line for the flow that's freed at its start time, but not a m
   second = ZonePlan { ..first, name: "second" }
   urgent = ZonePlan { ..first, name: "urgent", priority: 2, start: clock_at(wait) }
   expect on_monday(Farm { round: "r", budget: 1, zones: [first, second, urgent] })?.last()
-    == i128(finishes)
+    == i128(finishes * 60)
 }
 
 test "the largest volumes and priorities are exact" {
   most = Int.max_value()
   low = ZonePlan { name: "low", volume: most, flow: 1, priority: Int.min_value(), alarms: [] }
   high = ZonePlan { ..low, name: "high", flow: 2, priority: most }
-  half = i128(most / 2 + 1)
-  expect on_monday(Farm { round: "r", budget: 2, zones: [low, high] }) == [half + most, half]
+  (whole, half) = (i128(most) * 60, i128(most) * 30)
+  expect on_monday(Farm { round: "r", budget: 2, zones: [low, high] }) == [half + whole, half]
 }
