@@ -1,11 +1,5 @@
 # Notes
 
-## Open questions
-- **Should other zones make way at a start time?** The ticket says that the zone then opens, but the
-  budget may be full, or a more urgent zone waiting. Rules 1, 3, 4 and 8 come first, so it joins the
-  line, and opens as any zone would. Nothing is stopped for it, and it passes no zone that's waiting
-  for room. So it can start late, or miss the window, which `--calendar` shows as short.
-
 ## Rules that must always hold
 1. The zones that are open together never draw more than the flow budget. A valve counts as open
    until it has confirmed closing.

@@ -5,10 +5,9 @@ import ./zone { Timing, Zone }
 
 const monday = Date { year: 2027, month: 3, day: 29 }
 
-// Returns the second at which each zone would finish.
 fn on_monday(plan: Farm) -> List<i128>? {
   timetable = Timetable.new(Hours { from: "23:50", to: "23:00", time_zone: "UTC" })
-  finish_minutes(plan, timetable, monday, try timetable.window(monday)).map(minute => minute * 60)
+  finish_seconds(plan, timetable, monday, try timetable.window(monday))
 }
 
 // What the clock shows this far into that window, in its first hour.
