@@ -59,6 +59,7 @@ pub data Field {
   orders: List<Text> = [],
   openings: List<Text> = [],
   other_meters: Int = 0,  // These aren't in the farm file, and only make each poll's answer longer.
+  extra_reports: List<Text> = [],  // These end the next poll's answer.
 }
 
 pub fn Field.new() -> Field {
@@ -108,7 +109,7 @@ fn valve_report(name: Str, patch: Patch) -> Text {
   if patch.is_open { "opened {name} {patch.turn}" } else { "closed {name} {patch.turn}" }
 }
 
-fn Field.report_all(self) -> List<Text> {
+fn Field.report_all(edit self) -> List<Text> {
   var reports = List<Text>()
   for name, patch in @patches {
     if not patch.is_deaf { reports.push(valve_report(name, patch)) }
@@ -121,5 +122,5 @@ fn Field.report_all(self) -> List<Text> {
     reports.push(if @leaks.has(alarm) { "leak {alarm}" } else { "clear {alarm}" })
   }
 
-  reports
+  reports + replace(edit @extra_reports, [])
 }

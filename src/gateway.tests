@@ -20,6 +20,7 @@ pub shared port Land = Ground {
   stick_meter_at,
   set_meter_silent,
   set_other_meters,
+  report,
   end_polls_after,
   time_per_poll,
 }
@@ -70,6 +71,8 @@ pub fn Ground.set_meter_silent(edit self, zone: Text, is_silent: Bool) {
 }
 
 pub fn Ground.set_other_meters(edit self, count: Int) { @field.other_meters = count }
+
+pub fn Ground.report(edit self, line: Text) { @field.extra_reports.push(line) }
 
 pub fn Ground.end_polls_after(edit self, time: Duration) { @poll_time = time }
 

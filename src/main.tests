@@ -1434,3 +1434,33 @@ test "a zone that's finished by one step of its meter gets the shortest rest the
     }
   })
 }
+
+// Returns once the farm's only zone has had its 40 L, at the beginning of a window.
+fn start_and_finish_a() -> HostProcess {
+  Land.plant("a", 120)
+  process = start_season("03-29 22:00", one_zone_nightly(40))
+  expect opens("a") and opens("", 23s)
+  wait(3s)
+  expect story_of("a", process).last() == "done"
+  process
+}
+
+const one_leak: List<Text> = ["alarm main reports a leak", "alarm main is clear again"]
+
+test "a leak is logged once, however long or brief, even if its zones are done" {
+  on_the_farm(() => {
+    process = start_and_finish_a()
+    Land.set_leak("main", true)
+    wait(35s)
+    fake_net.reset_connections()
+    wait(35s)
+    expect lines_with("alarm", process) == one_leak[..1]
+    Land.set_leak("main", false)
+    wait(2s)
+    expect lines_with("alarm", process) == one_leak
+
+    for line in ["leak main", "clear main", "leak east"] { Land.report(line) }
+    wait(2s)
+    expect lines_with("alarm", process) == one_leak + one_leak
+  })
+}
