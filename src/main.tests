@@ -1464,3 +1464,89 @@ test "a leak is logged once, however long or brief, even if its zones are done" 
     expect lines_with("alarm", process) == one_leak + one_leak
   })
 }
+
+// What the worker is doing while the alarms report.
+type Activity = watering | idle | slow_save | shutdown | last_save | refusal
+
+// The west alarm isn't in the farm file.
+type AlarmName = main | east | west
+type AlarmStep = leak(AlarmName) | clear(AlarmName) | poll | silence | new_connection
+type AlarmSteps = List<AlarmStep> where it.size <= 12
+
+// Returns a worker that keeps at it until the disk and the vines' valve answer again.
+fn start_activity(activity: Activity) -> HostProcess {
+  ask_for_600_liters()
+  if activity is :idle {
+    write_file(
+      "farm.json",
+      field.season_file.replace(`1, "alarms": ["main"]`, `1, "alarms": ["east"]`),
+    )
+    set_clock("03-29 12:00")
+  }
+
+  if activity is :refusal {
+    write_file("state/progress.json", `{`)
+    Land.set_deaf("vines", true)
+  }
+
+  process = start_command("{arguments} --valve-timeout 2m --alarm-timeout 5s")
+  wait(2500ms)
+  if activity is :slow_save | :last_save { set_disk_fault(:stalled("state")) }
+  if activity is :slow_save { Land.stick_meter_at("vines", 5600) }  // The hay is to open next.
+  if activity is :shutdown { Land.set_deaf("vines", true) }
+  if activity is :shutdown | :last_save { process.signal(:term) }
+  wait(3s)
+  process
+}
+
+test "the log has each leak and its end just once, whatever the worker is doing" (
+  activity: Activity,
+  steps: AlarmSteps,
+) {
+  on_the_farm(() => {
+    process = start_activity(activity)
+    for alarm in ["main", "east"] { Land.set_dead(alarm, true) }  // So they say just what's drawn.
+
+    var leaking = Set<AlarmName>(), expected = List<Text>()
+    for step in steps {
+      match step {
+        :leak(alarm) => {
+          Land.report("leak {alarm.name}")
+          if alarm is not :west and leaking.add(alarm) {
+            expected.push("alarm {alarm.name} reports a leak")
+          }
+        }
+        :clear(alarm) => {
+          Land.report("clear {alarm.name}")
+          if leaking.swap_remove(alarm) { expected.push("alarm {alarm.name} is clear again") }
+        }
+        :poll => wait(1s)
+        :silence => wait(6s)
+        :new_connection => {
+          wait(1s)
+          fake_net.reset_connections()
+          wait(2s)
+        }
+      }
+    }
+
+    wait(1s)
+    set_disk_fault(:ok)
+    Land.set_deaf("vines", false)
+    process.signal(:term)
+    expect process.wait_for_exit(3m) == if activity is :refusal { 2 } else { 0 }
+    expect lines_with("Z alarm ", process).filter(line => not line.ends_with("silent")) == expected
+  })
+}
+
+test "a new run logs a standing leak again" {
+  on_the_farm(() => {
+    Land.set_leak("main", true)
+    for _ in 0..2 {
+      process = start_command(arguments)
+      wait(3s)
+      process.signal(:term)
+      expect process.wait_for_exit(2s) == 0 and lines_with("alarm main", process) == one_leak[..1]
+    }
+  })
+}
