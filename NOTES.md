@@ -17,6 +17,7 @@
 10. Outside a window, no valve is told to open, and every one that may be open is told to close.
 11. Under one `round`, no zone starts over twice for a date, whatever restarts or clock changes come.
 12. In a window, no zone is told to open before its start time.
+13. Every leak that an alarm in the farm file reports is logged, if the log is being read.
 
 ## Other rules
 The times are the defaults, and are kept to within a second.
@@ -70,7 +71,10 @@ The times are the defaults, and are kept to within a second.
 - A signal doesn't cut short the closing that comes before a refusal. Since that saves nothing, the
   next run refuses again, until the farm file or progress.json is mended.
 - Zones and alarms that aren't in the farm file are ignored, and their flow isn't counted.
-- Log lines are dropped if nobody reads them.
+- Log lines are dropped while 100,000 are waiting to be read, and so are those that are still waiting
+  2 s after the run has ended.
+- A leak that's reported during a save is logged after it, even after the last. A worker that closes
+  the valves before it refuses to start logs the leaks that it hears meanwhile, and nothing else.
 - A window is logged as begun whenever the worker finds itself in it, as after a restart, and as ended
   whenever the clock leaves it, even backward. If the clock goes straight from one window into another,
   the zones are closed and go back in line.

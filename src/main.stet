@@ -82,23 +82,32 @@ fn water(
 }
 
 // Closes what an earlier run may have left open, and returns the zones that didn't confirm. As in
-// any shutdown, a signal doesn't cut it short. Its journal is never written out.
+// any shutdown, a signal doesn't cut it short. Only leaks are logged.
 fn close_valves(plan: Farm, saved: Progress, timing: Timing, gateway: settings.Peer) -> List<Text> {
   proved require farm.has_distinct_names(plan.zones)
 
   scheduler = Scheduler.new(plan.budget, timing, saved.zones_to_close(plan))
   with Inbox = Queue<Arrival>.new(link.inbox_size),
       Outbox = Queue<Text>.new(link.outbox_size),
-      Journal = Queue<Text>.new(1) {
+      Journal = Queue<Text>.new(journal.queue_size) {
     unconfirmed = sockets.receive_signals(stop_signals, _ => {
-      tasks.cancel_when(
+      still_open = tasks.cancel_when(
         () => worker.shut_down(scheduler),
-        () => link.maintain(gateway, timing.valve_timeout),
+        () => {
+          _ = tasks.all(() => maintain_quietly(gateway, timing.valve_timeout), journal.write_out)
+        },
       )
+      journal.flush()
+      still_open
     })
 
     unconfirmed.map(name => Text(name)) + saved.misnamed_zones()
   }
+}
+
+// Gives the link a journal of its own, which is never written out.
+fn maintain_quietly(gateway: settings.Peer, timeout: Duration) {
+  with Journal = Queue<Text>.new(1) { link.maintain(gateway, timeout) }
 }
 
 fn forward_signals(signals: sockets.SignalQueue) {

@@ -1,8 +1,9 @@
-// Tells the grower what the zones are doing, in the journal.
+// Tells the grower what the zones and alarms are doing, in the journal.
 import system
 import ./farm { Name }
 import ./journal
-import ./scheduler { Scheduler, Shortfall }
+import ./link { Arrival }
+import ./scheduler { Alarm, Scheduler, Shortfall }
 import ./zone { Zone }
 
 table Status          | message: LogLine {
@@ -93,6 +94,27 @@ pub fn Board.log_changes(edit self, scheduler: Scheduler, now: Duration) {
 
     status = status_of(scheduler, zone, now)
     if replace(edit @shown[at], status) != status { log(zone, status.message) }
+  }
+}
+
+// What each alarm in the farm file last said, on any connection.
+pub type LeakLog { last_word: Map<Name, Alarm> }
+
+pub fn LeakLog.new(zones: [Zone]) -> LeakLog {
+  alarms = zones.flat_map(zone => zone.plan.alarms)
+  LeakLog { last_word: Map.of(alarms, alarm => (alarm, Alarm.clear)) }
+}
+
+// This goes by the reports themselves, since a leak can be over before the scheduler next acts.
+pub fn LeakLog.hear(edit self, arrivals: [Arrival]) {
+  for arrival in arrivals {
+    :alarm(name, word) = arrival.event else continue
+    edit last_word = @last_word.get(name) else continue
+    if replace(edit last_word, word) == word { continue }
+    match word {
+      :leak => journal.note("alarm {system.unquoted_line(name)} reports a leak")
+      :clear => journal.note("alarm {system.unquoted_line(name)} is clear again")
+    }
   }
 }
 

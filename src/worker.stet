@@ -9,7 +9,7 @@ import ./journal
 import ./link { Arrival }
 import ./progress { Progress, is_recorded }
 import ./scheduler { Order, Scheduler, Shortfall }
-import ./status
+import ./status { LeakLog }
 import ./zone { Timing, max_attempts }
 
 const tick = 1s  // Timeouts are checked at least this often.
@@ -47,17 +47,27 @@ pub data Outcome {
 // Runs until a shutdown has ended, or with no timetable until every zone is watered.
 pub fn run(scheduler: Scheduler, progress: Progress, file: Path, timetable: Timetable?) -> Outcome {
   starts = Set.of(scheduler.zones.filter_map(zone => zone.plan.start))
+  var leak_log = LeakLog.new(scheduler.zones)
   var worker = Worker { scheduler, progress, file, timetable, starts }
-  worker.run_until_finished()
+  worker.run_until_finished(edit leak_log)
   _ = worker.save()
+  leak_log.hear(link.arrived())
+
+  unconfirmed = unconfirmed_zones(worker.scheduler)
+  if unconfirmed.is_empty() {
+    journal.note(
+      "every valve is closed; zones still owed water: {count_unfinished(worker.scheduler)}"
+    )
+  }
+
   Outcome {
-    unconfirmed: conclude(worker.scheduler),
+    unconfirmed,
     save_failure: worker.save_failure,
     jump_warnings: worker.scheduler.zones.filter_map(status.jump_warning),
   }
 }
 
-fn Worker.run_until_finished(edit self) {
+fn Worker.run_until_finished(edit self, edit leak_log: LeakLog) {
   claim @saved_openings.is_empty()
 
   started = Clock.monotonic()
@@ -65,7 +75,7 @@ fn Worker.run_until_finished(edit self) {
   var stop_by: Duration? = none
   loop {
     arrivals = if @saved_openings.is_empty() { link.receive(tick) } else { link.arrived() }
-    now = hear_all(edit @scheduler, arrivals, started)
+    now = hear_all(edit @scheduler, edit leak_log, arrivals, started)
     @follow_clock(Clock.now(), now)
     if @save_failure is not none { @scheduler.hear(:shutdown, now) }
     @carry_out(@scheduler.advance(now), now)
@@ -121,25 +131,33 @@ pub fn shut_down(take scheduler: Scheduler) -> List<Name> {
   }
 
   started = Clock.monotonic()
+  var leak_log = LeakLog.new(scheduler.zones)
   scheduler.hear(:shutdown, 0s)
   loop {
-    now = hear_all(edit scheduler, link.receive(tick), started)
+    now = hear_all(edit scheduler, edit leak_log, link.receive(tick), started)
     link.send(scheduler.advance(now))
     if scheduler.is_finished(now) or now >= shutdown_time(scheduler.timing) {
-      return conclude(scheduler)
+      return unconfirmed_zones(scheduler)
     }
   }
 }
 
 fn shutdown_time(timing: Timing) -> Duration { timing.valve_timeout * max_attempts }
 
-// Tells the scheduler what has arrived, and returns how long the worker has been running.
-fn hear_all(edit scheduler: Scheduler, arrivals: [Arrival], started: MonotonicTime) -> Duration {
+// Tells the scheduler and the log what has arrived, and returns how long the worker has been
+// running.
+fn hear_all(
+  edit scheduler: Scheduler,
+  edit leak_log: LeakLog,
+  arrivals: [Arrival],
+  started: MonotonicTime,
+) -> Duration {
   claim if (old scheduler).is_stopping { scheduler.is_stopping }
 
   time = Clock.monotonic()
   now = time - started
   for arrival in arrivals { scheduler.hear(arrival.event, now, age: time - arrival.at) }
+  leak_log.hear(arrivals)
   now
 }
 
@@ -220,13 +238,8 @@ fn Worker.save(edit self) -> Bool {
 }
 
 // Returns the zones whose valves haven't confirmed closing.
-fn conclude(scheduler: Scheduler) -> List<Name> {
+fn unconfirmed_zones(scheduler: Scheduler) -> List<Name> {
   claim result.is_empty() == every zone in scheduler.zones { zone.valve is :closed }
 
-  unconfirmed = scheduler.zones.filter(zone => zone.counts_as_open()).map(zone => zone.plan.name)
-  if unconfirmed.is_empty() {
-    journal.note("every valve is closed; zones still owed water: {count_unfinished(scheduler)}")
-  }
-
-  unconfirmed
+  scheduler.zones.filter(zone => zone.counts_as_open()).map(zone => zone.plan.name)
 }
