@@ -1550,3 +1550,20 @@ test "a new run logs a standing leak again" {
     }
   })
 }
+
+test "progress that's deleted or overwritten while nothing changes is saved again" {
+  on_the_farm(() => {
+    first = start_and_finish_a()
+    wait(30s)
+    saved = read_file("state/progress.json")
+    remove_file("state/progress.json")
+    expect becomes_true(31s, () => read_file("state/progress.json") == saved)
+
+    write_file("state/progress.json", `{`)
+    first.signal(:term)
+    expect first.wait_for_exit(2s) == 0
+    second = start_command(arguments)
+    expect stays_open("", 1m) and Land.look().openings == ["a"]
+    expect lines_with(" a: ", second) == ["a: done (0 L owed)"]
+  })
+}
