@@ -313,10 +313,13 @@ test "a shutdown that a hung save began still gives the valves 30 s" {
   })
 }
 
-fn saved_liters(zone: Str) -> Int {
+fn saved_progress() -> Progress {
   source = read_file("state/progress.json") else panic("nothing was saved")
-  saved = json.decode_saved<Progress>(source) catch e { panic("{e}") }
-  readings = saved.zones[zone].meter else panic("no reading was saved")
+  json.decode_saved<Progress>(source) catch e { panic("{e}") }
+}
+
+fn saved_liters(zone: Str) -> Int {
+  readings = saved_progress().zones[zone].meter else panic("no reading was saved")
   readings.latest - readings.first
 }
 
@@ -1565,5 +1568,55 @@ test "progress that's deleted or overwritten while nothing changes is saved agai
     second = start_command(arguments)
     expect stays_open("", 1m) and Land.look().openings == ["a"]
     expect lines_with(" a: ", second) == ["a: done (0 L owed)"]
+  })
+}
+
+type Meddling = nothing | reformatted | deleted | emptied | cut_short | older | other_round | folder
+type Meddlings = List<Meddling> where 1 <= it.size <= 4
+
+fn meddle(meddling: Meddling, known: Progress) {
+  file = "state/progress.json"
+  text = read_file(file) else panic("nothing was saved")
+  match meddling {
+    :nothing => {}
+    :reformatted => write_file(file, json.encode(known))
+    :deleted => remove_file(file)
+    :emptied => write_file(file, "")
+    :cut_short => write_file(file, text.first_bytes(text.size - 2))
+    :older => write_file(file, text.replace("5040", "5010"))
+    :other_round => write_file(file, text.replace(`"r"`, `"s"`))
+    :folder => {
+      remove_file(file)
+      write_file("{file}/stray", "x")
+    }
+  }
+}
+
+fn stat_of(path: Path) -> io.Stat? {
+  main_host().run_function(() => io.stat(path) catch e { panic("{e}") })
+}
+
+test "each save leaves the file right or fails, and only writes it if it's wrong" (
+  meddlings: Meddlings,
+) {
+  on_the_farm(() => {
+    process = start_and_finish_a()
+    wait(30s)
+    known = saved_progress()
+    expect saved_liters("a") == Land.look().delivered("a")
+    for at, meddling in meddlings {
+      meddle(meddling, known)
+      before = stat_of("state/progress.json")
+      is_last = at == meddlings.size - 1
+      if is_last { process.signal(:term) }
+      exit_code = process.wait_for_exit(32s)
+      if meddling is :folder {
+        expect exit_code == 1 and process.stderr().contains("can't save the progress")
+        return
+      }
+
+      expect exit_code == (if is_last { 0 } else { none }) and saved_progress() == known
+      expect (stat_of("state/progress.json") == before) == (meddling is :nothing | :reformatted)
+    }
   })
 }

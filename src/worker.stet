@@ -1,6 +1,7 @@
 // The loop that owns the scheduler. It feeds it events and the time, saves its progress and sends
 // its orders.
 import cores
+import json
 import tasks
 import time { Date }
 import ./farm { Name }
@@ -46,6 +47,8 @@ pub data Outcome {
 
 // Runs until a shutdown has ended, or with no timetable until every zone is watered.
 pub fn run(scheduler: Scheduler, progress: Progress, file: Path, timetable: Timetable?) -> Outcome {
+  claim if result.save_failure is none { last Worker.save returned true }
+
   starts = Set.of(scheduler.zones.filter_map(zone => zone.plan.start))
   var leak_log = LeakLog.new(scheduler.zones)
   var worker = Worker { scheduler, progress, file, timetable, starts }
@@ -217,10 +220,10 @@ fn Worker.save(edit self) -> Bool {
   claim every zone in @scheduler.zones { is_recorded(zone, @progress) }
   claim if result { @save_failure == old @save_failure } else { @save_failure is not none }
 
-  // It only succeeds without writing if the file already holds the same.
+  // It only succeeds without writing if it has just read the same from the file.
   claim if result {
     (last Progress.save(saved, _) returned _ and identical(saved, @progress))
-      or (identical(@progress, old @progress) and @save_failure is none)
+      or (last json.decode_saved<Progress>(_) returned found and found == @progress)
   }
 
   has_changed = @progress.update(@scheduler.zones)
