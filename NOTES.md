@@ -18,6 +18,7 @@
 11. Under one `round`, no zone starts over twice for a date, whatever restarts or clock changes come.
 12. In a window, no zone is told to open before its start time.
 13. Every leak that an alarm in the farm file reports is logged, if the log is being read.
+14. Exit code 0 from a watering run means that its progress was saved.
 
 ## Other rules
 The times are the defaults, and are kept to within a second.
@@ -62,6 +63,9 @@ The times are the defaults, and are kept to within a second.
   worker shuts down. An alarm or a signal that arrives during a save is acted on after it, and
   before the opening that the save was for. So a leak may wait for up to the valve timeout, and so
   may the closing for an alarm that falls silent, or a window that ends, during the save.
+- After each save, progress.json holds what the worker knows, or else the save has failed. So a file
+  that's deleted or edited during a run is put back. One that says the same, however it's laid out,
+  isn't written again, unless an earlier save has failed.
 - Editing a zone's volume within a round keeps what it has had.
 - The worker refuses to start, and sends nothing, if the arguments or the farm file are wrong, a
   zone's flow is over the budget, or another worker has the state folder.

@@ -124,7 +124,6 @@ pub fn Progress.update(edit self, zones: [Zone]) -> Bool {
     @zones.get(name) == (old @zones).get(name) or any zone in zones { zone.plan.name == name }
   }
 
-  // The worker skips the save if this returns false.
   claim result or identical(self, old self)
 
   var has_changed = false
@@ -176,6 +175,12 @@ pub fn load(file: Path, farm: Farm) -> Progress {
   var progress = json.decode_saved<Progress>(source)
   progress.adapt(farm)
   progress
+}
+
+// Whether the next run would read just this from the file.
+pub fn Progress.is_in(self, file: Path) -> Bool {
+  found = json.decode_saved<Progress>(io.read(file)) catch _ { return false }
+  found == self
 }
 
 pub fn Progress.save(self, file: Path) { io.save(file, json.pretty(json.encode(self)) + "\n") }

@@ -77,6 +77,8 @@ fn Worker.run_until_finished(edit self, edit leak_log: LeakLog) {
   var board = status.Board.new(@scheduler.zones)
   var stop_by: Duration? = none
   loop {
+    invariant stop_by is none or @scheduler.is_stopping
+
     arrivals = if @saved_openings.is_empty() { link.receive(tick) } else { link.arrived() }
     now = hear_all(edit @scheduler, edit leak_log, arrivals, started)
     @follow_clock(Clock.now(), now)
@@ -226,10 +228,12 @@ fn Worker.save(edit self) -> Bool {
       or (last json.decode_saved<Progress>(_) returned found and found == @progress)
   }
 
-  has_changed = @progress.update(@scheduler.zones)
-  if not has_changed and @save_failure is none { return true }
+  // What a failed save left may look right, and yet not be on the disk.
+  is_stale = @progress.update(@scheduler.zones) or @save_failure is not none
   tasks.limit_waits(@scheduler.timing.valve_timeout, () => {
-    cores.without_blocking(() => @progress.save(@file))
+    cores.without_blocking(() => {
+      if is_stale or not @progress.is_in(@file) { @progress.save(@file) }
+    })
   }) catch e {
     @save_failure = "{e}"
     return false
