@@ -1620,3 +1620,51 @@ test "each save leaves the file right or fails, and only writes it if it's wrong
     }
   })
 }
+
+const two_zones = """
+  \{"round": "r", "budget": 180, "zones": [
+    \{"name": "a", "volume": 600, "flow": 120, "priority": 2, "alarms": ["main"]},
+    \{"name": "b", "volume": 600, "flow": 120, "priority": 1, "alarms": ["main"]}
+  ]}
+  """
+
+fn start_two_zones() -> HostProcess {
+  for zone in ["a", "b"] { Land.plant(zone, 120) }
+  write_file("farm.json", two_zones)
+  process = start_command(arguments)
+  expect opens("a") and stays_open("a", 10s)
+  process
+}
+
+fn on_the_host(change: fn() fails io.Error) {
+  main_host().run_function(() => change() catch e { panic("{e}") })
+}
+
+fn swap_state_folder() {
+  saved = read_file("state/progress.json") else panic("nothing was saved")
+  on_the_host(() => io.rename("state", "old", durable: false))
+  write_file("state/progress.json", saved)
+}
+
+fn count_orders_to_open() -> Int { Land.look().orders.count(order => order.starts_with("open")) }
+
+test "a worker whose state folder is swapped for a copy leaves the farm to the next" {
+  on_the_farm(() => {
+    first = start_two_zones()
+    swap_state_folder()
+    second = start_command(arguments)
+    expect first.wait_for_exit(32s) == 1 and first.stderr().contains("state folder")
+    expect second.wait_for_exit(15m) == 0
+    expect count_orders_to_open() == 1 + lines_with("opening (", second).size
+    for zone in ["a", "b"] { expect 600 <= Land.look().delivered(zone) <= 604 }
+  })
+}
+
+test "a worker notices that its state folder was swapped even if nothing changes" {
+  on_the_farm(() => {
+    process = start_and_finish_a()
+    wait(30s)
+    swap_state_folder()
+    expect process.wait_for_exit(32s) == 1 and process.stderr().contains("state folder")
+  })
+}
