@@ -1,6 +1,7 @@
 // These tests run the real main against the fake field, with a simulated network, disk and clock.
 // The field itself checks the flow budget at every command.
 import fake_net
+import sim
 import server/scenarios {
   DiskFault, HostProcess, becomes_true, consistently, day, main_host, move_clock, power_loss,
   read_file, remove_file, run_command, set_disk_fault, start_command, wait, write_file,
@@ -1666,5 +1667,60 @@ test "a worker notices that its state folder was swapped even if nothing changes
     wait(30s)
     swap_state_folder()
     expect process.wait_for_exit(32s) == 1 and process.stderr().contains("state folder")
+  })
+}
+
+type Loss = removed | made_anew | swapped | moved
+
+fn lose_state_folder(loss: Loss) {
+  match loss {
+    :removed | :made_anew => on_the_host(() => io.remove_tree("state", durable: false))
+    :swapped => swap_state_folder()
+    :moved => on_the_host(() => io.rename("state", "old", durable: false))
+  }
+
+  if loss is :made_anew { on_the_host(() => io.make_folders("state", durable: false)) }
+}
+
+fn state_folder_entries() -> List<(Text, io.Stat)>? {
+  main_host().run_function(() => {
+    entries = io.list("state") catch e {
+      expect e.reason is :missing
+      return none
+    }
+
+    entries.map(entry => (copy entry.name, entry.stat))
+  })
+}
+
+// Why the worker is about to save.
+type Occasion = opening | nothing_new | shutdown
+
+const most_operations = 30
+
+test "a worker that loses its state folder, at any step of a save, opens and writes no more" {
+  (loss, occasion, operation) = (each(Loss.all), each(Occasion.all), each(1..=most_operations))
+  on_the_farm(() => {
+    process = if occasion is :nothing_new { start_and_finish_a() } else { start_watering() }
+    if occasion is :nothing_new { wait(30s) }
+    (_, at_the_loss) = sim.pause_at_file_operation(
+      operation,
+      1m,
+      () => {
+        if occasion is :opening { Land.set_leak("east", true) }
+        if occasion is :shutdown { process.signal(:term) }
+        wait(if occasion is :nothing_new { 30s } else { 2s })
+      },
+      _ => {
+        lose_state_folder(loss)
+        (count_orders_to_open(), state_folder_entries())
+      },
+    )
+
+    if operation == most_operations { expect at_the_loss is none }  // So no step was left out.
+    (orders, entries) = at_the_loss else return
+    expect process.wait_for_exit(32s) == 1 and process.stderr().contains("state folder")
+    expect count_orders_to_open() == orders and Land.look().open_zones() == ""
+    expect state_folder_entries() == entries
   })
 }
