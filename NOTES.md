@@ -19,6 +19,7 @@
 12. In a window, no zone is told to open before its start time.
 13. Every leak that an alarm in the farm file reports is logged, if the log is being read.
 14. Exit code 0 from a watering run means that its progress was saved.
+15. A worker that has lost its state folder opens no more valves.
 
 ## Other rules
 The times are the defaults, and are kept to within a second.
@@ -66,6 +67,11 @@ The times are the defaults, and are kept to within a second.
 - After each save, progress.json holds what the worker knows, or else the save has failed. So a file
   that's deleted or edited during a run is put back. One that says the same, however it's laid out,
   isn't written again, unless an earlier save has failed.
+- The state folder is checked at each save, before it writes and again at its end. One that's been
+  moved counts as removed, even if what moved was a folder above it, or the working folder. If it's
+  back in its place by the next save, the worker carries on.
+- A progress.json that's a link is written by its path. So in that case alone, a folder that's
+  replaced in the middle of a save can get that one write.
 - Editing a zone's volume within a round keeps what it has had.
 - The worker refuses to start, and sends nothing, if the arguments or the farm file are wrong, a
   zone's flow is over the budget, or another worker has the state folder.

@@ -1,7 +1,6 @@
 // irrigate FARM --gateway HOST:PORT --state FOLDER
 // irrigate FARM --calendar DATE
 import cli
-import error
 import io
 import json
 import queue { Queue }
@@ -17,6 +16,7 @@ import ./journal { Journal }
 import ./link { Arrival, Inbox, Outbox }
 import ./progress { Progress, RemovedWhileOpen }
 import ./scheduler { Scheduler }
+import ./state { StateFolder }
 import ./worker { Outcome }
 import ./zone { Timing }
 
@@ -25,6 +25,9 @@ claim never uses link.send except [worker.Worker.carry_out, worker.shut_down]
 
 // So the progress in memory can't get ahead of the file without a failed save to show for it.
 claim never uses Progress.update except [worker.Worker.save]
+
+// So the claims of `Worker.save` about the state folder cover all that's written there.
+claim never uses StateFolder.write except [worker.Worker.save]
 
 // Waters a farm's zones within its flow budget. It needs --gateway and --state, or else --calendar.
 data Options {
@@ -56,7 +59,7 @@ const stop_signals: List<unix.SignalKind> = [:int, :term, :hup, :quit]
 fn water(
   scheduler: Scheduler,
   saved: Progress,
-  file: Path,
+  folder: StateFolder,
   gateway: settings.Peer,
   timetable: Timetable?,
 ) -> Outcome {
@@ -66,7 +69,7 @@ fn water(
       Journal = Queue<Text>.new(journal.queue_size) {
     sockets.receive_signals(stop_signals, signals => {
       outcome = tasks.cancel_when(
-        () => worker.run(scheduler, saved, file, timetable),
+        () => worker.run(scheduler, saved, folder, timetable),
         () => {
           _ = tasks.all(
             () => link.maintain(gateway, timeout),
@@ -131,14 +134,6 @@ fn report_unconfirmed(name: Str) {
   Log.line("irrigate: zone {name} MAY STILL BE OPEN, as its valve never confirmed closing")
 }
 
-// Two workers would each spend the whole budget.
-fn lock_state(folder: Path) -> io.Lock {
-  io.make_folders(folder)
-  io.lock("{folder}/", 0s) catch io.Error { reason: :busy, .. } {
-    fail error.other("another worker is using the state folder")
-  }
-}
-
 fn print_calendar(plan: Farm, first: Date) -> u8 {
   claim never uses files
   claim never uses network
@@ -163,7 +158,7 @@ fn main() -> u8 {
 
   // So a worker that refuses to start opens no valve, and leaves the progress file as it was.
   claim never uses link.send except [water, worker.shut_down]
-  claim never uses files except [files.read, lock_state, water]
+  claim never uses files except [files.read, state.lock, water]
 
   options = cli.read<Options>("irrigate") catch e { return cli.report(e) }
   source = io.read(options.farm.path()) catch e { return io.report(2, "irrigate: {e}") }
@@ -171,7 +166,7 @@ fn main() -> u8 {
   if options.calendar is some(first) { return print_calendar(plan, first) }
 
   gateway = options.gateway else panic("Options has one unless it has a calendar")
-  state = options.state?.path() else panic("Options has one unless it has a calendar")
+  state_path = options.state?.path() else panic("Options has one unless it has a calendar")
   timing = Timing {
     valve_timeout: options.valve_timeout,
     meter_timeout: options.meter_timeout,
@@ -179,8 +174,8 @@ fn main() -> u8 {
     rest: options.rest,
   }
 
-  _lock = lock_state(state) catch e { return io.report(2, "irrigate: {e}") }
-  file: Path = "{state}/progress.json"
+  folder = state.lock(state_path) catch e { return io.report(2, "irrigate: {e}") }
+  file = folder.file()
   saved = progress.load(file, plan) catch e {
     // The valves come first, since writing to standard error can block.
     unconfirmed: List<Text> = match e {
@@ -194,5 +189,5 @@ fn main() -> u8 {
   }
 
   scheduler = Scheduler.new(plan.budget, timing, saved.restore(plan))
-  report(water(scheduler, saved, file, gateway, plan.hours.map(Timetable.new)))
+  report(water(scheduler, saved, folder, gateway, plan.hours.map(Timetable.new)))
 }

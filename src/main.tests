@@ -1,6 +1,7 @@
 // These tests run the real main against the fake field, with a simulated network, disk and clock.
 // The field itself checks the flow budget at every command.
 import fake_net
+import file_details
 import sim
 import server/scenarios {
   DiskFault, HostProcess, becomes_true, consistently, day, main_host, move_clock, power_loss,
@@ -1722,5 +1723,20 @@ test "a worker that loses its state folder, at any step of a save, opens and wri
     expect process.wait_for_exit(32s) == 1 and process.stderr().contains("state folder")
     expect count_orders_to_open() == orders and Land.look().open_zones() == ""
     expect state_folder_entries() == entries
+  })
+}
+
+test "progress that's a link is saved through it, and stays a link" {
+  on_the_farm(() => {
+    on_the_host(() => {
+      io.make_folders("state")
+      file_details.make_symlink("kept.json", "state/progress.json")
+    })
+
+    expect_all_watered(start_command(arguments))
+    expect read_file("state/kept.json") is some(kept) and kept.contains("5060")
+    on_the_host(() => {
+      expect file_details.link_target("state/progress.json") == "kept.json".bytes
+    })
   })
 }

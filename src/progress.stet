@@ -5,6 +5,7 @@ import json { Json }
 import time { Date }
 import ./farm { Farm, Name, ZonePlan }
 import ./meter { Readings }
+import ./state { StateFolder }
 import ./zone { Turn, Zone, has_distinct_names }
 
 pub data SavedZone { turn: Turn, is_closed: Bool, meter: Readings?, started_over: Date? = none }
@@ -183,4 +184,6 @@ pub fn Progress.is_in(self, file: Path) -> Bool {
   found == self
 }
 
-pub fn Progress.save(self, file: Path) { io.save(file, json.pretty(json.encode(self)) + "\n") }
+pub fn Progress.save(self, state: StateFolder) {
+  state.write(json.pretty(json.encode(self)) + "\n")
+}

@@ -1,5 +1,6 @@
 import system { Disks, FakeDisk }
 import ./farm { ZonePlan }
+import ./state
 import ./zone { Timing, max_turn }
 
 with Fs, Disk, Disks, FileInfo, FileControl = FakeDisk.new()
@@ -20,7 +21,7 @@ fn save_monday(is_closed: Bool) {
   if is_closed { zones[0].hear_closed(1, 0s, Timing {}) }
   expect progress.update(zones)
   expect not progress.update(zones)
-  progress.save("progress.json")
+  progress.save(state.lock("."))
 }
 
 fn turns_and_owed(farm: Farm) -> List<(Int, Int)> {
@@ -42,7 +43,7 @@ test "a zone that's removed and put back is still owed the same" {
   without = farm_of("monday", ["hay"])
   var progress = load("progress.json", without)
   expect progress.update(progress.restore(without))
-  progress.save("progress.json")
+  progress.save(state.lock("."))
   expect turns_and_owed(farm_of("monday", ["vines", "hay"])) == [(1, 70), (0, 100)]
 }
 
@@ -67,7 +68,7 @@ test "whatever is saved is what the next run loads" (round: Text, zones: Map<Nam
     zones: Map.of_pairs(zones.map((name, saved) => (Text(name), saved))),
   }
 
-  progress.save("progress.json")
+  progress.save(state.lock("."))
   expect load("progress.json", farm_of(round, zones.keys())) == progress
 }
 
@@ -75,7 +76,7 @@ test "the largest turn and total are saved exactly" {
   meter = Readings { first: Int.max_value() - 1, latest: Int.max_value() }
   var progress = Progress { round: "monday", zones: Map() }
   progress.zones["vines"] = SavedZone { turn: max_turn, is_closed: false, meter }
-  progress.save("progress.json")
+  progress.save(state.lock("."))
   expect load("progress.json", farm_of("monday", ["vines"])) == progress
 }
 
@@ -93,7 +94,7 @@ test "an older file has no dates, and a new round forgets them" {
   var zones = progress.restore(plan)
   expect zones[0].start_over_if_due(date, 0s, Timing {}) == 0 and zones[0].owed() == 70
   expect progress.update(zones)
-  progress.save("progress.json")
+  progress.save(state.lock("."))
 
   expect load("progress.json", plan).restore(plan)[0].started_over == date
   expect load("progress.json", farm_of("next", ["vines"])).zones["vines"].started_over is none

@@ -10,6 +10,7 @@ import ./journal
 import ./link { Arrival }
 import ./progress { Progress, is_recorded }
 import ./scheduler { Order, Scheduler, Shortfall }
+import ./state { StateFolder }
 import ./status { LeakLog }
 import ./zone { Timing, max_attempts }
 
@@ -21,7 +22,7 @@ const save_interval = 30s
 type Worker {
   scheduler: Scheduler,
   progress: Progress,
-  file: Path,
+  state: read StateFolder,
   timetable: Timetable?,
   starts: Set<ClockTime>,  // all that the zones have
   next_save: Duration = 0s,
@@ -46,12 +47,17 @@ pub data Outcome {
 }
 
 // Runs until a shutdown has ended, or with no timetable until every zone is watered.
-pub fn run(scheduler: Scheduler, progress: Progress, file: Path, timetable: Timetable?) -> Outcome {
+pub fn run(
+  scheduler: Scheduler,
+  progress: Progress,
+  state: StateFolder,
+  timetable: Timetable?,
+) -> Outcome {
   claim if result.save_failure is none { last Worker.save returned true }
 
   starts = Set.of(scheduler.zones.filter_map(zone => zone.plan.start))
   var leak_log = LeakLog.new(scheduler.zones)
-  var worker = Worker { scheduler, progress, file, timetable, starts }
+  var worker = Worker { scheduler, progress, state, timetable, starts }
   worker.run_until_finished(edit leak_log)
   _ = worker.save()
   leak_log.hear(link.arrived())
@@ -228,12 +234,15 @@ fn Worker.save(edit self) -> Bool {
       or (last json.decode_saved<Progress>(_) returned found and found == @progress)
   }
 
+  // So no valve is opened, and no run ends well, unless the folder was still this worker's.
+  claim if result { last StateFolder.confirm returned _ }
+  claim before StateFolder.write(_, _) { last StateFolder.confirm returned _ }
+  claim after StateFolder.write(_, _) returned _ { StateFolder.confirm called }
+
   // What a failed save left may look right, and yet not be on the disk.
   is_stale = @progress.update(@scheduler.zones) or @save_failure is not none
   tasks.limit_waits(@scheduler.timing.valve_timeout, () => {
-    cores.without_blocking(() => {
-      if is_stale or not @progress.is_in(@file) { @progress.save(@file) }
-    })
+    cores.without_blocking(() => store(@progress, @state, is_stale))
   }) catch e {
     @save_failure = "{e}"
     return false
@@ -242,6 +251,19 @@ fn Worker.save(edit self) -> Bool {
   for shortfall in @shortfalls { status.log_shortfall(shortfall) }
   @shortfalls.clear()
   true
+}
+
+// The folder can be lost at any point, and is then the reason for any failure.
+fn store(progress: Progress, state: StateFolder, is_stale: Bool) {
+  if is_stale or not progress.is_in(state.file()) {
+    state.confirm()
+    progress.save(state) catch e {
+      state.confirm()
+      fail e
+    }
+  }
+
+  state.confirm()
 }
 
 // Returns the zones whose valves haven't confirmed closing.

@@ -2,6 +2,7 @@
 """Runs the built program, $PROGRAM, against the demo's gateway, with real sockets and signals."""
 import json
 import os
+import shutil
 import signal
 import subprocess
 import sys
@@ -21,10 +22,12 @@ def set_up(name, budget, zones, **more):
     return Gateway(farm, 0)
 
 
-def start(name, gateway, log=subprocess.DEVNULL):
+def start(name, gateway, log=subprocess.DEVNULL, in_state_folder=False):
     address = f"127.0.0.1:{gateway.listener.getsockname()[1]}"
-    command = [os.environ["PROGRAM"], f"{name}.json", "--gateway", address, "--state", name]
-    workers.append(subprocess.Popen(command, stdout=log))
+    farm = os.path.abspath(f"{name}.json")
+    cwd, state = (name, ".") if in_state_folder else (".", name)
+    command = [os.environ["PROGRAM"], farm, "--gateway", address, "--state", state]
+    workers.append(subprocess.Popen(command, stdout=log, cwd=cwd))
     return workers[-1]
 
 
@@ -56,6 +59,21 @@ def a_leak_a_kill_and_a_shutdown():
     assert worker.wait(40) == 0 and not gateway.opened_at and gateway.peak_flow == 600
     for name, saved in json.loads(Path("small/progress.json").read_text())["zones"].items():
         assert saved["meter"] == {"first": 0, "latest": int(gateway.total(name))}
+
+
+def a_state_folder_that_is_swapped(name, is_working_folder):
+    gateway = set_up(name, 600, [zone("hay", 9000, 600, 1), zone("vines", 9000, 600, 2)])
+    os.mkdir(name)
+    worker = start(name, gateway, in_state_folder=is_working_folder)
+    wait_until_open(gateway, "vines")
+    os.rename(name, f"{name}.old")
+    shutil.copytree(f"{name}.old", name)
+    copied = Path(name, "progress.json").read_text()
+
+    gateway.alarms["vines"] = "leak"  # The hay would open next.
+    assert worker.wait(40) == 1 and not gateway.opened_at and gateway.total("hay") == 0
+    assert os.listdir(name) == ["progress.json"]
+    assert Path(name, "progress.json").read_text() == copied
 
 
 def a_log_that_nobody_reads_leaves_no_valve_open(name, is_closed):
@@ -142,6 +160,8 @@ def a_calendar_of_100_000_start_times():
 
 try:
     a_leak_a_kill_and_a_shutdown()
+    a_state_folder_that_is_swapped("swapped", False)
+    a_state_folder_that_is_swapped("working", True)
     a_log_that_nobody_reads_leaves_no_valve_open("closed", True)
     a_log_that_nobody_reads_leaves_no_valve_open("stalled", False)
     a_farm_of_5000_zones()
