@@ -235,7 +235,10 @@ fn Worker.save(edit self) -> Bool {
   }
 
   // So no valve is opened, and no run ends well, unless the folder was still this worker's.
-  claim if result { StateFolder.confirm called and StateFolder.confirm never failed }
+  claim if result {
+    StateFolder.confirm called and StateFolder.confirm never failed
+  }
+
   claim before StateFolder.write(_, _) { last StateFolder.confirm returned _ }
   claim after StateFolder.write(_, _) returned _ { StateFolder.confirm called }
 
