@@ -1,7 +1,9 @@
 // Runs the scheduler against the fake field, over a radio that loses, delays, repeats and reorders
 // what the valves are told and what they answer.
+import json
 import time { Date }
 import ./farm
+import ./farms { Crop, FarmFile, season, three_crops }
 import ./field { Field }
 import ./hours { Period }
 import ./progress { Progress }
@@ -26,7 +28,7 @@ type Step =
 type World {
   scheduler: Scheduler,
   saved: Progress,
-  farm_file: Text,
+  farm_file: FarmFile,
   field: Field = Field.new(),
   now: Duration = 0s,
   commands: List<Text> = [],
@@ -36,14 +38,14 @@ type World {
   cleared_at: Map<Text, Duration> = Map(),
 }
 
-fn start(saved: Progress, now: Duration, farm_file: Str) -> Scheduler {
-  plan = farm.parse(farm_file) catch e { panic("{e}") }
+fn start(saved: Progress, now: Duration, farm_file: FarmFile) -> Scheduler {
+  plan = farm.parse(json.encode(farm_file)) catch e { panic("{e}") }
   var started = Scheduler.new(plan.budget, Timing {}, saved.restore(plan))
   started.hear(:connected, now)
   started
 }
 
-fn World.new(farm_file: Str = field.farm_file) -> World {
+fn World.new(farm_file: FarmFile) -> World {
   saved = Progress { round: "monday", zones: Map() }
   World { scheduler: start(saved, 0s, farm_file), saved, farm_file }
 }
@@ -145,7 +147,7 @@ fn World.take_step(edit self, step: Step) {
 test "the rules hold over a bad radio, and every zone is watered once it mends" (
   steps: List<Step>,
 ) {
-  var world = World.new()
+  var world = World.new(three_crops())
   for step in steps { world.take_step(step) }
 
   world.field.leaks.clear()
@@ -157,11 +159,11 @@ test "the rules hold over a bad radio, and every zone is watered once it mends" 
   }
 
   expect world.field.open_zones() == ""
-  for name in ["hay", "beans", "vines"] { expect world.field.delivered(name) >= field.volume }
+  for name in ["hay", "beans", "vines"] { expect world.field.delivered(name) >= farms.usual_volume }
 }
 
 test "no late command opens a valve after a shutdown has finished" (steps: List<Step>) {
-  var world = World.new()
+  var world = World.new(three_crops())
   for step in steps { world.take_step(step) }
 
   world.scheduler.hear(:shutdown, world.now)
@@ -193,7 +195,7 @@ test "a zone rests after just 2 minutes of unrecorded water, however that's inte
   stretches: List<(Stretch, Interruption)>,
   meter_sticks_at: StickingTime,
 ) {
-  var world = World.new(), unrecorded = 0
+  var world = World.new(three_crops()), unrecorded = 0
   for (seconds, interruption) in stretches {
     for _ in 0..seconds {
       world.field.patches["vines"].is_meter_stuck = world.now >= 1s * meter_sticks_at
@@ -220,7 +222,7 @@ test "a zone rests after just three unconfirmed orders to open, however they're 
   stretches: List<(ShortStretch, Interruption)>,
   confirms_too_late: Bool,
 ) {
-  var world = World.new(), unconfirmed = 0
+  var world = World.new(three_crops()), unconfirmed = 0
   world.field.patches["vines"].is_jammed = true
   for (seconds, interruption) in stretches {
     for _ in 0..seconds {
@@ -251,7 +253,7 @@ type Outage = Int where 0 <= it <= 60
 test "a dead valve is passed after 30 s of being asked, however the connection comes and goes" (
   connections: List<(Outage, Uptime)>,
 ) {
-  var world = World.new(), seconds_asked = 0
+  var world = World.new(three_crops()), seconds_asked = 0
   world.field.patches["hay"].is_deaf = true
   for earlier_connections, (outage, uptime) in connections {
     world.scheduler.hear(:disconnected, world.now)
@@ -268,11 +270,7 @@ test "zones water just while their alarms are watching, however those die and co
   stretches: List<(AlarmName, Stretch)>,
 ) {
   // The vines and beans never finish, and nothing else wants their flow.
-  farm_file = field.farm_file
-    .replace(`"hay", "volume": 60`, `"hay", "volume": 0`)
-    .replace(`"volume": 60`, `"volume": 60000000`)
-
-  var world = World.new(farm_file)
+  var world = World.new(three_crops(volume: 60_000_000).changing("hay", hay => hay.volume = 0))
   world.run(1, true)
   for (alarm, seconds) in stretches {
     world.toggle_dead(alarm)
@@ -289,7 +287,7 @@ test "zones water just while their alarms are watching, however those die and co
 // Counted from Monday 2027-03-01. The clock may go either way between them.
 type Night = Int where 0 <= it <= 20
 
-// The latest of a zone's nights, by the days in `field.season_file`.
+// The latest of a zone's nights, by the days in `farms.season`.
 fn latest_night(name: Str, night: Int) -> Int {
   is_its_own = match name {
     "vines" => night.floor_mod(7) is 0 | 5
@@ -304,9 +302,10 @@ test "the rules hold from night to night, whatever the radio and the clock do" (
   periods: List<(Night, Bool, List<Step>)>,
 ) {
   // The vines hang on the east alarm too, as in the other tests, and can finish in a few steps.
-  farm_file = field.season_file
-    .replace(`3, "alarms": ["main"]`, `3, "alarms": ["main", "east"]`)
-    .replace("36000", "20")
+  farm_file = season.changing("vines", vines => {
+    vines.alarms = ["main", "east"]
+    vines.volume = 20
+  })
 
   var world = World.new(farm_file), started_over = Map<Text, Int>()
   for (night, is_in_window, steps) in periods {
@@ -341,11 +340,15 @@ test "zones water just once their start times have come, whatever the radio and 
   stretches: List<(StartCount, List<Step>)>,
 ) {
   // The vines and beans never finish, and nothing else wants their flow.
-  farm_file = field.season_file
-    .replace("6001,", `60000000, "start": "23:00",`)
-    .replace("36000,", `60000000, "start": "04:30",`)
-    .replace("18000", "0")
-    .replace(`3, "alarms": ["main"]`, `3, "alarms": ["main", "east"]`)
+  vines = Crop { name: "vines", volume: 60_000_000, flow: 120, priority: 3, start: "04:30" }
+  farm_file = FarmFile {
+    hours: farms.nights,
+    zones: [
+      Crop { ..vines, alarms: ["main", "east"] },
+      Crop { name: "beans", volume: 60_000_000, flow: 60, priority: 2, start: "23:00" },
+      Crop { name: "hay", volume: 0, flow: 120, priority: 1 },
+    ],
+  }
 
   starts: List<Text> = ["23:00", "04:30"]
   names: List<Text> = ["beans", "vines"]

@@ -1,0 +1,59 @@
+// The tests' farm files, as records. They use none of the worker's types, so they can be wrong too.
+import json { Json }
+
+pub data FarmFile {
+  round: Text = "r",
+  budget: Int = 180,
+  hours: FarmHours? = none,
+  zones: List<Crop>,
+}
+
+pub FarmFile is Json
+
+pub data FarmHours { from: Text, to: Text, time_zone: Text = "Europe/Madrid" }
+
+// A zone.
+pub data Crop {
+  name: Text,
+  volume: Int,
+  flow: Int,
+  priority: Int,
+  alarms: List<Text> = ["main"],
+  days: List<Text>? = none,
+  start: Text? = none,
+}
+
+pub const nights = FarmHours { from: "22:00", to: "06:00" }
+
+pub const usual_volume = 60
+
+// Vines and beans fill the budget, and hay fits only beside beans. The beans get a liter a second,
+// and the others two.
+pub fn three_crops(volume: Int = usual_volume) -> FarmFile {
+  FarmFile {
+    round: "monday",
+    zones: [
+      Crop { name: "hay", volume, flow: 120, priority: 1 },
+      Crop { name: "beans", volume, flow: 60, priority: 2 },
+      Crop { name: "vines", volume, flow: 120, priority: 3, alarms: ["main", "east"] },
+    ],
+  }
+}
+
+// The vines take 300 minutes, the beans 101 and the hay 150.
+pub const season = FarmFile {
+  hours: nights,
+  zones: [
+    Crop { name: "vines", volume: 36000, flow: 120, priority: 3, days: ["mon", "sat"] },
+    Crop { name: "beans", volume: 6001, flow: 60, priority: 2 },
+    Crop { name: "hay", volume: 18000, flow: 120, priority: 1, days: ["mon", "wed", "sat"] },
+  ],
+}
+
+// Returns the farm with one of its zones changed. A name that it lacks fails the test.
+pub fn FarmFile.changing(self, name: Str, change: fn(edit Crop)) -> FarmFile {
+  var changed = copy self
+  edit crop = changed.zones.first_where(zone => zone.name == name) else panic("no zone {name}")
+  change(edit crop)
+  changed
+}
