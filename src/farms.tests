@@ -50,6 +50,19 @@ pub const season = FarmFile {
   ],
 }
 
+pub const lettuce = Crop { name: "lettuce", volume: 7200, flow: 120, priority: 5, start: "04:30" }
+
+// The lettuce takes 60 minutes and the vines 300, and they don't fit together.
+pub fn lettuce_and_vines(start: Str = "04:30") -> FarmFile {
+  FarmFile {
+    hours: nights,
+    zones: [
+      Crop { ..lettuce, start },
+      Crop { name: "vines", volume: 36000, flow: 120, priority: 3, days: ["mon", "sat"] },
+    ],
+  }
+}
+
 // Returns the farm with one of its zones changed. A name that it lacks fails the test.
 pub fn FarmFile.changing(self, name: Str, change: fn(edit Crop)) -> FarmFile {
   var changed = copy self

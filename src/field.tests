@@ -15,17 +15,7 @@ pub data Patch {
   is_jammed: Bool = false,  // The valve ignores just the orders to open.
 }
 
-pub const volume = 60
 const first_total = 5000
-
-// Vines and beans fill the budget, and hay fits only beside beans.
-pub const farm_file = """
-  \{"round": "monday", "budget": 180, "zones": [
-    \{"name": "hay", "volume": 60, "flow": 120, "priority": 1, "alarms": ["main"]},
-    \{"name": "beans", "volume": 60, "flow": 60, "priority": 2, "alarms": ["main"]},
-    \{"name": "vines", "volume": 60, "flow": 120, "priority": 3, "alarms": ["main", "east"]}
-  ]}
-  """
 
 // The vines take 300 minutes, the beans 101 and the hay 150.
 pub const season_file = """

@@ -7,8 +7,12 @@ import server/scenarios {
   DiskFault, HostProcess, becomes_true, consistently, day, main_host, move_clock, power_loss,
   read_file, remove_file, run_command, set_disk_fault, start_command, wait, write_file,
 }
+import ./farms {
+  Crop, FarmFile, FarmHours, lettuce, lettuce_and_vines, nights, season, three_crops, usual_volume,
+}
 import ./field
 import ./gateway { Ground, Land }
+import ./meter { Readings }
 import ./progress { SavedZone }
 import ./zone { Turn }
 
@@ -16,10 +20,20 @@ with scenarios, Land = Ground {}
 
 const arguments = "farm.json --gateway 127.0.0.1:7400 --state state"
 
-fn on_the_farm(scene: fn()) {
-  files: [(Str, [u8])] = [("farm.json", field.farm_file)]
-  scenarios.run(main, autostart: false, files: files, beside: gateway.serve, scene)
+// Plays a scene on a machine that has this farm file, beside a field that has all of its zones.
+fn on_the_farm(farm_file: FarmFile, scene: fn()) {
+  source = json.encode(farm_file)
+  files: [(Str, [u8])] = [("farm.json", source)]
+  scenarios.run(main, autostart: false, files: files, beside: gateway.serve, () => {
+    for crop in farm_file.zones {
+      if not Land.look().patches.has(crop.name) { Land.plant(crop.name, crop.flow) }
+    }
+
+    scene()
+  })
 }
+
+fn write_farm(farm_file: FarmFile) { write_file("farm.json", json.encode(farm_file)) }
 
 fn opens(zones: Str, within: Duration = 5s) -> Bool {
   becomes_true(within, () => Land.look().open_zones() == zones)
@@ -43,19 +57,19 @@ fn expect_all_watered(process: HostProcess) {
   land = Land.look()
   expect land.open_zones() == ""
   for name, patch in land.patches {
-    expect field.volume <= land.delivered(name) <= field.volume + 2 * patch.flow / 60
+    expect usual_volume <= land.delivered(name) <= usual_volume + 2 * patch.flow / 60
   }
 }
 
 test "a mistake in the arguments or the farm file is reported before anything opens" {
-  on_the_farm(() => {
+  on_the_farm(three_crops(), () => {
     expect run_command("farm.json").exit_code == 2
     expect run_command("{arguments} --valve-timeout 1s").stderr.contains("at least 2s")
     expect run_command("{arguments} --alarm-timeout 1s").stderr.contains("at least 2s")
     expect run_command("no-{arguments}").stderr
       == "irrigate: \"no-farm.json\": no such file or folder\n"
 
-    write_file("farm.json", field.farm_file.replace("180", "100"))
+    write_farm(FarmFile { ..three_crops(), budget: 100 })
     result = run_command(arguments)
     expect result.exit_code == 2 and result.stderr.contains("zone hay could never open")
     expect Land.look().openings == []
@@ -63,7 +77,7 @@ test "a mistake in the arguments or the farm file is reported before anything op
 }
 
 test "zones are watered together, by priority, until each has its volume" {
-  on_the_farm(() => {
+  on_the_farm(three_crops(), () => {
     process = start_watering()
     expect opens("hay beans", 30s)
     expect_all_watered(process)
@@ -72,7 +86,7 @@ test "zones are watered together, by priority, until each has its volume" {
 }
 
 test "a leak gives a zone's flow to the next, and it resumes for just what it's owed" {
-  on_the_farm(() => {
+  on_the_farm(three_crops(), () => {
     process = start_watering()
     Land.set_leak("east", true)
     expect opens("hay beans", 2s)
@@ -83,7 +97,7 @@ test "a leak gives a zone's flow to the next, and it resumes for just what it's 
 }
 
 test "a leak on the main stops everything, and the most urgent zones resume" {
-  on_the_farm(() => {
+  on_the_farm(three_crops(), () => {
     process = start_watering()
     Land.set_leak("main", true)
     expect opens("", 2s) and stays_open("", 2m)
@@ -94,7 +108,7 @@ test "a leak on the main stops everything, and the most urgent zones resume" {
 }
 
 test "a valve that doesn't confirm closing keeps its flow until it does" {
-  on_the_farm(() => {
+  on_the_farm(three_crops(), () => {
     _ = start_watering()
     Land.set_deaf("vines", true)
     expect opens("vines", 1m) and stays_open("vines", 2m)
@@ -104,7 +118,7 @@ test "a valve that doesn't confirm closing keeps its flow until it does" {
 }
 
 test "a connection that goes silent is replaced" {
-  on_the_farm(() => {
+  on_the_farm(three_crops(), () => {
     process = start_watering()
     expect fake_net.silence_connections(gateway.port) == 1
     Land.set_leak("main", true)
@@ -115,7 +129,7 @@ test "a connection that goes silent is replaced" {
 }
 
 test "a signal closes every valve, and opens none in their place" {
-  on_the_farm(() => {
+  on_the_farm(three_crops(), () => {
     process = start_watering()
     process.signal(each(:term, :int, :hup, :quit))
     expect process.wait_for_exit(2s) == 0
@@ -125,7 +139,7 @@ test "a signal closes every valve, and opens none in their place" {
 }
 
 test "a shutdown keeps asking a silent valve, even after a second signal" {
-  on_the_farm(() => {
+  on_the_farm(three_crops(), () => {
     process = start_watering()
     Land.set_deaf("vines", true)
     process.signal(:int)
@@ -137,7 +151,7 @@ test "a shutdown keeps asking a silent valve, even after a second signal" {
 }
 
 test "a shutdown reconnects to close the valves" {
-  on_the_farm(() => {
+  on_the_farm(three_crops(), () => {
     process = start_watering()
     expect fake_net.silence_connections(gateway.port) == 1
     process.signal(:term)
@@ -146,7 +160,7 @@ test "a shutdown reconnects to close the valves" {
 }
 
 test "a shutdown that can't close a valve names it and fails" {
-  on_the_farm(() => {
+  on_the_farm(three_crops(), () => {
     process = start_watering()
     Land.set_deaf("vines", true)
     process.signal(:term)
@@ -157,7 +171,7 @@ test "a shutdown that can't close a valve names it and fails" {
 }
 
 test "a gateway that's down is reported once, and its valves count as open" {
-  on_the_farm(() => {
+  on_the_farm(three_crops(), () => {
     process = start_command("farm.json --gateway 127.0.0.1:7401 --state state")
     wait(1m)
     process.signal(:term)
@@ -168,7 +182,7 @@ test "a gateway that's down is reported once, and its valves count as open" {
 }
 
 test "the next run delivers just the rest, however much later" {
-  on_the_farm(() => {
+  on_the_farm(three_crops(), () => {
     first = start_watering()
     first.signal(:term)
     expect first.wait_for_exit(2s) == 0
@@ -178,7 +192,7 @@ test "the next run delivers just the rest, however much later" {
 }
 
 test "water that flows while the worker is down is counted" {
-  on_the_farm(() => {
+  on_the_farm(three_crops(), () => {
     _ = start_watering()
     power_loss()
     wait(30s)  // The vines get all of theirs in this time, and the beans some.
@@ -186,24 +200,24 @@ test "water that flows while the worker is down is counted" {
     expect process.wait_for_exit(2m) == 0
     land = Land.look()
     expect land.openings.count(name => name == "vines") == 1
-    expect field.volume <= land.delivered("beans") <= field.volume + 2
+    expect usual_volume <= land.delivered("beans") <= usual_volume + 2
   })
 }
 
 test "a finished round isn't watered again, but a new one is" {
-  on_the_farm(() => {
+  on_the_farm(three_crops(), () => {
     expect_all_watered(start_command(arguments))
     expect_all_watered(start_command(arguments))
     expect Land.look().openings.size == 3
 
-    write_file("farm.json", field.farm_file.replace("monday", "tuesday"))
+    write_farm(FarmFile { ..three_crops(), round: "tuesday" })
     expect run_command(arguments).exit_code == 0
-    expect Land.look().openings.size == 6 and Land.look().delivered("hay") >= 2 * field.volume
+    expect Land.look().openings.size == 6 and Land.look().delivered("hay") >= 2 * usual_volume
   })
 }
 
 test "valves are brought under control even if the progress file was deleted" {
-  on_the_farm(() => {
+  on_the_farm(three_crops(), () => {
     start_watering().signal(:kill)
     remove_file("state/progress.json")
     Land.set_leak("main", true)
@@ -215,7 +229,7 @@ test "valves are brought under control even if the progress file was deleted" {
 }
 
 test "a second worker refuses to start" {
-  on_the_farm(() => {
+  on_the_farm(three_crops(), () => {
     process = start_watering()
     result = run_command(arguments)
     expect result.exit_code == 2 and result.stderr.contains("another worker")
@@ -224,7 +238,7 @@ test "a second worker refuses to start" {
 }
 
 test "when progress can't be saved, nothing more opens and the worker shuts down" {
-  on_the_farm(() => {
+  on_the_farm(three_crops(), () => {
     process = start_watering()
     set_disk_fault(each(DiskFault.full, :stalled("state")))
     Land.set_leak("east", true)
@@ -234,14 +248,11 @@ test "when progress can't be saved, nothing more opens and the worker shuts down
 }
 
 test "a save that hangs doesn't hold up the order to close that came with it" {
-  on_the_farm(() => {
-    // Here the beans hang on the east alarm alone, and the vines on the main.
-    write_file(
-      "farm.json",
-      field.farm_file
-        .replace(`2, "alarms": ["main"]`, `2, "alarms": ["east"]`)
-        .replace(`["main", "east"]`, `["main"]`),
-    )
+  farm_file = three_crops()
+    .changing("beans", beans => beans.alarms = ["east"])
+    .changing("vines", vines => vines.alarms = ["main"])
+
+  on_the_farm(farm_file, () => {
     Land.set_leak("east", true)
     _ = start_command(arguments)
     expect opens("vines")
@@ -265,7 +276,7 @@ fn start_slow_opening() -> HostProcess {
 }
 
 test "an opening that waited for a slow save goes out as soon as that ends" {
-  on_the_farm(() => {
+  on_the_farm(three_crops(), () => {
     _ = start_slow_opening()
     expect stays_open("beans", 3500ms)
     set_disk_fault(:ok)
@@ -274,7 +285,7 @@ test "an opening that waited for a slow save goes out as soon as that ends" {
 }
 
 test "a save that hangs holds up a leak for no longer than its 10 s" {
-  on_the_farm(() => {
+  on_the_farm(three_crops(), () => {
     _ = start_slow_opening()
     Land.set_leak("main", true)
     expect opens("", 8100ms) and Land.look().openings == ["beans", "vines"]
@@ -286,7 +297,7 @@ type Interruption = leak | signal | lost_connection
 test "an opening is dropped if there's a reason to stop while it waits for its save" {
   interruption = each(Interruption.all)
   other_meters = each(0, 2500)  // On a large farm, thousands of reports are ahead of that reason.
-  on_the_farm(() => {
+  on_the_farm(three_crops(), () => {
     Land.set_other_meters(other_meters)
     process = start_slow_opening()
     match interruption {
@@ -306,7 +317,7 @@ test "an opening is dropped if there's a reason to stop while it waits for its s
 }
 
 test "a shutdown that a hung save began still gives the valves 30 s" {
-  on_the_farm(() => {
+  on_the_farm(three_crops(), () => {
     process = start_slow_opening()
     Land.set_deaf("beans", true)
     expect becomes_true(10s, () => process.stdout().contains("shutting down"))
@@ -327,8 +338,7 @@ fn saved_liters(zone: Str) -> Int {
 
 // The beans get a liter a second, and their meter is read once a second.
 test "progress is saved every 30 s while nothing opens, and no oftener" {
-  on_the_farm(() => {
-    write_file("farm.json", field.farm_file.replace(`"volume": 60`, `"volume": 6000`))
+  on_the_farm(three_crops(volume: 6000), () => {
     _ = start_watering()
     var saves = Set<Int>()
     for _ in 0..100 {
@@ -342,7 +352,7 @@ test "progress is saved every 30 s while nothing opens, and no oftener" {
 }
 
 test "a shutdown saves all that the meters recorded" {
-  on_the_farm(() => {
+  on_the_farm(three_crops(), () => {
     process = start_watering()
     process.signal(:term)
     expect process.wait_for_exit(2s) == 0
@@ -353,13 +363,21 @@ test "a shutdown saves all that the meters recorded" {
 }
 
 test "the worker doesn't start on damaged progress, or without a zone that may be open" {
-  (file, right, wrong, reason) = each(
-    ("state/progress.json", `"first": 5000`, `"first": 9000`, "progress.json"),
-    ("farm.json", field.farm_file, vines_alone, "zone beans may be open"),
-  )
-  on_the_farm(() => {
+  is_damaged = each(true, false)
+  reason = if is_damaged { "progress.json" } else { "zone beans may be open" }
+  on_the_farm(three_crops(), () => {
     start_watering().signal(:kill)
-    write_file(file, (read_file(file) else panic("no {file}")).replace(right, wrong))
+    if is_damaged {
+      // The vines' first reading is above their latest.
+      write_file(
+        "state/progress.json",
+        `{"round": "monday", "zones": {"vines": `
+          + `{"turn": 1, "is_closed": false, "meter": {"first": 9000, "latest": 5000}}}}`,
+      )
+    } else {
+      write_farm(vines_alone)
+    }
+
     before = read_file("state/progress.json")
     result = run_command(arguments)
     expect result.exit_code == 2 and result.stderr.contains(reason)
@@ -369,7 +387,7 @@ test "the worker doesn't start on damaged progress, or without a zone that may b
 }
 
 test "whatever fails, the budget holds and a later run finishes the watering" {
-  on_the_farm(() => {
+  on_the_farm(three_crops(), () => {
     simulate(() => {
       process = start_command(arguments)
       wait(3s)
@@ -386,8 +404,8 @@ test "whatever fails, the budget holds and a later run finishes the watering" {
     land = Land.look()
     expect land.open_zones() == ""
     for name, patch in land.patches {
-      most = max(field.volume, before.delivered(name)) + 2 * patch.flow / 60
-      expect field.volume <= land.delivered(name) <= most
+      most = max(usual_volume, before.delivered(name)) + 2 * patch.flow / 60
+      expect usual_volume <= land.delivered(name) <= most
     }
   })
 }
@@ -400,11 +418,11 @@ fn story_of(zone: Str, process: HostProcess) -> List<Text> {
 }
 
 test "the log follows a zone through a leak" {
-  on_the_farm(() => {
+  on_the_farm(three_crops(), () => {
     process = start_watering()
     Land.set_leak("east", true)
     wait(5s)
-    owed = field.volume - Land.look().delivered("vines")
+    owed = usual_volume - Land.look().delivered("vines")
     expect process.stdout().contains("vines: stopped until the leak alarm clears ({owed} L owed)")
 
     Land.set_leak("east", false)
@@ -423,7 +441,7 @@ test "a zone whose meter sticks or goes back is closed, and the log says why" {
     (5020, 13s, "resting, since its meter recorded no flow"),
     (0, 2s, "on hold, since its meter reads less than it did"),
   )
-  on_the_farm(() => {
+  on_the_farm(three_crops(), () => {
     process = start_command("{arguments} --meter-timeout 10s")
     expect opens("beans vines")
     Land.stick_meter_at("vines", total)
@@ -434,7 +452,7 @@ test "a zone whose meter sticks or goes back is closed, and the log says why" {
 }
 
 test "a valve that's silent from the start is reported, and holds back only its own flow" {
-  on_the_farm(() => {
+  on_the_farm(three_crops(), () => {
     Land.set_deaf("beans", true)
     process = start_command(arguments)
     expect opens("vines") and opens("hay", 35s) and opens("", 35s)
@@ -447,16 +465,14 @@ test "a valve that's silent from the start is reported, and holds back only its 
 }
 
 // The gateway still reports the other zones, which the worker has to ignore.
-const vines_alone = """
-  \{"round": "monday", "budget": 180, "zones": [
-    \{"name": "vines", "volume": 60, "flow": 120, "priority": 3, "alarms": ["main"]}
-  ]}
-  """
+const vines_alone = FarmFile {
+  round: "monday",
+  zones: [Crop { name: "vines", volume: usual_volume, flow: 120, priority: 3 }],
+}
 
 test "a meter that never moves gets its timeout, and then rests that double" {
   (options, meter_timeout, rest) = each(("", 2m, 1m), (" --meter-timeout 20s --rest 7s", 20s, 7s))
-  on_the_farm(() => {
-    write_file("farm.json", vines_alone)
+  on_the_farm(vines_alone, () => {
     Land.stick_meter_at("vines", 5000)
     _ = start_command(arguments + options)
     expect opens("vines")
@@ -468,8 +484,7 @@ test "a meter that never moves gets its timeout, and then rests that double" {
 }
 
 test "a meter that never moves gets no more time because the connection keeps dropping" {
-  on_the_farm(() => {
-    write_file("farm.json", vines_alone)
+  on_the_farm(vines_alone, () => {
     Land.stick_meter_at("vines", 5000)
     process = start_command(arguments)
     expect opens("vines") and stays_open("vines", 90s)
@@ -482,8 +497,7 @@ test "a meter that never moves gets no more time because the connection keeps dr
 
 test "a valve that doesn't confirm opening gets three timeouts, and its water after a rest" {
   (options, timeout) = each(("", 10s), (" --valve-timeout 3s", 3s))
-  on_the_farm(() => {
-    write_file("farm.json", vines_alone)
+  on_the_farm(vines_alone, () => {
     Land.set_leak("main", true)
     process = start_command(arguments + options)
     wait(2500ms)
@@ -496,12 +510,12 @@ test "a valve that doesn't confirm opening gets three timeouts, and its water af
     Land.set_deaf("vines", false)
     wait(timeout + 1s)
     expect story_of("vines", process).last() == "resting, since its valve didn't confirm opening"
-    expect process.wait_for_exit(2m) == 0 and Land.look().delivered("vines") >= field.volume
+    expect process.wait_for_exit(2m) == 0 and Land.look().delivered("vines") >= usual_volume
   })
 }
 
 test "a valve that doesn't confirm opening gets no more tries because the connection drops" {
-  on_the_farm(() => {
+  on_the_farm(three_crops(), () => {
     Land.jam("vines")
     process = start_command(arguments)
     expect opens("beans") and stays_open("beans", 15s)
@@ -512,7 +526,7 @@ test "a valve that doesn't confirm opening gets no more tries because the connec
 }
 
 test "a lost connection doesn't keep a stuck valve from being passed" {
-  on_the_farm(() => {
+  on_the_farm(three_crops(), () => {
     // The vines are first in line, but only the beans fit beside the hay.
     Land.set_deaf("hay", true)
     _ = start_command(arguments)
@@ -522,15 +536,9 @@ test "a lost connection doesn't keep a stuck valve from being passed" {
   })
 }
 
-// The vines and the hay then take 5 minutes each, and the beans 10.
-fn ask_for_600_liters() {
-  write_file("farm.json", field.farm_file.replace(`"volume": 60`, `"volume": 600`))
-}
-
 test "a gateway that takes 4 s over each poll still shuts a leaking zone within 10 s" {
   leak_at = each(100s, 101s, 102s, 103s)
-  on_the_farm(() => {
-    ask_for_600_liters()
+  on_the_farm(three_crops(volume: 600), () => {
     Land.end_polls_after(4s)
     process = start_command(arguments)
     wait(leak_at)
@@ -544,8 +552,7 @@ test "a gateway that takes 4 s over each poll still shuts a leaking zone within 
 }
 
 test "an alarm that's silent for a minute stops its zones, until it says that it's clear" {
-  on_the_farm(() => {
-    ask_for_600_liters()
+  on_the_farm(three_crops(volume: 600), () => {
     process = start_command(arguments)
     wait(20500ms)
     Land.set_dead("east", true)
@@ -566,8 +573,7 @@ test "an alarm that's silent for a minute stops its zones, until it says that it
 }
 
 test "an alarm's last word is no fresher for having waited behind a slow save" {
-  on_the_farm(() => {
-    ask_for_600_liters()
+  on_the_farm(three_crops(volume: 600), () => {
     _ = start_command("{arguments} --valve-timeout 90s")
     expect opens("beans vines")
     set_disk_fault(:stalled("state"))
@@ -582,7 +588,7 @@ test "an alarm's last word is no fresher for having waited behind a slow save" {
 }
 
 test "the alarm timeout can be set, and also covers an alarm that has never spoken" {
-  on_the_farm(() => {
+  on_the_farm(three_crops(), () => {
     Land.set_dead("east", true)
     process = start_command("{arguments} --alarm-timeout 2s")
     expect opens("hay beans", 3100ms) and stays_open("hay beans", 10s)
@@ -593,11 +599,8 @@ test "the alarm timeout can be set, and also covers an alarm that has never spok
   })
 }
 
-// Each of these zones draws 120 L a minute.
-fn write_farm(budget: Int, names: [Str]) {
-  rest = `"volume": 600, "flow": 120, "priority": 1, "alarms": ["main"]`
-  zones = names.map(name => "\{\"name\": \"{name}\", {rest}}").join(", ")
-  write_file("farm.json", "\{\"round\": \"r\", \"budget\": {budget}, \"zones\": [{zones}]}")
+fn farm_of(names: [Str]) -> FarmFile {
+  FarmFile { zones: names.map(name => Crop { name, volume: 600, flow: 120, priority: 1 }) }
 }
 
 // Runs a worker that has to refuse this progress, and returns its standard error.
@@ -617,7 +620,7 @@ const vines_left_open = """
   """
 
 test "a worker that finds its progress damaged closes the valves before it refuses to start" {
-  on_the_farm(() => {
+  on_the_farm(three_crops(), () => {
     Land.set_valve("vines", 7, true)
     Land.set_valve("beans", 3, true)
     stderr = expect_refusal(arguments, `{`, exit_code: 2)
@@ -628,22 +631,20 @@ test "a worker that finds its progress damaged closes the valves before it refus
 
 test "a worker that refuses to start, with the gateway away, names each zone that may be open" {
   command = "farm.json --gateway 127.0.0.1:1 --state state --valve-timeout 2s"
-  on_the_farm(() => {
-    write_farm(180, ["vines", "beans"])
+  on_the_farm(farm_of(["vines", "beans"]), () => {
     damaged = expect_refusal(command, `{`, exit_code: 1)
     expect damaged.contains("progress.json") and damaged.contains("zone vines MAY STILL BE OPEN")
     expect damaged.contains("zone beans MAY STILL BE OPEN")
 
-    write_farm(180, [])
+    write_farm(farm_of([]))
     removed = expect_refusal(command, vines_left_open, exit_code: 1)
     expect removed.contains("put it back") and removed.contains("zone vines MAY STILL BE OPEN")
   })
 }
 
 test "progress that's there but can't be read counts as damaged" {
-  on_the_farm(() => {
+  on_the_farm(farm_of(["vines"]), () => {
     Land.set_valve("vines", 7, true)
-    write_farm(180, ["vines"])
     write_file("state/progress.json/stray", "x")
     away = run_command("farm.json --gateway 127.0.0.1:1 --state state --valve-timeout 2s")
     expect away.exit_code == 1 and away.stdout == ""
@@ -657,10 +658,9 @@ test "progress that's there but can't be read counts as damaged" {
 }
 
 test "other refusals send nothing" {
-  on_the_farm(() => {
-    write_farm(100, ["vines"])
+  on_the_farm(FarmFile { ..farm_of(["vines"]), budget: 100 }, () => {
     expect expect_refusal("{arguments} --alarm-timeout 2s", vines_left_open, 2).contains("vines")
-    write_farm(180, ["vines", "beans"])
+    write_farm(farm_of(["vines", "beans"]))
     expect expect_refusal("{arguments} --alarm-timeout 1s", vines_left_open, 2).contains("least")
     expect Land.look().orders == []
   })
@@ -677,8 +677,13 @@ test "a refusal closes each valve that may be open, or names it, however it was 
   leftovers = [("beans", beans), ("vines", vines)]
   is_missing_a_zone = leftovers.any(((_, left)) => left.is_removed and left.is_open)
   is_readable = is_missing_a_zone and not is_damaged
-  on_the_farm(() => {
-    var saved = Progress { round: "r", zones: Map() }, listed: List<Str> = ["hay"]
+  var listed: List<Str> = ["hay"]
+  for (name, left) in leftovers {
+    if not left.is_removed { listed.push(name) }
+  }
+
+  on_the_farm(farm_of(listed), () => {
+    var saved = Progress { round: "r", zones: Map() }
     for (name, left) in leftovers {
       Land.set_valve(name, left.turn, left.is_open)
       Land.set_deaf(name, left.is_deaf)
@@ -687,13 +692,10 @@ test "a refusal closes each valve that may be open, or names it, however it was 
         is_closed: not left.is_open,
         meter: none,
       }
-
-      if not left.is_removed { listed.push(name) }
     }
 
     known = leftovers.filter(((_, left)) => not left.is_removed or (left.is_open and is_readable))
     deaf_count = known.count(((_, left)) => left.is_deaf)
-    write_farm(180, listed)
     source = json.encode(saved) + (if is_readable { "" } else { "}" })
     stderr = expect_refusal(arguments, source, exit_code: if deaf_count == 0 { 2 } else { 1 })
 
@@ -710,7 +712,7 @@ test "a refusal closes each valve that may be open, or names it, however it was 
 
 test "a refusal keeps trying for 30 s, through a signal and a lost connection" {
   recovers = each(true, false)
-  on_the_farm(() => {
+  on_the_farm(three_crops(), () => {
     Land.set_valve("vines", 7, true)
     Land.set_deaf("vines", true)
     write_file("state/progress.json", `{`)
@@ -728,15 +730,14 @@ test "a refusal keeps trying for 30 s, through a signal and a lost connection" {
 }
 
 test "a saved name that isn't one word is reported, and never sent" {
-  on_the_farm(() => {
-    saved = vines_left_open.replace("vines", `hay 0\nopen vines`)
+  on_the_farm(three_crops(), () => {
+    saved = `{"round": "r", "zones": {"hay 0\nopen vines": {"turn": 7, "is_closed": false}}}`
     expect expect_refusal(arguments, saved, exit_code: 1).count("MAY STILL BE OPEN") == 1
   })
 }
 
 test "a meter that jumps finishes its zone, and the grower is told" {
-  on_the_farm(() => {
-    ask_for_600_liters()
+  on_the_farm(three_crops(volume: 600), () => {
     Land.stick_meter_at("vines", 0)
     Land.stick_meter_at("beans", 5000)
     process = start_command(arguments)
@@ -764,8 +765,7 @@ test "just the first report that the flow can't explain is a jump, even behind a
   reports: Reports,
   is_save_slow: Bool,
 ) {
-  on_the_farm(() => {
-    ask_for_600_liters()
+  on_the_farm(three_crops(volume: 600), () => {
     Land.stick_meter_at("vines", 5000)
     process = start_command("{arguments} --valve-timeout 2m")
     wait(500ms)
@@ -803,7 +803,7 @@ test "just the first report that the flow can't explain is a jump, even behind a
 }
 
 fn expect_calendar(farm_file: Str, first: Str, lines: [Str]) {
-  on_the_farm(() => {
+  on_the_farm(three_crops(), () => {
     write_file("farm.json", farm_file)
     for command in ["farm.json", arguments] {
       result = run_command("{command} --calendar {first}")
@@ -1047,30 +1047,23 @@ test "the calendar fits zones into parts of a minute, and one that's a second la
   ])
 }
 
-const lettuce_without_hours = """
-  \{"round": "r", "budget": 180, "zones": [
-    \{"name": "lettuce", "volume": 7200, "flow": 120, "priority": 5, "alarms": ["main"],
-      "start": "04:30"}
-  ]}
-  """
-
 test "wrong hours, a bad start or date, or a missing option is refused, and nothing is sent" {
-  season = field.season_file
-  on_the_farm(() => {
-    refusals: List<(Text, Str, Str)> = [
-      (season.replace("Madrid", "Atlantis"), arguments, "time zone"),
-      (field.lettuce_file.replace("04:30", "4:30"), arguments, "start"),
-      (field.lettuce_file.replace("04:30", "06:00"), arguments, "start that's outside"),
-      (lettuce_without_hours, arguments, "start, but the farm has no hours"),
+  atlantis = FarmHours { ..nights, time_zone: "Europe/Atlantis" }
+  on_the_farm(season, () => {
+    refusals: List<(FarmFile, Str, Str)> = [
+      (FarmFile { ..season, hours: atlantis }, arguments, "time zone"),
+      (lettuce_and_vines(start: "4:30"), arguments, "start"),
+      (lettuce_and_vines(start: "06:00"), arguments, "start that's outside"),
+      (FarmFile { zones: [lettuce] }, arguments, "start, but the farm has no hours"),
       (season, "farm.json --calendar 2027-02-29", "--calendar"),
       (season, "farm.json --calendar 2027-3-1", "--calendar"),
       (season, "farm.json --calendar 9999-12-25", "9999"),
-      (field.farm_file, "farm.json --calendar 2027-03-26", "hours"),
+      (three_crops(), "farm.json --calendar 2027-03-26", "hours"),
       (season, "farm.json --state state", "irrigate: --gateway is needed (see --help)"),
       (season, "farm.json --gateway 127.0.0.1:7400", "irrigate: --state is needed (see --help)"),
     ]
     for (farm_file, command, reason) in refusals {
-      write_file("farm.json", farm_file)
+      write_farm(farm_file)
       result = run_command(command)
       expect result.exit_code == 2 and result.stdout == "" and result.stderr.contains(reason)
     }
@@ -1100,8 +1093,7 @@ fn hurry_to(local: Str) {
   set_clock(local)
 }
 
-fn start_season(local: Str, farm_file: Str = field.season_file) -> HostProcess {
-  write_file("farm.json", farm_file)
+fn start_at(local: Str) -> HostProcess {
   set_clock(local)
   start_command(arguments)
 }
@@ -1121,7 +1113,7 @@ fn owed_at_opening(zone: Str, process: HostProcess) -> Int? {
 
 // Returns with the vines watering and the beans done, at 01:00 on Sunday.
 fn start_saturday_night() -> HostProcess {
-  process = start_season("03-27 21:00")
+  process = start_at("03-27 21:00")
   hurry_to("03-27 21:59")
   expect stays_open("", 59s) and Land.look().openings == [] and opens("beans vines", 3100ms)
   hurry_to("03-28 01:00")
@@ -1139,7 +1131,7 @@ fn water_saturday_night() -> HostProcess {
 }
 
 test "a window's end closes its zones, and the next gives them what they're still owed" {
-  on_the_farm(() => {
+  on_the_farm(season, () => {
     process = water_saturday_night()
     expect opens("", 2100ms)
     hurry_to("03-28 22:00")
@@ -1156,9 +1148,9 @@ test "a window's end closes its zones, and the next gives them what they're stil
 }
 
 test "an opening is dropped if the window ends while it waits for its save" {
-  on_the_farm(() => {
+  on_the_farm(season, () => {
     Land.set_leak("main", true)
-    _ = start_season("03-28 05:59")
+    _ = start_at("03-28 05:59")
     wait(55s)
     set_disk_fault(:stalled("state"))
     Land.set_leak("main", false)
@@ -1169,8 +1161,8 @@ test "an opening is dropped if the window ends while it waits for its save" {
 }
 
 test "a leak between windows carries into the next" {
-  on_the_farm(() => {
-    _ = start_season("03-27 21:59")
+  on_the_farm(season, () => {
+    _ = start_at("03-27 21:59")
     wait(5s)
     Land.set_leak("main", true)
     expect stays_open("", 2m)
@@ -1180,8 +1172,8 @@ test "a leak between windows carries into the next" {
 }
 
 test "a farm with hours runs until it's shut down, even with nothing to water" {
-  on_the_farm(() => {
-    process = start_season("03-27 22:00", field.season_file.cut('[').0 + "[]}")
+  on_the_farm(FarmFile { hours: nights, zones: [] }, () => {
+    process = start_at("03-27 22:00")
     expect process.wait_for_exit(1m) is none
     process.signal(:term)
     expect process.wait_for_exit(2s) == 0
@@ -1189,9 +1181,8 @@ test "a farm with hours runs until it's shut down, even with nothing to water" {
 }
 
 test "a window that summer time skips is logged, and opens nothing" {
-  on_the_farm(() => {
-    farm_file = field.season_file.replace("22:00", "02:10").replace("06:00", "02:50")
-    process = start_season("03-28 01:59", farm_file)
+  on_the_farm(FarmFile { ..season, hours: FarmHours { from: "02:10", to: "02:50" } }, () => {
+    process = start_at("03-28 01:59")
     wait(2m)
     expect Land.look().openings == []
     expect lines_with("window 2027", process)
@@ -1200,7 +1191,7 @@ test "a window that summer time skips is logged, and opens nothing" {
 }
 
 test "a zone only starts over on its own days" {
-  on_the_farm(() => {
+  on_the_farm(season, () => {
     process = water_saturday_night()
     hurry_to("03-29 22:00")
     expect Land.look().openings.count(name => name == "vines") == 1
@@ -1209,7 +1200,7 @@ test "a zone only starts over on its own days" {
 }
 
 test "neither a kill nor a clock that's set back starts a zone over, and missed days count once" {
-  on_the_farm(() => {
+  on_the_farm(season, () => {
     start_saturday_night().signal(:kill)
     second = start_command(arguments)
     wait(3s)
@@ -1223,7 +1214,7 @@ test "neither a kill nor a clock that's set back starts a zone over, and missed 
     second.signal(:term)
     expect second.wait_for_exit(2s) == 0 and lines_with("starts over", second) == []
 
-    third = start_season("04-06 23:00")
+    third = start_at("04-06 23:00")
     expect opens("beans vines") and lines_with("starts over", third).size == 2
     expect owed_at_opening("vines", third) == 36000 and owed_at_opening("beans", third) == 6001
     expect lines_with("hay", third).last() == "hay: waiting for its turn (18000 L owed)"
@@ -1231,7 +1222,7 @@ test "neither a kill nor a clock that's set back starts a zone over, and missed 
 }
 
 test "a valve that never confirmed closing still counts as open when its zone starts over" {
-  on_the_farm(() => {
+  on_the_farm(season, () => {
     process = water_saturday_night()
     Land.set_deaf("hay", true)
     hurry_to("03-28 15:00")
@@ -1252,9 +1243,9 @@ test "a valve that never confirmed closing still counts as open when its zone st
 }
 
 test "starting over is saved at once, with its first reading, even if nothing opens" {
-  on_the_farm(() => {
+  on_the_farm(season, () => {
     Land.set_leak("main", true)
-    _ = start_season("03-27 21:00")
+    _ = start_at("03-27 21:00")
     wait(5s)
     set_clock("03-27 22:00")
     wait(2500ms)
@@ -1269,9 +1260,8 @@ test "starting over is saved at once, with its first reading, even if nothing op
 }
 
 test "whatever fails as a window begins, no zone starts over twice" {
-  on_the_farm(() => {
+  on_the_farm(season, () => {
     var log = ""
-    write_file("farm.json", field.season_file)
     move_clock(time_until("03-27 22:00") - 2s)
     simulate(() => {
       process = start_command(arguments)
@@ -1294,10 +1284,10 @@ test "whatever fails as a window begins, no zone starts over twice" {
 }
 
 test "starting over allows another jump warning, and the latest is repeated at the end" {
-  on_the_farm(() => {
-    process = start_season("03-27 21:00")
-    nights = [("03-27", 90000), ("03-28", 90000), ("03-29", 70000), ("03-30", 5000)]
-    for (date, total) in nights {
+  on_the_farm(season, () => {
+    process = start_at("03-27 21:00")
+    jumps = [("03-27", 90000), ("03-28", 90000), ("03-29", 70000), ("03-30", 5000)]
+    for (date, total) in jumps {
       for zone in ["beans", "hay"] { Land.stick_meter_at(zone, 5000) }
       set_clock("{date} 22:00")
       for reading in [total, total + (total - 5000)] {
@@ -1319,18 +1309,13 @@ test "starting over allows another jump warning, and the latest is repeated at t
   })
 }
 
-fn start_with_lettuce(local: Str, farm_file: Str = field.lettuce_file) -> HostProcess {
-  Land.plant("lettuce", 120)
-  start_season(local, farm_file)
-}
-
 fn lettuce_opens_at(local: Str) -> Bool {
   stays_open("", time_until(local) - 1ms) and opens("lettuce", 1100ms)
 }
 
 // Returns as the lettuce opens, at 04:30 on Tuesday.
 fn water_until_dawn() -> HostProcess {
-  process = start_with_lettuce("03-29 21:00")
+  process = start_at("03-29 21:00")
   hurry_to("03-29 22:00")
   expect opens("vines", 2100ms)
   hurry_to("03-30 03:00")
@@ -1342,7 +1327,7 @@ fn water_until_dawn() -> HostProcess {
 }
 
 test "a zone is held until its start time each night, but not by a restart after it" {
-  on_the_farm(() => {
+  on_the_farm(lettuce_and_vines(), () => {
     first = water_until_dawn()
     hurry_to("03-30 05:00")
     first.signal(:kill)
@@ -1359,7 +1344,7 @@ test "a zone is held until its start time each night, but not by a restart after
 }
 
 test "a clock that's set back to before a zone's start time closes it until then" {
-  on_the_farm(() => {
+  on_the_farm(lettuce_and_vines(), () => {
     process = water_until_dawn()
     hurry_to("03-30 04:40")
     Land.stick_meter_at("lettuce", 5000 + 1200)
@@ -1370,9 +1355,12 @@ test "a clock that's set back to before a zone's start time closes it until then
 }
 
 test "leftovers wait for the start time too" {
-  on_the_farm(() => {
-    mondays = field.lettuce_file.replace(`"start"`, `"days": ["mon"], "start"`)
-    process = start_with_lettuce("03-30 05:59", mondays.replace("36000", "0"))
+  farm_file = lettuce_and_vines()
+    .changing("lettuce", crop => crop.days = ["mon"])
+    .changing("vines", vines => vines.volume = 0)
+
+  on_the_farm(farm_file, () => {
+    process = start_at("03-30 05:59")
     expect opens("lettuce")
     Land.stick_meter_at("lettuce", 5000 + 100)
     hurry_to("03-31 04:29")
@@ -1382,8 +1370,8 @@ test "leftovers wait for the start time too" {
 }
 
 test "a held zone starts over as the window begins, and its log gives any other reason first" {
-  on_the_farm(() => {
-    process = start_with_lettuce("03-30 21:59")
+  on_the_farm(lettuce_and_vines(), () => {
+    process = start_at("03-30 21:59")
     wait(65s)
     for is_leaking in [true, false] {
       Land.set_leak("main", is_leaking)
@@ -1401,8 +1389,8 @@ test "a held zone starts over as the window begins, and its log gives any other 
 }
 
 test "an opening is dropped if the clock goes back past its start time during its save" {
-  on_the_farm(() => {
-    _ = start_with_lettuce("03-30 04:29", field.lettuce_file.replace("36000", "0"))
+  on_the_farm(lettuce_and_vines().changing("vines", vines => vines.volume = 0), () => {
+    _ = start_at("03-30 04:29")
     wait(5s)
     set_disk_fault(:stalled("state"))
     set_clock("03-30 04:30")
@@ -1415,19 +1403,14 @@ test "an opening is dropped if the clock goes back past its start time during it
 }
 
 // The zone takes its water in less than a minute.
-fn one_zone_nightly(volume: Int) -> Text {
-  """
-    \{"round": "r", "budget": 180,
-    "hours": \{"from": "22:00", "to": "06:00", "time_zone": "Europe/Madrid"},
-    "zones": [\{"name": "a", "volume": {volume}, "flow": 120, "priority": 1, "alarms": ["main"]}]}
-    """
+fn one_zone_nightly(volume: Int) -> FarmFile {
+  FarmFile { hours: nights, zones: [Crop { name: "a", volume, flow: 120, priority: 1 }] }
 }
 
 test "a zone that's finished by one step of its meter gets the shortest rest the next night" {
-  on_the_farm(() => {
-    Land.plant("a", 120)
+  on_the_farm(one_zone_nightly(100), () => {
     Land.stick_meter_at("a", 0)
-    process = start_season("03-29 21:00", one_zone_nightly(100))
+    process = start_at("03-29 21:00")
     for night, date in ["03-29", "03-30", "03-31"] {
       set_clock("{date} 22:00")
       expect opens("a") and stays_open("a", 10s)
@@ -1440,10 +1423,9 @@ test "a zone that's finished by one step of its meter gets the shortest rest the
   })
 }
 
-// Returns once the farm's only zone has had its 40 L, at the beginning of a window.
+// On `one_zone_nightly(40)`, returns once the zone has had its water, at the beginning of a window.
 fn start_and_finish_a() -> HostProcess {
-  Land.plant("a", 120)
-  process = start_season("03-29 22:00", one_zone_nightly(40))
+  process = start_at("03-29 22:00")
   expect opens("a") and opens("", 23s)
   wait(3s)
   expect story_of("a", process).last() == "done"
@@ -1453,7 +1435,7 @@ fn start_and_finish_a() -> HostProcess {
 const one_leak: List<Text> = ["alarm main reports a leak", "alarm main is clear again"]
 
 test "a leak is logged once, however long or brief, even if its zones are done" {
-  on_the_farm(() => {
+  on_the_farm(one_zone_nightly(40), () => {
     process = start_and_finish_a()
     Land.set_leak("main", true)
     wait(35s)
@@ -1480,15 +1462,7 @@ type AlarmSteps = List<AlarmStep> where it.size <= 12
 
 // Returns a worker that keeps at it until the disk and the vines' valve answer again.
 fn start_activity(activity: Activity) -> HostProcess {
-  ask_for_600_liters()
-  if activity is :idle {
-    write_file(
-      "farm.json",
-      field.season_file.replace(`1, "alarms": ["main"]`, `1, "alarms": ["east"]`),
-    )
-    set_clock("03-29 12:00")
-  }
-
+  if activity is :idle { set_clock("03-29 12:00") }
   if activity is :refusal {
     write_file("state/progress.json", `{`)
     Land.set_deaf("vines", true)
@@ -1508,7 +1482,13 @@ test "the log has each leak and its end just once, whatever the worker is doing"
   activity: Activity,
   steps: AlarmSteps,
 ) {
-  on_the_farm(() => {
+  farm_file = if activity is :idle {
+    season.changing("hay", hay => hay.alarms = ["east"])
+  } else {
+    three_crops(volume: 600)
+  }
+
+  on_the_farm(farm_file, () => {
     process = start_activity(activity)
     for alarm in ["main", "east"] { Land.set_dead(alarm, true) }  // So they say just what's drawn.
 
@@ -1545,7 +1525,7 @@ test "the log has each leak and its end just once, whatever the worker is doing"
 }
 
 test "a new run logs a standing leak again" {
-  on_the_farm(() => {
+  on_the_farm(three_crops(), () => {
     Land.set_leak("main", true)
     for _ in 0..2 {
       process = start_command(arguments)
@@ -1557,7 +1537,7 @@ test "a new run logs a standing leak again" {
 }
 
 test "progress that's deleted or overwritten while nothing changes is saved again" {
-  on_the_farm(() => {
+  on_the_farm(one_zone_nightly(40), () => {
     first = start_and_finish_a()
     wait(30s)
     saved = read_file("state/progress.json")
@@ -1585,8 +1565,13 @@ fn meddle(meddling: Meddling, known: Progress) {
     :deleted => remove_file(file)
     :emptied => write_file(file, "")
     :cut_short => write_file(file, text.first_bytes(text.size - 2))
-    :older => write_file(file, text.replace("5040", "5010"))
-    :other_round => write_file(file, text.replace(`"r"`, `"s"`))
+    :older => {
+      var older = copy known
+      older.zones["a"].meter = Readings { first: 5000, latest: 5010 }
+      write_file(file, json.pretty(json.encode(older)) + "\n")
+    }
+    :other_round =>
+      write_file(file, json.pretty(json.encode(Progress { ..known, round: "s" })) + "\n")
     :folder => {
       remove_file(file)
       write_file("{file}/stray", "x")
@@ -1601,7 +1586,7 @@ fn stat_of(path: Path) -> io.Stat? {
 test "each save leaves the file right or fails, and only writes it if it's wrong" (
   meddlings: Meddlings,
 ) {
-  on_the_farm(() => {
+  on_the_farm(one_zone_nightly(40), () => {
     process = start_and_finish_a()
     wait(30s)
     known = saved_progress()
@@ -1623,21 +1608,6 @@ test "each save leaves the file right or fails, and only writes it if it's wrong
   })
 }
 
-const two_zones = """
-  \{"round": "r", "budget": 180, "zones": [
-    \{"name": "a", "volume": 600, "flow": 120, "priority": 2, "alarms": ["main"]},
-    \{"name": "b", "volume": 600, "flow": 120, "priority": 1, "alarms": ["main"]}
-  ]}
-  """
-
-fn start_two_zones() -> HostProcess {
-  for zone in ["a", "b"] { Land.plant(zone, 120) }
-  write_file("farm.json", two_zones)
-  process = start_command(arguments)
-  expect opens("a") and stays_open("a", 10s)
-  process
-}
-
 fn on_the_host(change: fn() fails io.Error) {
   main_host().run_function(() => change() catch e { panic("{e}") })
 }
@@ -1651,8 +1621,16 @@ fn swap_state_folder() {
 fn count_orders_to_open() -> Int { Land.look().orders.count(order => order.starts_with("open")) }
 
 test "a worker whose state folder is swapped for a copy leaves the farm to the next" {
-  on_the_farm(() => {
-    first = start_two_zones()
+  farm_file = FarmFile {
+    zones: [
+      Crop { name: "a", volume: 600, flow: 120, priority: 2 },
+      Crop { name: "b", volume: 600, flow: 120, priority: 1 },
+    ],
+  }
+
+  on_the_farm(farm_file, () => {
+    first = start_command(arguments)
+    expect opens("a") and stays_open("a", 10s)
     swap_state_folder()
     second = start_command(arguments)
     expect first.wait_for_exit(32s) == 1 and first.stderr().contains("state folder")
@@ -1663,7 +1641,7 @@ test "a worker whose state folder is swapped for a copy leaves the farm to the n
 }
 
 test "a worker notices that its state folder was swapped even if nothing changes" {
-  on_the_farm(() => {
+  on_the_farm(one_zone_nightly(40), () => {
     process = start_and_finish_a()
     wait(30s)
     swap_state_folder()
@@ -1701,7 +1679,8 @@ const most_operations = 30
 
 test "a worker that loses its state folder, at any step of a save, opens and writes no more" {
   (loss, occasion, operation) = (each(Loss.all), each(Occasion.all), each(1..=most_operations))
-  on_the_farm(() => {
+  farm_file = if occasion is :nothing_new { one_zone_nightly(40) } else { three_crops() }
+  on_the_farm(farm_file, () => {
     process = if occasion is :nothing_new { start_and_finish_a() } else { start_watering() }
     if occasion is :nothing_new { wait(30s) }
     (_, at_the_loss) = sim.pause_at_file_operation(
@@ -1727,7 +1706,7 @@ test "a worker that loses its state folder, at any step of a save, opens and wri
 }
 
 test "progress that's a link is saved through it, and stays a link" {
-  on_the_farm(() => {
+  on_the_farm(three_crops(), () => {
     on_the_host(() => {
       io.make_folders("state")
       file_details.make_symlink("kept.json", "state/progress.json")
