@@ -40,6 +40,17 @@ pub fn three_crops(volume: Int = usual_volume) -> FarmFile {
   }
 }
 
+// The gateway still reports the other zones, which the worker has to ignore.
+pub const vines_alone = FarmFile {
+  round: "monday",
+  zones: [Crop { name: "vines", volume: usual_volume, flow: 120, priority: 3 }],
+}
+
+// The zone takes its water in less than a minute.
+pub fn one_zone_nightly(volume: Int) -> FarmFile {
+  FarmFile { hours: nights, zones: [Crop { name: "a", volume, flow: 120, priority: 1 }] }
+}
+
 // The vines take 300 minutes, the beans 101 and the hay 150.
 pub const season = FarmFile {
   hours: nights,

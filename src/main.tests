@@ -8,20 +8,21 @@ import server/scenarios {
   read_file, remove_file, run_command, set_disk_fault, start_command, wait, write_file,
 }
 import ./farms {
-  Crop, FarmFile, FarmHours, lettuce, lettuce_and_vines, nights, season, three_crops, usual_volume,
+  Crop, FarmFile, FarmHours, lettuce, lettuce_and_vines, nights, one_zone_nightly, season,
+  three_crops, usual_volume, vines_alone,
 }
-import ./field
 import ./gateway { Ground, Land }
 import ./meter { Readings }
 import ./progress { SavedZone }
 import ./zone { Turn }
+import ./field
 
 with scenarios, Land = Ground {}
 
-const arguments = "farm.json --gateway 127.0.0.1:7400 --state state"
+pub const arguments = "farm.json --gateway 127.0.0.1:7400 --state state"
 
 // Plays a scene on a machine that has this farm file, beside a field that has all of its zones.
-fn on_the_farm(farm_file: FarmFile, scene: fn()) {
+pub fn on_the_farm(farm_file: FarmFile, scene: fn()) {
   source = json.encode(farm_file)
   files: [(Str, [u8])] = [("farm.json", source)]
   scenarios.run(main, autostart: false, files: files, beside: gateway.serve, () => {
@@ -33,18 +34,18 @@ fn on_the_farm(farm_file: FarmFile, scene: fn()) {
   })
 }
 
-fn write_farm(farm_file: FarmFile) { write_file("farm.json", json.encode(farm_file)) }
+pub fn write_farm(farm_file: FarmFile) { write_file("farm.json", json.encode(farm_file)) }
 
-fn opens(zones: Str, within: Duration = 5s) -> Bool {
+pub fn opens(zones: Str, within: Duration = 5s) -> Bool {
   becomes_true(within, () => Land.look().open_zones() == zones)
 }
 
-fn stays_open(zones: Str, time: Duration) -> Bool {
+pub fn stays_open(zones: Str, time: Duration) -> Bool {
   consistently(time, () => Land.look().open_zones() == zones)
 }
 
 // Starts the worker, and returns once its first zones have watered for a few seconds.
-fn start_watering() -> HostProcess {
+pub fn start_watering() -> HostProcess {
   process = start_command(arguments)
   expect opens("beans vines")
   wait(5s)
@@ -52,13 +53,78 @@ fn start_watering() -> HostProcess {
 }
 
 // A zone may get two seconds' more than its volume, as its meter is read once a second.
-fn expect_all_watered(process: HostProcess) {
+pub fn expect_all_watered(process: HostProcess) {
   expect process.wait_for_exit(5m) == 0
   land = Land.look()
   expect land.open_zones() == ""
   for name, patch in land.patches {
     expect usual_volume <= land.delivered(name) <= usual_volume + 2 * patch.flow / 60
   }
+}
+
+// Times in the tests of hours are Madrid's, in 2027, when summer time begins on March 28.
+pub fn time_until(local: Str) -> Duration {
+  offset = if local < "03-28 02:00" { "+01:00" } else { "+02:00" }
+  moment = time.parse("2027-{local}:00{offset}") else panic("not a time: {local}")
+  moment - main_host().run_function(() => Clock.now())
+}
+
+pub fn set_clock(local: Str) { move_clock(time_until(local)) }
+
+// Hurries the clock and the water along, giving the worker 3 s of each 5 minutes.
+pub fn hurry_to(local: Str) {
+  while time_until(local) > 3s {
+    wait(3s)
+    step = min(time_until(local), 297s)
+    Land.run_for(step)
+    move_clock(step)
+  }
+
+  set_clock(local)
+}
+
+pub fn start_at(local: Str) -> HostProcess {
+  set_clock(local)
+  start_command(arguments)
+}
+
+// On `one_zone_nightly(40)`, returns once the zone has had its water, at the beginning of a window.
+pub fn start_and_finish_a() -> HostProcess {
+  process = start_at("03-29 22:00")
+  expect opens("a") and opens("", 23s)
+  wait(3s)
+  expect story_of("a", process).last() == "done"
+  process
+}
+
+// Returns the log's lines that have this text, without their times.
+pub fn lines_with(text: Str, process: HostProcess) -> List<Text> {
+  process.stdout()
+    .lines()
+    .filter(line => line.contains(text))
+    .filter_map(line => copy try line.cut(' ').1)
+}
+
+// Returns what the log says about a zone, without the volumes.
+pub fn story_of(zone: Str, process: HostProcess) -> List<Text> {
+  process.stdout()
+    .lines()
+    .filter_map(line => copy (try line.cut_text(" {zone}: ").1).cut_text(" (").0)
+}
+
+pub fn owed_at_opening(zone: Str, process: HostProcess) -> Int? {
+  line = try lines_with("{zone}: opening", process).last()
+  (try line.cut('(').1).cut(' ').0.to_int()
+}
+
+pub fn saved_progress() -> Progress {
+  source = read_file("state/progress.json") else panic("nothing was saved")
+  json.decode_saved<Progress>(source) catch e { panic("{e}") }
+}
+
+pub fn saved_liters(zone: Str) -> Int {
+  readings = saved_progress().zones[zone].meter else panic("no reading was saved")
+  readings.latest - readings.first
 }
 
 test "a mistake in the arguments or the farm file is reported before anything opens" {
@@ -326,16 +392,6 @@ test "a shutdown that a hung save began still gives the valves 30 s" {
   })
 }
 
-fn saved_progress() -> Progress {
-  source = read_file("state/progress.json") else panic("nothing was saved")
-  json.decode_saved<Progress>(source) catch e { panic("{e}") }
-}
-
-fn saved_liters(zone: Str) -> Int {
-  readings = saved_progress().zones[zone].meter else panic("no reading was saved")
-  readings.latest - readings.first
-}
-
 // The beans get a liter a second, and their meter is read once a second.
 test "progress is saved every 30 s while nothing opens, and no oftener" {
   on_the_farm(three_crops(volume: 6000), () => {
@@ -410,13 +466,6 @@ test "whatever fails, the budget holds and a later run finishes the watering" {
   })
 }
 
-// Returns what the log says about a zone, without the volumes.
-fn story_of(zone: Str, process: HostProcess) -> List<Text> {
-  process.stdout()
-    .lines()
-    .filter_map(line => copy (try line.cut_text(" {zone}: ").1).cut_text(" (").0)
-}
-
 test "the log follows a zone through a leak" {
   on_the_farm(three_crops(), () => {
     process = start_watering()
@@ -462,12 +511,6 @@ test "a valve that's silent from the start is reported, and holds back only its 
     Land.set_deaf("beans", false)
     expect_all_watered(process)
   })
-}
-
-// The gateway still reports the other zones, which the worker has to ignore.
-const vines_alone = FarmFile {
-  round: "monday",
-  zones: [Crop { name: "vines", volume: usual_volume, flow: 120, priority: 3 }],
 }
 
 test "a meter that never moves gets its timeout, and then rests that double" {
@@ -1072,45 +1115,6 @@ test "wrong hours, a bad start or date, or a missing option is refused, and noth
   })
 }
 
-// Times in the tests of hours are Madrid's, in 2027, when summer time begins on March 28.
-fn time_until(local: Str) -> Duration {
-  offset = if local < "03-28 02:00" { "+01:00" } else { "+02:00" }
-  moment = time.parse("2027-{local}:00{offset}") else panic("not a time: {local}")
-  moment - main_host().run_function(() => Clock.now())
-}
-
-fn set_clock(local: Str) { move_clock(time_until(local)) }
-
-// Hurries the clock and the water along, giving the worker 3 s of each 5 minutes.
-fn hurry_to(local: Str) {
-  while time_until(local) > 3s {
-    wait(3s)
-    step = min(time_until(local), 297s)
-    Land.run_for(step)
-    move_clock(step)
-  }
-
-  set_clock(local)
-}
-
-fn start_at(local: Str) -> HostProcess {
-  set_clock(local)
-  start_command(arguments)
-}
-
-// Returns the log's lines that have this text, without their times.
-fn lines_with(text: Str, process: HostProcess) -> List<Text> {
-  process.stdout()
-    .lines()
-    .filter(line => line.contains(text))
-    .filter_map(line => copy try line.cut(' ').1)
-}
-
-fn owed_at_opening(zone: Str, process: HostProcess) -> Int? {
-  line = try lines_with("{zone}: opening", process).last()
-  (try line.cut('(').1).cut(' ').0.to_int()
-}
-
 // Returns with the vines watering and the beans done, at 01:00 on Sunday.
 fn start_saturday_night() -> HostProcess {
   process = start_at("03-27 21:00")
@@ -1402,11 +1406,6 @@ test "an opening is dropped if the clock goes back past its start time during it
   })
 }
 
-// The zone takes its water in less than a minute.
-fn one_zone_nightly(volume: Int) -> FarmFile {
-  FarmFile { hours: nights, zones: [Crop { name: "a", volume, flow: 120, priority: 1 }] }
-}
-
 test "a zone that's finished by one step of its meter gets the shortest rest the next night" {
   on_the_farm(one_zone_nightly(100), () => {
     Land.stick_meter_at("a", 0)
@@ -1421,15 +1420,6 @@ test "a zone that's finished by one step of its meter gets the shortest rest the
       expect story_of("a", process).last() == "done"
     }
   })
-}
-
-// On `one_zone_nightly(40)`, returns once the zone has had its water, at the beginning of a window.
-fn start_and_finish_a() -> HostProcess {
-  process = start_at("03-29 22:00")
-  expect opens("a") and opens("", 23s)
-  wait(3s)
-  expect story_of("a", process).last() == "done"
-  process
 }
 
 const one_leak: List<Text> = ["alarm main reports a leak", "alarm main is clear again"]
