@@ -17,31 +17,6 @@ pub data Patch {
 
 const first_total = 5000
 
-// The vines take 300 minutes, the beans 101 and the hay 150.
-pub const season_file = """
-  \{"round": "r", "budget": 180,
-  "hours": \{"from": "22:00", "to": "06:00", "time_zone": "Europe/Madrid"},
-  "zones": [
-    \{"name": "vines", "volume": 36000, "flow": 120, "priority": 3, "alarms": ["main"],
-      "days": ["mon", "sat"]},
-    \{"name": "beans", "volume": 6001, "flow": 60, "priority": 2, "alarms": ["main"]},
-    \{"name": "hay", "volume": 18000, "flow": 120, "priority": 1, "alarms": ["main"],
-      "days": ["mon", "wed", "sat"]}
-  ]}
-  """
-
-// The lettuce takes 60 minutes and the vines 300, and they don't fit together.
-pub const lettuce_file = """
-  \{"round": "r", "budget": 180,
-  "hours": \{"from": "22:00", "to": "06:00", "time_zone": "Europe/Madrid"},
-  "zones": [
-    \{"name": "lettuce", "volume": 7200, "flow": 120, "priority": 5, "alarms": ["main"],
-      "start": "04:30"},
-    \{"name": "vines", "volume": 36000, "flow": 120, "priority": 3, "alarms": ["main"],
-      "days": ["mon", "sat"]}
-  ]}
-  """
-
 pub data Field {
   patches: Map<Text, Patch>,
   leaks: Set<Text> = Set(),

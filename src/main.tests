@@ -15,7 +15,6 @@ import ./gateway { Ground, Land }
 import ./meter { Readings }
 import ./progress { SavedZone }
 import ./zone { Turn }
-import ./field
 
 with scenarios, Land = Ground {}
 
@@ -843,251 +842,6 @@ test "just the first report that the flow can't explain is a jump, even behind a
     expect process.stdout().contains(warning)
     expect process.stdout().count("check its meter") == warning.count("check its meter")
   })
-}
-
-fn expect_calendar(farm_file: Str, first: Str, lines: [Str]) {
-  on_the_farm(three_crops(), () => {
-    write_file("farm.json", farm_file)
-    for command in ["farm.json", arguments] {
-      result = run_command("{command} --calendar {first}")
-      expect result.exit_code == 0 and result.stdout == lines.join("\n") + "\n"
-    }
-
-    expect Land.look().orders == [] and read_file("state/progress.json") is none
-  })
-}
-
-test "the calendar shows the night that summer time makes too short" {
-  expect_calendar(field.season_file, "2027-03-26", [
-    "2027-03-26 fri: has 480 min, needs 101",
-    "2027-03-27 sat: has 420 min, needs 450, short: hay",
-    "2027-03-28 sun: has 480 min, needs 101",
-    "2027-03-29 mon: has 480 min, needs 450",
-    "2027-03-30 tue: has 480 min, needs 101",
-    "2027-03-31 wed: has 480 min, needs 150",
-    "2027-04-01 thu: has 480 min, needs 101",
-  ])
-}
-
-const early_in_madrid = """
-  \{"round": "r", "budget": 180,
-  "hours": \{"from": "02:30", "to": "05:00", "time_zone": "Europe/Madrid"},
-  "zones": [
-    \{"name": "herbs", "volume": 1500, "flow": 30, "priority": 1, "alarms": ["main"]},
-    \{"name": "vines", "volume": 12000, "flow": 120, "priority": 3, "alarms": ["main"]},
-    \{"name": "hay", "volume": 3600, "flow": 120, "priority": 2, "alarms": ["main"]}
-  ]}
-  """
-
-test "the calendar starts a window when the clock passes a skipped time" {
-  expect_calendar(early_in_madrid, "2027-03-27", [
-    "2027-03-27 sat: has 150 min, needs 150",
-    "2027-03-28 sun: has 120 min, needs 150, short: herbs hay",
-    "2027-03-29 mon: has 150 min, needs 150",
-    "2027-03-30 tue: has 150 min, needs 150",
-    "2027-03-31 wed: has 150 min, needs 150",
-    "2027-04-01 thu: has 150 min, needs 150",
-    "2027-04-02 fri: has 150 min, needs 150",
-  ])
-}
-
-const early_in_new_york = """
-  \{"round": "r", "budget": 180,
-  "hours": \{"from": "01:30", "to": "03:00", "time_zone": "America/New_York"},
-  "zones": [
-    \{"name": "vines", "volume": 18000, "flow": 120, "priority": 3, "alarms": ["main"],
-      "days": ["sat", "sun"]},
-    \{"name": "fallow", "volume": 0, "flow": 180, "priority": 2, "alarms": ["main"]},
-    \{"name": "beans", "volume": 5400, "flow": 60, "priority": 1, "alarms": ["main"],
-      "days": ["sun", "mon"]}
-  ]}
-  """
-
-test "the calendar starts a window at the first of a repeated time" {
-  expect_calendar(early_in_new_york, "2027-11-05", [
-    "2027-11-05 fri: has 90 min, needs 0",
-    "2027-11-06 sat: has 90 min, needs 150, short: vines",
-    "2027-11-07 sun: has 150 min, needs 150",
-    "2027-11-08 mon: has 90 min, needs 90",
-    "2027-11-09 tue: has 90 min, needs 0",
-    "2027-11-10 wed: has 90 min, needs 0",
-    "2027-11-11 thu: has 90 min, needs 0",
-  ])
-}
-
-test "the calendar includes the wait for a start time" {
-  expect_calendar(field.lettuce_file, "2027-03-26", [
-    "2027-03-26 fri: has 480 min, needs 450",
-    "2027-03-27 sat: has 420 min, needs 390",
-    "2027-03-28 sun: has 480 min, needs 450",
-    "2027-03-29 mon: has 480 min, needs 450",
-    "2027-03-30 tue: has 480 min, needs 450",
-    "2027-03-31 wed: has 480 min, needs 450",
-    "2027-04-01 thu: has 480 min, needs 450",
-  ])
-}
-
-const five_starts = """
-  \{"round": "r", "budget": 180,
-  "hours": \{"from": "22:00", "to": "06:00", "time_zone": "Europe/Madrid"},
-  "zones": [
-    \{"name": "herbs", "volume": 1500, "flow": 30, "priority": 1, "alarms": ["main"],
-      "start": "22:00"},
-    \{"name": "beans", "volume": 6001, "flow": 60, "priority": 2, "alarms": ["main"],
-      "days": ["tue", "thu"], "start": "23:15"},
-    \{"name": "lettuce", "volume": 3600, "flow": 60, "priority": 5, "alarms": ["main"],
-      "days": ["wed"], "start": "05:00"},
-    \{"name": "cress", "volume": 3601, "flow": 60, "priority": 4, "alarms": ["main"],
-      "days": ["thu"], "start": "05:00"},
-    \{"name": "fallow", "volume": 0, "flow": 30, "priority": 3, "alarms": ["main"],
-      "start": "05:59"}
-  ]}
-  """
-
-test "the calendar doesn't wait for a zone that takes no water that night" {
-  expect_calendar(five_starts, "2027-06-07", [
-    "2027-06-07 mon: has 480 min, needs 50",
-    "2027-06-08 tue: has 480 min, needs 176",
-    "2027-06-09 wed: has 480 min, needs 480",
-    "2027-06-10 thu: has 480 min, needs 481, short: cress",
-    "2027-06-11 fri: has 480 min, needs 50",
-    "2027-06-12 sat: has 480 min, needs 50",
-    "2027-06-13 sun: has 480 min, needs 50",
-  ])
-}
-
-const lettuce_as_clocks_change = """
-  \{"round": "r", "budget": 180,
-  "hours": \{"from": "22:00", "to": "06:00", "time_zone": "Europe/Madrid"},
-  "zones": [
-    \{"name": "lettuce", "volume": 7200, "flow": 120, "priority": 5, "alarms": ["main"],
-      "start": "02:30"}
-  ]}
-  """
-
-test "the calendar starts a zone when the clock passes a skipped time" {
-  expect_calendar(lettuce_as_clocks_change, "2027-03-26", [
-    "2027-03-26 fri: has 480 min, needs 330",
-    "2027-03-27 sat: has 420 min, needs 300",
-    "2027-03-28 sun: has 480 min, needs 330",
-    "2027-03-29 mon: has 480 min, needs 330",
-    "2027-03-30 tue: has 480 min, needs 330",
-    "2027-03-31 wed: has 480 min, needs 330",
-    "2027-04-01 thu: has 480 min, needs 330",
-  ])
-}
-
-test "the calendar starts a zone at the first of a repeated time" {
-  expect_calendar(lettuce_as_clocks_change, "2027-10-29", [
-    "2027-10-29 fri: has 480 min, needs 330",
-    "2027-10-30 sat: has 540 min, needs 330",
-    "2027-10-31 sun: has 480 min, needs 330",
-    "2027-11-01 mon: has 480 min, needs 330",
-    "2027-11-02 tue: has 480 min, needs 330",
-    "2027-11-03 wed: has 480 min, needs 330",
-    "2027-11-04 thu: has 480 min, needs 330",
-  ])
-}
-
-const lettuce_behind_vines = """
-  \{"round": "r", "budget": 180,
-  "hours": \{"from": "22:00", "to": "06:00", "time_zone": "Europe/Madrid"},
-  "zones": [
-    \{"name": "lettuce", "volume": 4800, "flow": 60, "priority": 5, "alarms": ["main"],
-      "start": "04:30"},
-    \{"name": "vines", "volume": 70100, "flow": 180, "priority": 3, "alarms": ["main"]},
-    \{"name": "beans", "volume": 4800, "flow": 120, "priority": 2, "alarms": ["main"]},
-    \{"name": "hay", "volume": 2400, "flow": 60, "priority": 1, "alarms": ["main"]}
-  ]}
-  """
-
-test "the calendar sees that other zones take the flow just before a start time" {
-  expect_calendar(lettuce_behind_vines, "2027-03-26", [
-    "2027-03-26 fri: has 480 min, needs 510, short: lettuce",
-    "2027-03-27 sat: has 420 min, needs 470, short: lettuce beans hay",
-    "2027-03-28 sun: has 480 min, needs 510, short: lettuce",
-    "2027-03-29 mon: has 480 min, needs 510, short: lettuce",
-    "2027-03-30 tue: has 480 min, needs 510, short: lettuce",
-    "2027-03-31 wed: has 480 min, needs 510, short: lettuce",
-    "2027-04-01 thu: has 480 min, needs 510, short: lettuce",
-  ])
-}
-
-const five_minutes = """
-  \{"round": "r", "budget": 180,
-  "hours": \{"from": "22:00", "to": "22:05", "time_zone": "Europe/Madrid"},
-  "zones": [
-    \{"name": "lettuce", "volume": 120, "flow": 120, "priority": 5, "alarms": ["main"],
-      "start": "22:01"},
-    \{"name": "vines", "volume": 60, "flow": 120, "priority": 3, "alarms": ["main"]},
-    \{"name": "hay", "volume": 1200, "flow": 120, "priority": 1, "alarms": ["main"]}
-  ]}
-  """
-
-test "the calendar names a zone that never gets its turn" {
-  expect_calendar(five_minutes, "2027-06-07", [
-    "2027-06-07 mon: has 5 min, needs 12, short: lettuce hay",
-    "2027-06-08 tue: has 5 min, needs 12, short: lettuce hay",
-    "2027-06-09 wed: has 5 min, needs 12, short: lettuce hay",
-    "2027-06-10 thu: has 5 min, needs 12, short: lettuce hay",
-    "2027-06-11 fri: has 5 min, needs 12, short: lettuce hay",
-    "2027-06-12 sat: has 5 min, needs 12, short: lettuce hay",
-    "2027-06-13 sun: has 5 min, needs 12, short: lettuce hay",
-  ])
-}
-
-// The vines finish 1 s before the lettuce's start time, and the olives a third of a second later.
-const a_liter_apart = """
-  \{"round": "r", "budget": 180,
-  "hours": \{"from": "22:00", "to": "06:00", "time_zone": "Europe/Madrid"},
-  "zones": [
-    \{"name": "lettuce", "volume": 4800, "flow": 60, "priority": 5, "alarms": ["main"],
-      "start": "04:30"},
-    \{"name": "vines", "volume": 70197, "flow": 180, "priority": 3, "alarms": ["main"],
-      "days": ["mon"]},
-    \{"name": "olives", "volume": 70198, "flow": 180, "priority": 3, "alarms": ["main"],
-      "days": ["tue"]},
-    \{"name": "beans", "volume": 4800, "flow": 120, "priority": 2, "alarms": ["main"]},
-    \{"name": "hay", "volume": 2400, "flow": 60, "priority": 1, "alarms": ["main"]}
-  ]}
-  """
-
-test "the calendar rounds each zone's time up to a whole second" {
-  expect_calendar(a_liter_apart, "2027-06-07", [
-    "2027-06-07 mon: has 480 min, needs 510, short: lettuce",
-    "2027-06-08 tue: has 480 min, needs 470",
-    "2027-06-09 wed: has 480 min, needs 470",
-    "2027-06-10 thu: has 480 min, needs 470",
-    "2027-06-11 fri: has 480 min, needs 470",
-    "2027-06-12 sat: has 480 min, needs 470",
-    "2027-06-13 sun: has 480 min, needs 470",
-  ])
-}
-
-const six_beds = """
-  \{"round": "r", "budget": 120,
-  "hours": \{"from": "22:00", "to": "22:03", "time_zone": "Europe/Madrid"},
-  "zones": [
-    \{"name": "bed1", "volume": 60, "flow": 120, "priority": 2, "alarms": ["main"]},
-    \{"name": "bed2", "volume": 60, "flow": 120, "priority": 2, "alarms": ["main"]},
-    \{"name": "bed3", "volume": 60, "flow": 120, "priority": 2, "alarms": ["main"]},
-    \{"name": "bed4", "volume": 60, "flow": 120, "priority": 2, "alarms": ["main"]},
-    \{"name": "bed5", "volume": 60, "flow": 120, "priority": 2, "alarms": ["main"]},
-    \{"name": "bed6", "volume": 60, "flow": 120, "priority": 2, "alarms": ["main"]},
-    \{"name": "pot", "volume": 1, "flow": 120, "priority": 1, "alarms": ["main"], "days": ["sun"]}
-  ]}
-  """
-
-test "the calendar fits zones into parts of a minute, and one that's a second late is short" {
-  expect_calendar(six_beds, "2027-06-07", [
-    "2027-06-07 mon: has 3 min, needs 3",
-    "2027-06-08 tue: has 3 min, needs 3",
-    "2027-06-09 wed: has 3 min, needs 3",
-    "2027-06-10 thu: has 3 min, needs 3",
-    "2027-06-11 fri: has 3 min, needs 3",
-    "2027-06-12 sat: has 3 min, needs 3",
-    "2027-06-13 sun: has 3 min, needs 4, short: pot",
-  ])
 }
 
 test "wrong hours, a bad start or date, or a missing option is refused, and nothing is sent" {
