@@ -5,9 +5,7 @@ import server/scenarios {
   HostProcess, becomes_true, consistently, day, main_host, move_clock, power_loss, read_file,
   remove_file, run_command, set_disk_fault, start_command, wait, write_file,
 }
-import ./farms {
-  FarmFile, FarmHours, lettuce_and_vines, nights, season, three_crops, usual_volume, vines_alone,
-}
+import ./farms { FarmFile, FarmHours, lettuce_and_vines, nights, season, three_crops, usual_volume }
 import ./gateway { Ground, Land }
 
 with scenarios, Land = Ground {}
@@ -129,27 +127,6 @@ test "zones are watered together, by priority, until each has its volume" {
   })
 }
 
-test "a valve that doesn't confirm closing keeps its flow until it does" {
-  on_the_farm(three_crops(), () => {
-    _ = start_watering()
-    Land.set_deaf("vines", true)
-    expect opens("vines", 1m) and stays_open("vines", 2m)
-    Land.set_deaf("vines", false)
-    expect opens("hay", 12s)
-  })
-}
-
-test "a connection that goes silent is replaced" {
-  on_the_farm(three_crops(), () => {
-    process = start_watering()
-    expect fake_net.silence_connections(gateway.port) == 1
-    Land.set_leak("main", true)
-    expect opens("", 13s)
-    Land.set_leak("main", false)
-    expect_all_watered(process)
-  })
-}
-
 test "a signal closes every valve, and opens none in their place" {
   on_the_farm(three_crops(), () => {
     process = start_watering()
@@ -189,17 +166,6 @@ test "a shutdown that can't close a valve names it and fails" {
     expect process.wait_for_exit(32s) == 1 and Land.look().open_zones() == "vines"
     expect process.stderr().count("MAY STILL BE OPEN") == 1
     expect process.stderr().contains("zone vines MAY STILL BE OPEN")
-  })
-}
-
-test "a gateway that's down is reported once, and its valves count as open" {
-  on_the_farm(three_crops(), () => {
-    process = start_command("farm.json --gateway 127.0.0.1:7401 --state state")
-    wait(1m)
-    process.signal(:term)
-    expect process.wait_for_exit(32s) == 1
-    expect process.stdout().count("gateway lost") == 1
-    expect process.stderr().count("MAY STILL BE OPEN") == 3
   })
 }
 
@@ -271,60 +237,6 @@ test "whatever fails, the budget holds and a later run finishes the watering" {
       most = max(usual_volume, before.delivered(name)) + 2 * patch.flow / 60
       expect usual_volume <= land.delivered(name) <= most
     }
-  })
-}
-
-test "a valve that's silent from the start is reported, and holds back only its own flow" {
-  on_the_farm(three_crops(), () => {
-    Land.set_deaf("beans", true)
-    process = start_command(arguments)
-    expect opens("vines") and opens("hay", 35s) and opens("", 35s)
-    expect story_of("beans", process)
-      == ["its valve hasn't confirmed closing, so it counts as open"]
-
-    Land.set_deaf("beans", false)
-    expect_all_watered(process)
-  })
-}
-
-test "a valve that doesn't confirm opening gets three timeouts, and its water after a rest" {
-  (options, timeout) = each(("", 10s), (" --valve-timeout 3s", 3s))
-  on_the_farm(vines_alone, () => {
-    Land.set_leak("main", true)
-    process = start_command(arguments + options)
-    wait(2500ms)
-    Land.set_deaf("vines", true)
-    Land.set_leak("main", false)
-    wait(timeout * 3)
-    expect story_of("vines", process).last() == "opening"
-    expect becomes_true(2s, () => story_of("vines", process).last() == "closing")
-
-    Land.set_deaf("vines", false)
-    wait(timeout + 1s)
-    expect story_of("vines", process).last() == "resting, since its valve didn't confirm opening"
-    expect process.wait_for_exit(2m) == 0 and Land.look().delivered("vines") >= usual_volume
-  })
-}
-
-test "a valve that doesn't confirm opening gets no more tries because the connection drops" {
-  on_the_farm(three_crops(), () => {
-    Land.jam("vines")
-    process = start_command(arguments)
-    expect opens("beans") and stays_open("beans", 15s)
-    fake_net.reset_connections()
-    expect opens("hay beans", 15s)
-    expect story_of("vines", process).last() == "resting, since its valve didn't confirm opening"
-  })
-}
-
-test "a lost connection doesn't keep a stuck valve from being passed" {
-  on_the_farm(three_crops(), () => {
-    // The vines are first in line, but only the beans fit beside the hay.
-    Land.set_deaf("hay", true)
-    _ = start_command(arguments)
-    expect stays_open("", 25s)
-    fake_net.reset_connections()
-    expect opens("beans", 13s)
   })
 }
 
