@@ -1,5 +1,5 @@
 // What `--calendar` prints.
-import server/scenarios { read_file, run_command }
+import server/scenarios { read_file, run_command, write_file }
 import ../farms { Crop, FarmFile, FarmHours, lettuce, lettuce_and_vines, nights, season }
 import ../gateway { Ground, Land }
 import ../main { arguments, on_the_farm }
@@ -47,6 +47,27 @@ test "the calendar starts a window when the clock passes a skipped time" {
     "2027-03-31 wed: has 150 min, needs 150",
     "2027-04-01 thu: has 150 min, needs 150",
     "2027-04-02 fri: has 150 min, needs 150",
+  ])
+}
+
+test "the calendar gives no time to a window that summer time skips" {
+  farm_file = FarmFile {
+    hours: FarmHours { from: "02:10", to: "02:50" },
+    zones: [
+      Crop { name: "cress", volume: 900, flow: 60, priority: 2, start: "02:30" },
+      Crop { name: "fallow", volume: 0, flow: 60, priority: 3 },
+      Crop { name: "vines", volume: 3600, flow: 120, priority: 1 },
+    ],
+  }
+
+  expect_calendar(farm_file, "2027-03-27", [
+    "2027-03-27 sat: has 40 min, needs 35",
+    "2027-03-28 sun: has 0 min, needs 30, short: cress vines",
+    "2027-03-29 mon: has 40 min, needs 35",
+    "2027-03-30 tue: has 40 min, needs 35",
+    "2027-03-31 wed: has 40 min, needs 35",
+    "2027-04-01 thu: has 40 min, needs 35",
+    "2027-04-02 fri: has 40 min, needs 35",
   ])
 }
 
@@ -226,4 +247,49 @@ test "the calendar fits zones into parts of a minute, and one that's a second la
     "2027-06-12 sat: has 3 min, needs 3",
     "2027-06-13 sun: has 3 min, needs 4, short: pot",
   ])
+}
+
+test "the calendar shows the last week whose windows end in the year 9999" {
+  farm_file = FarmFile {
+    hours: FarmHours { ..nights, time_zone: "UTC" },
+    zones: [Crop { ..lettuce, days: ["thu"], start: "05:30" }],
+  }
+
+  expect_calendar(farm_file, "9999-12-24", [
+    "9999-12-24 fri: has 480 min, needs 0",
+    "9999-12-25 sat: has 480 min, needs 0",
+    "9999-12-26 sun: has 480 min, needs 0",
+    "9999-12-27 mon: has 480 min, needs 0",
+    "9999-12-28 tue: has 480 min, needs 0",
+    "9999-12-29 wed: has 480 min, needs 0",
+    "9999-12-30 thu: has 480 min, needs 510, short: lettuce",
+  ])
+}
+
+test "the calendar ignores the gateway, the progress, a repeated day and a null start" {
+  source = """
+    \{"round": "r", "budget": 120,
+    "hours": \{"from": "05:00", "to": "06:00", "time_zone": "Europe/Madrid"},
+    "zones": [
+      \{"name": "vines", "volume": 4800, "flow": 120, "priority": 2, "alarms": ["main"],
+        "days": ["tue", "tue"], "start": null},
+      \{"name": "hay", "volume": 3000, "flow": 120, "priority": 1, "alarms": ["main"]}
+    ]}
+    """
+
+  on_the_farm(FarmFile { zones: [] }, () => {
+    write_file("farm.json", source)  // A FarmFile can't write a null.
+    write_file("state/progress.json", `{`)
+    result = run_command("farm.json --calendar 2027-06-07 --gateway 127.0.0.1:1 --state state")
+    expect result.exit_code == 0
+      and result.stdout.lines() == [
+        "2027-06-07 mon: has 60 min, needs 25",
+        "2027-06-08 tue: has 60 min, needs 65, short: hay",
+        "2027-06-09 wed: has 60 min, needs 25",
+        "2027-06-10 thu: has 60 min, needs 25",
+        "2027-06-11 fri: has 60 min, needs 25",
+        "2027-06-12 sat: has 60 min, needs 25",
+        "2027-06-13 sun: has 60 min, needs 25",
+      ]
+  })
 }

@@ -1,7 +1,7 @@
 // Meters that stick, go back or jump.
 import fake_net
 import server/scenarios { set_disk_fault, start_command, wait }
-import ../farms { one_zone_nightly, season, three_crops, vines_alone }
+import ../farms { Crop, FarmFile, one_zone_nightly, season, three_crops, vines_alone }
 import ../gateway { Ground, Land }
 import ../main {
   arguments, lines_with, on_the_farm, opens, set_clock, start_at, stays_open, story_of,
@@ -62,6 +62,26 @@ test "a zone that's finished by one step of its meter gets the shortest rest the
       wait(3s)
       expect story_of("a", process).last() == "done"
     }
+  })
+}
+
+test "a meter that dips holds its zone and then rests it, and water between faults ends their row" {
+  on_the_farm(FarmFile { zones: [Crop { name: "a", volume: 600, flow: 120, priority: 1 }] }, () => {
+    process = start_command(arguments)
+    expect opens("a") and stays_open("a", 5s)
+    Land.set_valve("a", 1, false)
+    expect stays_open("", 1m)
+    expect story_of("a", process).last() == "resting, since its valve closed by itself"
+    expect opens("a", 2100ms) and stays_open("a", 5s)
+
+    total = Land.look().patches["a"].total
+    Land.stick_meter_at("a", 0)
+    expect opens("", 1100ms) and stays_open("", 3s)
+    expect story_of("a", process).last() == "on hold, since its meter reads less than it did"
+    Land.stick_meter_at("a", total)
+    expect stays_open("", 56s)
+    expect story_of("a", process).last() == "resting, since its meter's total went down"
+    expect opens("a", 2100ms)
   })
 }
 

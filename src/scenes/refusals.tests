@@ -81,6 +81,14 @@ test "other refusals send nothing" {
   })
 }
 
+test "a state folder that's a file is refused by name" {
+  on_the_farm(farm_of(["vines"]), () => {
+    write_file("notes", "x")
+    result = run_command("farm.json --gateway 127.0.0.1:1 --state notes")
+    expect result.exit_code == 2 and result.stdout == "" and result.stderr.contains("notes")
+  })
+}
+
 test "the worker doesn't start on damaged progress, or without a zone that may be open" {
   is_damaged = each(true, false)
   reason = if is_damaged { "progress.json" } else { "zone beans may be open" }
@@ -166,6 +174,20 @@ test "a saved name that isn't one word is reported, and never sent" {
   on_the_farm(three_crops(), () => {
     saved = `{"round": "r", "zones": {"hay 0\nopen vines": {"turn": 7, "is_closed": false}}}`
     expect expect_refusal(arguments, saved, exit_code: 1).count("MAY STILL BE OPEN") == 1
+  })
+}
+
+test "a saved date that doesn't exist counts as damage, even in a zone that has left the farm" {
+  saved = """
+    \{"round": "r", "zones": \{"vines": \{
+      "turn": 7, "is_closed": true, "meter": \{"first": 1000, "latest": 1100},
+      "started_over": "2027-02-29"
+    }}}
+    """
+
+  on_the_farm(farm_of([]), () => {
+    command = "farm.json --gateway 127.0.0.1:1 --state state"
+    expect expect_refusal(command, saved, exit_code: 2).contains("started_over")
   })
 }
 

@@ -1,10 +1,11 @@
 // A farm with hours: its windows, and how its zones start over.
+import time { Date }
 import server/scenarios { HostProcess, move_clock, power_loss, set_disk_fault, start_command, wait }
-import ../farms { FarmFile, FarmHours, nights, season }
+import ../farms { Crop, FarmFile, FarmHours, nights, season }
 import ../gateway { Ground, Land }
 import ../main {
-  arguments, hurry_to, lines_with, on_the_farm, opens, owed_at_opening, saved_liters, set_clock,
-  start_at, stays_open, story_of, time_until,
+  arguments, hurry_to, lines_with, on_the_farm, opens, owed_at_opening, saved_liters,
+  saved_progress, set_clock, start_at, stays_open, story_of, time_until,
 }
 
 with scenarios, Land = Ground {}
@@ -116,6 +117,43 @@ test "neither a kill nor a clock that's set back starts a zone over, and missed 
     expect opens("beans vines") and lines_with("starts over", third).size == 2
     expect owed_at_opening("vines", third) == 36000 and owed_at_opening("beans", third) == 6001
     expect lines_with("hay", third).last() == "hay: waiting for its turn (18000 L owed)"
+  })
+}
+
+// Gives each zone its water on Monday 2027-03-01, and stops the worker.
+fn water_on_the_first_monday() {
+  process = start_at("03-01 22:00")
+  wait(2m)
+  process.signal(:term)
+  expect process.wait_for_exit(2s) == 0 and process.stdout().contains("still owed water: 0")
+}
+
+test "a zone that missed its day starts over for that day, and not for the night that it waters" {
+  a = Crop { name: "a", volume: 100, flow: 120, priority: 1, days: ["mon"] }
+  on_the_farm(FarmFile { hours: nights, zones: [a] }, () => {
+    water_on_the_first_monday()
+    process = start_at("03-14 23:00")
+    expect opens("a") and lines_with("opening", process) == ["a: opening (100 L owed)"]
+    expect saved_progress().zones["a"].started_over == Date { year: 2027, month: 3, day: 8 }
+  })
+}
+
+test "a kill just after a window begins keeps who started over, and from which reading" {
+  a = Crop { name: "a", volume: 100, flow: 120, priority: 1 }
+  b = Crop { ..a, name: "b", days: ["mon"] }
+  on_the_farm(FarmFile { hours: nights, zones: [a, b] }, () => {
+    water_on_the_first_monday()
+    Land.set_leak("main", true)
+    move_clock(time_until("03-02 22:00") - 5s)
+    first = start_command(arguments)
+    wait(8s)
+    first.signal(:kill)
+
+    Land.stick_meter_at("a", Land.look().patches["a"].total + 30)
+    Land.set_leak("main", false)
+    second = start_command(arguments)
+    expect opens("a") and lines_with("opening", second) == ["a: opening (70 L owed)"]
+    expect lines_with(" b: ", second) == ["b: done (0 L owed)"]
   })
 }
 
