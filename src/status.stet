@@ -1,6 +1,8 @@
-// Tells the grower what the zones and alarms are doing, in the journal.
+// Tells the grower what the zones, alarms and windows are doing, in the journal.
 import system
+import time { Date }
 import ./farm { Name }
+import ./hours { Period, Timetable }
 import ./journal
 import ./link { Arrival }
 import ./scheduler { Alarm, Scheduler, Shortfall }
@@ -62,59 +64,55 @@ fn reason_for_being_closed(scheduler: Scheduler, zone: Zone, now: Duration) -> S
 
 // What the log has said so far.
 pub type Board {
-  shown: List<Status>,         // each zone's last status, by position
-  warning_counts: List<Int>,   // of each zone's jumps, by position
-  is_silent: Map<Name, Bool>,  // for each alarm in the farm file
+  zones: List<ShownZone>,         // in the farm file's order
+  alarms: Map<Name, ShownAlarm>,  // just those in the farm file
 }
 
 // Every valve is closing at the start, which isn't news.
+data ShownZone { status: Status = :closing, warning_count: Size = 0 }
+
+// Its last word may have come on an earlier connection.
+data ShownAlarm { last_word: Alarm = :clear, is_silent: Bool = false }
+
 pub fn Board.new(zones: [Zone]) -> Board {
   Board {
-    shown: List.filled(zones.size, Status.closing),
-    warning_counts: List.filled(zones.size, 0),
-    is_silent: Map.of(zones.flat_map(zone => zone.plan.alarms), alarm => (alarm, false)),
+    zones: List.filled(zones.size, ShownZone {}),
+    alarms: Map.of(zones.flat_map(zone => zone.plan.alarms), alarm => (alarm, ShownAlarm {})),
+  }
+}
+
+// This goes by the reports themselves, since a leak can be over before the scheduler next acts.
+pub fn Board.log_leaks(edit self, arrivals: [Arrival]) {
+  for arrival in arrivals {
+    :alarm(alarm, word) = arrival.event else continue
+    edit shown = @alarms.get(alarm) else continue
+    if replace(edit shown.last_word, word) == word { continue }
+    match word {
+      :leak => journal.note("alarm {system.unquoted_line(alarm)} reports a leak")
+      :clear => journal.note("alarm {system.unquoted_line(alarm)} is clear again")
+    }
   }
 }
 
 pub fn Board.log_changes(edit self, scheduler: Scheduler, now: Duration) {
-  for alarm, edit was_silent in @is_silent {
+  for alarm, edit shown in @alarms {
     is_silent = scheduler.is_silent(alarm, now)
-    if is_silent and not was_silent {
+    if is_silent and not shown.is_silent {
       journal.note("alarm {system.unquoted_line(alarm)} is silent")
     }
 
-    was_silent = is_silent
+    shown.is_silent = is_silent
   }
 
   for at, zone in scheduler.zones {
-    if @warning_counts[at] < zone.warning_count and jump_warning(zone) is some(warning) {
+    edit shown = @zones[at]
+    if shown.warning_count < zone.warning_count and jump_warning(zone) is some(warning) {
       journal.note(warning)
-      @warning_counts[at] = zone.warning_count
+      shown.warning_count = zone.warning_count
     }
 
     status = status_of(scheduler, zone, now)
-    if replace(edit @shown[at], status) != status { log(zone, status.message) }
-  }
-}
-
-// What each alarm in the farm file last said, on any connection.
-pub type LeakLog { last_word: Map<Name, Alarm> }
-
-pub fn LeakLog.new(zones: [Zone]) -> LeakLog {
-  alarms = zones.flat_map(zone => zone.plan.alarms)
-  LeakLog { last_word: Map.of(alarms, alarm => (alarm, Alarm.clear)) }
-}
-
-// This goes by the reports themselves, since a leak can be over before the scheduler next acts.
-pub fn LeakLog.hear(edit self, arrivals: [Arrival]) {
-  for arrival in arrivals {
-    :alarm(name, word) = arrival.event else continue
-    edit last_word = @last_word.get(name) else continue
-    if replace(edit last_word, word) == word { continue }
-    match word {
-      :leak => journal.note("alarm {system.unquoted_line(name)} reports a leak")
-      :clear => journal.note("alarm {system.unquoted_line(name)} is clear again")
-    }
+    if replace(edit shown.status, status) != status { log(zone, status.message) }
   }
 }
 
@@ -132,3 +130,33 @@ pub fn jump_warning(zone: Zone) -> LogLine? {
   name = system.unquoted_line(zone.plan.name)
   "{name}: check its meter, which jumped from {jump.from} to {jump.to}"
 }
+
+// The scheduler is about to leave its period, so no zone has started over for the next yet.
+pub fn log_leaving_period(scheduler: Scheduler) {
+  if scheduler.period is some(period) and period.is_in_window {
+    log_window_end(period.date, scheduler)
+  }
+}
+
+// The scheduler has just entered its period. `previous` is none at the start of a run.
+pub fn log_entering_period(scheduler: Scheduler, previous: Period?, timetable: Timetable) {
+  period = scheduler.period else panic("the scheduler has entered a period")
+
+  // The clock is never in a window that summer time skips, so it begins and ends as it's passed.
+  // One that was passed before the run began isn't news.
+  has_passed_empty_window = previous is not none and timetable.has_empty_window(period.date)
+  if period.is_in_window or has_passed_empty_window { journal.note("window {period.date} began") }
+  if has_passed_empty_window { log_window_end(period.date, scheduler) }
+}
+
+fn log_window_end(date: Date, scheduler: Scheduler) {
+  journal.note("window {date} ended; zones still owed water: {count_unfinished(scheduler)}")
+}
+
+pub fn log_shutdown() { journal.note("shutting down") }
+
+pub fn log_all_closed(scheduler: Scheduler) {
+  journal.note("every valve is closed; zones still owed water: {count_unfinished(scheduler)}")
+}
+
+fn count_unfinished(scheduler: Scheduler) -> Int { scheduler.zones.count(zone => zone.owed() > 0) }

@@ -3,15 +3,13 @@
 import cores
 import json
 import tasks
-import time { Date }
 import ./farm { Name }
-import ./hours { ClockTime, Period, Timetable }
-import ./journal
+import ./hours { ClockTime, Timetable }
 import ./link { Arrival }
 import ./progress { Progress, is_recorded }
 import ./scheduler { Order, Scheduler, Shortfall }
 import ./state { StateFolder }
-import ./status { LeakLog }
+import ./status { Board }
 import ./zone { Timing, max_attempts }
 
 const tick = 1s  // Timeouts are checked at least this often.
@@ -23,6 +21,7 @@ type Worker {
   scheduler: Scheduler,
   progress: Progress,
   state: read StateFolder,
+  board: Board,
   timetable: Timetable?,
   starts: Set<ClockTime>,  // all that the zones have
   next_save: Duration = 0s,
@@ -56,18 +55,14 @@ pub fn run(
   claim if result.save_failure is none { last Worker.save returned true }
 
   starts = Set.of(scheduler.zones.filter_map(zone => zone.plan.start))
-  var leak_log = LeakLog.new(scheduler.zones)
-  var worker = Worker { scheduler, progress, state, timetable, starts }
-  worker.run_until_finished(edit leak_log)
+  board = Board.new(scheduler.zones)
+  var worker = Worker { scheduler, progress, state, board, timetable, starts }
+  worker.run_until_finished()
   _ = worker.save()
-  leak_log.hear(link.arrived())
+  worker.board.log_leaks(link.arrived())
 
   unconfirmed = unconfirmed_zones(worker.scheduler)
-  if unconfirmed.is_empty() {
-    journal.note(
-      "every valve is closed; zones still owed water: {count_unfinished(worker.scheduler)}"
-    )
-  }
+  if unconfirmed.is_empty() { status.log_all_closed(worker.scheduler) }
 
   Outcome {
     unconfirmed,
@@ -76,27 +71,26 @@ pub fn run(
   }
 }
 
-fn Worker.run_until_finished(edit self, edit leak_log: LeakLog) {
+fn Worker.run_until_finished(edit self) {
   claim @saved_openings.is_empty()
 
   started = Clock.monotonic()
-  var board = status.Board.new(@scheduler.zones)
   var stop_by: Duration? = none
   loop {
     invariant stop_by is none or @scheduler.is_stopping
 
     arrivals = if @saved_openings.is_empty() { link.receive(tick) } else { link.arrived() }
-    now = hear_all(edit @scheduler, edit leak_log, arrivals, started)
+    now = hear_all(edit @scheduler, edit @board, arrivals, started)
     @follow_clock(Clock.now(), now)
     if @save_failure is not none { @scheduler.hear(:shutdown, now) }
     @carry_out(@scheduler.advance(now), now)
 
     if @scheduler.is_stopping and stop_by is none {
-      journal.note("shutting down")
+      status.log_shutdown()
       stop_by = now + shutdown_time(@scheduler.timing)
     }
 
-    board.log_changes(@scheduler, now)
+    @board.log_changes(@scheduler, now)
     if @scheduler.is_finished(now) or (stop_by is some(deadline) and now >= deadline) { return }
   }
 }
@@ -106,7 +100,10 @@ fn Worker.follow_clock(edit self, moment: Moment, now: Duration) {
   timetable = @timetable else return
   period = timetable.period_at(moment)
   if @scheduler.period != period {
-    @shortfalls.append(change_period(edit @scheduler, period, timetable, now))
+    previous = @scheduler.period
+    status.log_leaving_period(@scheduler)
+    @shortfalls.append(@scheduler.enter(period, now))
+    status.log_entering_period(@scheduler, previous, timetable)
   }
 
   reached = timetable.starts_reached(period.date, @starts, moment)
@@ -115,37 +112,18 @@ fn Worker.follow_clock(edit self, moment: Moment, now: Duration) {
   if not @scheduler.zones.all(zone => @progress.has_start_of(zone)) { @next_save = now }
 }
 
-fn change_period(
-  edit scheduler: Scheduler,
-  period: Period,
-  timetable: Timetable,
-  now: Duration,
-) -> List<Shortfall> {
-  if scheduler.period is some(left) and left.is_in_window { log_end(left.date, scheduler) }
-  is_skipped = scheduler.period is not none and timetable.has_empty_window(period.date)
-  if period.is_in_window or is_skipped { journal.note("window {period.date} began") }
-  shortfalls = scheduler.enter(period, now)
-  if is_skipped { log_end(period.date, scheduler) }
-  shortfalls
-}
-
-fn log_end(date: Date, scheduler: Scheduler) {
-  journal.note("window {date} ended; zones still owed water: {count_unfinished(scheduler)}")
-}
-
-fn count_unfinished(scheduler: Scheduler) -> Int { scheduler.zones.count(zone => zone.owed() > 0) }
-
-// A shutdown by itself, which saves nothing. Returns the zones that may still be open.
+// A shutdown by itself, which saves nothing and logs only leaks. Returns the zones that may still
+// be open.
 pub fn shut_down(take scheduler: Scheduler) -> List<Name> {
   claim before link.send(sent) {
     every order in sent { order.command is :close(_) }
   }
 
   started = Clock.monotonic()
-  var leak_log = LeakLog.new(scheduler.zones)
+  var board = Board.new(scheduler.zones)
   scheduler.hear(:shutdown, 0s)
   loop {
-    now = hear_all(edit scheduler, edit leak_log, link.receive(tick), started)
+    now = hear_all(edit scheduler, edit board, link.receive(tick), started)
     link.send(scheduler.advance(now))
     if scheduler.is_finished(now) or now >= shutdown_time(scheduler.timing) {
       return unconfirmed_zones(scheduler)
@@ -159,7 +137,7 @@ fn shutdown_time(timing: Timing) -> Duration { timing.valve_timeout * max_attemp
 // running.
 fn hear_all(
   edit scheduler: Scheduler,
-  edit leak_log: LeakLog,
+  edit board: Board,
   arrivals: [Arrival],
   started: MonotonicTime,
 ) -> Duration {
@@ -168,7 +146,7 @@ fn hear_all(
   time = Clock.monotonic()
   now = time - started
   for arrival in arrivals { scheduler.hear(arrival.event, now, age: time - arrival.at) }
-  leak_log.hear(arrivals)
+  board.log_leaks(arrivals)
   now
 }
 
