@@ -16,7 +16,7 @@ import ./journal { Journal }
 import ./link { Arrival, Inbox, Outbox }
 import ./progress { Progress, RemovedWhileOpen }
 import ./scheduler { Scheduler }
-import ./state { StateFolder }
+import ./state { Saver, StateFolder }
 import ./worker { Outcome }
 import ./zone { Timing }
 
@@ -24,10 +24,10 @@ import ./zone { Timing }
 claim never uses link.send except [worker.Worker.carry_out, worker.shut_down]
 
 // So the progress in memory can't get ahead of the file without a failed save to show for it.
-claim never uses Progress.update except [worker.Worker.save]
+claim never uses Progress.update except [Saver.save]
 
-// So the claims of `Worker.save` about the state folder cover all that's written there.
-claim never uses StateFolder.write except [worker.Worker.save]
+// So the claims of `Saver.save` about the state folder cover all that's written there.
+claim never uses StateFolder.write except [Saver.save]
 
 // Waters a farm's zones within its flow budget. It needs --gateway and --state, or else --calendar.
 data Options {
@@ -69,7 +69,7 @@ fn water(
       Journal = Queue<Text>.new(journal.queue_size) {
     sockets.receive_signals(stop_signals, signals => {
       outcome = tasks.cancel_when(
-        () => worker.run(scheduler, saved, folder, timetable),
+        () => worker.run(scheduler, Saver.new(folder, saved), timetable),
         () => {
           _ = tasks.all(
             () => link.maintain(gateway, timeout),
@@ -150,7 +150,7 @@ fn main() -> u8 {
   // The scheduler starts from the farm file's budget and zones, and the progress that was loaded.
   claim before water(scheduler, saved, _, _, _) {
     last farm.parse returned plan
-      and last progress.load returned loaded
+      and last StateFolder.load returned loaded
       and identical(saved, loaded)
       and scheduler.budget == plan.budget
       and scheduler.zones == loaded.restore(plan)
@@ -175,15 +175,14 @@ fn main() -> u8 {
   }
 
   folder = state.lock(state_path) catch e { return io.report(2, "irrigate: {e}") }
-  file = folder.file()
-  saved = progress.load(file, plan) catch e {
+  saved = folder.load(plan) catch e {
     // The valves come first, since writing to standard error can block.
     unconfirmed: List<Text> = match e {
       json.Error(_) | io.Error(_) => close_valves(plan, Progress.new(plan), timing, gateway)
       RemovedWhileOpen(removed) => close_valves(plan, removed.saved, timing, gateway)
     }
 
-    Log.line("irrigate: {file.display()}: {e}")
+    Log.line("irrigate: {folder.file().display()}: {e}")
     for name in unconfirmed { report_unconfirmed(name) }
     return if unconfirmed.is_empty() { 2 } else { 1 }
   }

@@ -1,11 +1,9 @@
 // What one run leaves for the next: each meter's readings, each valve's turn, and the date for
 // which each zone last started over.
-import io
 import json { Json }
 import time { Date }
 import ./farm { Farm, Name, ZonePlan }
 import ./meter { Readings }
-import ./state { StateFolder }
 import ./zone { Turn, Zone, has_distinct_names }
 
 pub data SavedZone { turn: Turn, is_closed: Bool, meter: Readings?, started_over: Date? = none }
@@ -159,31 +157,4 @@ pub proof fn a_restart_loses_nothing(zone: Zone, progress: Progress, farm: Farm,
     some(readings) => max(volume - (readings.latest - readings.first), 0)
     none => volume
   }
-}
-
-// A file that's damaged is an error, since starting over would water every zone twice.
-pub fn load(file: Path, farm: Farm) -> Progress {
-  claim if succeeds {
-    result.round == farm.round
-      and (io.read failed _ or Progress.adapt returned _)
-      and every name, saved in result.zones {
-        saved.is_closed or any plan in farm.zones { plan.name == name }
-      }
-  }
-
-  source = io.read(file) catch io.Error { reason: :missing, .. } { return Progress.new(farm) }
-
-  var progress = json.decode_saved<Progress>(source)
-  progress.adapt(farm)
-  progress
-}
-
-// Whether the next run would read just this from the file.
-pub fn Progress.is_in(self, file: Path) -> Bool {
-  found = json.decode_saved<Progress>(io.read(file)) catch _ { return false }
-  found == self
-}
-
-pub fn Progress.save(self, state: StateFolder) {
-  state.write(json.pretty(json.encode(self)) + "\n")
 }

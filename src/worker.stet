@@ -1,14 +1,11 @@
-// The loop that owns the scheduler. It feeds it events and the time, saves its progress and sends
-// its orders.
-import cores
-import json
-import tasks
+// The loop that owns the scheduler. It feeds it events and the time, decides when to save, and
+// sends its orders.
 import ./farm { Name }
 import ./hours { ClockTime, Timetable }
 import ./link { Arrival }
-import ./progress { Progress, is_recorded }
+import ./progress { Progress }
 import ./scheduler { Order, Scheduler, Shortfall }
-import ./state { StateFolder }
+import ./state { Saver }
 import ./status { Board }
 import ./zone { Timing, max_attempts }
 
@@ -19,17 +16,17 @@ const save_interval = 30s
 
 type Worker {
   scheduler: Scheduler,
-  progress: Progress,
-  state: read StateFolder,
+  saver: Saver,
   board: Board,
   timetable: Timetable?,
   starts: Set<ClockTime>,  // all that the zones have
   next_save: Duration = 0s,
-  save_failure: LogLine? = none,
   saved_openings: List<Order> = [],  // These go out once what came during their save is heard.
   shortfalls: List<Shortfall> = [],  // These wait for a save, or a restart could log them again.
 }
-  claim every order in @saved_openings { @save_failure is none and is_saved(order, @progress) }
+  claim every order in @saved_openings {
+    @saver.failure is none and is_saved(order, @saver.progress)
+  }
 
 // Whether a run after a crash would know the turn to close, and the reading to count from.
 spec fn is_saved(opening: Order, progress: Progress) -> Bool {
@@ -46,17 +43,12 @@ pub data Outcome {
 }
 
 // Runs until a shutdown has ended, or with no timetable until every zone is watered.
-pub fn run(
-  scheduler: Scheduler,
-  progress: Progress,
-  state: StateFolder,
-  timetable: Timetable?,
-) -> Outcome {
-  claim if result.save_failure is none { last Worker.save returned true }
+pub fn run(scheduler: Scheduler, take saver: Saver, timetable: Timetable?) -> Outcome {
+  claim if result.save_failure is none { last Saver.save returned true }
 
   starts = Set.of(scheduler.zones.filter_map(zone => zone.plan.start))
   board = Board.new(scheduler.zones)
-  var worker = Worker { scheduler, progress, state, board, timetable, starts }
+  var worker = Worker { scheduler, saver, board, timetable, starts }
   worker.run_until_finished()
   _ = worker.save()
   worker.board.log_leaks(link.arrived())
@@ -66,7 +58,7 @@ pub fn run(
 
   Outcome {
     unconfirmed,
-    save_failure: worker.save_failure,
+    save_failure: worker.saver.failure,
     jump_warnings: worker.scheduler.zones.filter_map(status.jump_warning),
   }
 }
@@ -82,7 +74,7 @@ fn Worker.run_until_finished(edit self) {
     arrivals = if @saved_openings.is_empty() { link.receive(tick) } else { link.arrived() }
     now = hear_all(edit @scheduler, edit @board, arrivals, started)
     @follow_clock(Clock.now(), now)
-    if @save_failure is not none { @scheduler.hear(:shutdown, now) }
+    if @saver.failure is not none { @scheduler.hear(:shutdown, now) }
     @carry_out(@scheduler.advance(now), now)
 
     if @scheduler.is_stopping and stop_by is none {
@@ -109,7 +101,7 @@ fn Worker.follow_clock(edit self, moment: Moment, now: Duration) {
   reached = timetable.starts_reached(period.date, @starts, moment)
   if reached != @scheduler.starts_reached { @scheduler.set_starts_reached(reached, now) }
 
-  if not @scheduler.zones.all(zone => @progress.has_start_of(zone)) { @next_save = now }
+  if not @scheduler.zones.all(zone => @saver.progress.has_start_of(zone)) { @next_save = now }
 }
 
 // A shutdown by itself, which saves nothing and logs only leaks. Returns the zones that may still
@@ -161,14 +153,14 @@ spec fn has_sent_closings(orders: [Order]) -> Bool {
 // the next call, and are dropped if a leak, a signal, a lost connection or the window's end came in
 // between, or the clock went back to before the zone's start time.
 fn Worker.carry_out(edit self, orders: [Order], now: Duration) {
-  proved require @save_failure is none or @scheduler.is_stopping
+  proved require @saver.failure is none or @scheduler.is_stopping
   proved require every order in orders {
     order.command is :close(_) or @scheduler.still_wants(order)
   }
 
   // Every order to close is sent, and none waits for a save.
   claim has_sent_closings(orders)
-  claim before Worker.save(_) { has_sent_closings(orders) }
+  claim before Saver.save(_, _, _) { has_sent_closings(orders) }
 
   // So the scheduler's claims about the budget, leaks and stopping cover every opening that's sent.
   claim before link.send(sent) {
@@ -180,7 +172,7 @@ fn Worker.carry_out(edit self, orders: [Order], now: Duration) {
   }
 
   claim identical(@scheduler, old @scheduler)
-  claim @saved_openings.is_empty() or last Worker.save returned true
+  claim @saved_openings.is_empty() or last Saver.save returned true
   claim every order in @saved_openings { @scheduler.still_wants(order) }
 
   link.send(orders.filter(order => order.command is :close(_)))
@@ -193,58 +185,13 @@ fn Worker.carry_out(edit self, orders: [Order], now: Duration) {
   if @save() { @saved_openings = openings }
 }
 
-// The link keeps running during a save, and a disk that hangs is given up on.
 fn Worker.save(edit self) -> Bool {
   proved require @saved_openings.is_empty()
-  claim identical(self, Worker {
-    ..old self,
-    progress: @progress,
-    save_failure: @save_failure,
-    shortfalls: @shortfalls,
-  })
 
-  claim every zone in @scheduler.zones { is_recorded(zone, @progress) }
-  claim if result { @save_failure == old @save_failure } else { @save_failure is not none }
-
-  // It only succeeds without writing if it has just read the same from the file.
-  claim if result {
-    (last Progress.save(saved, _) returned _ and identical(saved, @progress))
-      or (last json.decode_saved<Progress>(_) returned found and found == @progress)
-  }
-
-  // So no valve is opened, and no run ends well, unless the folder was still this worker's.
-  claim if result {
-    StateFolder.confirm called and StateFolder.confirm never failed
-  }
-
-  claim before StateFolder.write(_, _) { last StateFolder.confirm returned _ }
-  claim after StateFolder.write(_, _) returned _ { StateFolder.confirm called }
-
-  // What a failed save left may look right, and yet not be on the disk.
-  is_stale = @progress.update(@scheduler.zones) or @save_failure is not none
-  tasks.limit_waits(@scheduler.timing.valve_timeout, () => {
-    cores.without_blocking(() => store(@progress, @state, is_stale))
-  }) catch e {
-    @save_failure = "{e}"
-    return false
-  }
-
+  if not @saver.save(@scheduler.zones, time_limit: @scheduler.timing.valve_timeout) { return false }
   for shortfall in @shortfalls { status.log_shortfall(shortfall) }
   @shortfalls.clear()
   true
-}
-
-// The folder can be lost at any point, and is then the reason for any failure.
-fn store(progress: Progress, state: StateFolder, is_stale: Bool) {
-  if is_stale or not progress.is_in(state.file()) {
-    state.confirm()
-    progress.save(state) catch e {
-      state.confirm()
-      fail e
-    }
-  }
-
-  state.confirm()
 }
 
 // Returns the zones whose valves haven't confirmed closing.
