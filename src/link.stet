@@ -63,17 +63,17 @@ pub fn send(orders: [Order]) {
 
 // Keeps a connection up until the task is canceled. One that's silent for `timeout`, or stops
 // answering polls for that long, is replaced.
-pub fn maintain(gateway: settings.Peer, timeout: Duration) {
+pub fn maintain(gateway: settings.Peer, timeout: Duration, is_logged: Bool = true) {
   var last_failure = ""
   loop {
     {
       connection = net.connect_within(gateway.host, gateway.port, timeout)
-      journal.note("gateway connected")
+      if is_logged { journal.note("gateway connected") }
       last_failure = ""
-      with Answers = Queue<Answer>.new(system.no_limit) { talk(connection, timeout) }
+      with Answers = Queue<Answer>.new(system.no_limit) { talk(connection, timeout, is_logged) }
     } catch e {
       if tasks.is_canceled() { return }
-      if "{e}" != last_failure { journal.note("gateway lost: {e}") }
+      if is_logged and "{e}" != last_failure { journal.note("gateway lost: {e}") }
       last_failure = "{e}"
     }
 
@@ -81,13 +81,13 @@ pub fn maintain(gateway: settings.Peer, timeout: Duration) {
   }
 }
 
-fn talk(connection: net.Conn, timeout: Duration) {
+fn talk(connection: net.Conn, timeout: Duration, is_logged: Bool) {
   _ = queue.drain(outbox)  // An order to open mustn't outlive the readings that it was based on.
   post(:connected)
 
   // The first of these to fail cancels the others.
   _ = tasks.all(
-    () => read_reports(connection, timeout),
+    () => read_reports(connection, timeout, is_logged),
     () => write_lines(connection, timeout),
     () => poll_forever(timeout),
   ) catch e {
@@ -96,7 +96,7 @@ fn talk(connection: net.Conn, timeout: Duration) {
   }
 }
 
-fn read_reports(connection: net.Conn, timeout: Duration) {
+fn read_reports(connection: net.Conn, timeout: Duration, is_logged: Bool) {
   // The reader's own limit includes a line's ending, so it would be a byte late for one that has
   // none.
   var lines = streams.LineReader.new(system.no_limit), unended = 0
@@ -106,7 +106,7 @@ fn read_reports(connection: net.Conn, timeout: Duration) {
       post(event)
     } else if protocol.ends_answer(lines.line()) {
       _ = queue.put(answers, Answer {})
-    } else {
+    } else if is_logged {
       journal.note("ignored a line from the gateway: {lines.line().utf8_lossy()}")
     }
   }

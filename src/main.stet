@@ -2,7 +2,6 @@
 // irrigate FARM --calendar DATE
 import cli
 import io
-import json
 import queue { Queue }
 import settings
 import sockets
@@ -54,8 +53,32 @@ Options is cli.Cli {
 
 const stop_signals: List<unix.SignalKind> = [:int, :term, :hup, :quit]
 
-// A signal is an event like any other, and cancels nothing, since closing the valves still takes
-// the link and the worker.
+// Runs the worker beside the link and the log's writer. A signal is an event like any other, and
+// cancels nothing, since closing the valves still takes the link and the worker.
+fn beside_the_link<R: Owned>(
+  gateway: settings.Peer,
+  timing: Timing,
+  is_link_logged: Bool,
+  work: fn() -> R,
+) -> R {
+  sockets.receive_signals(stop_signals, signals => {
+    outcome = tasks.cancel_when(work, () => {
+      _ = tasks.all(
+        () => link.maintain(gateway, timing.valve_timeout, is_link_logged),
+        () => forward_signals(signals),
+        journal.write_out,
+      )
+    })
+
+    journal.flush()
+    outcome
+  })
+}
+
+fn forward_signals(signals: sockets.SignalQueue) {
+  while signals.next() is not none { link.post(:shutdown) }
+}
+
 fn water(
   scheduler: Scheduler,
   saved: Progress,
@@ -63,75 +86,47 @@ fn water(
   gateway: settings.Peer,
   timetable: Timetable?,
 ) -> Outcome {
-  timeout = scheduler.timing.valve_timeout
-  with Inbox = Queue<Arrival>.new(link.inbox_size),
-      Outbox = Queue<Text>.new(link.outbox_size),
-      Journal = Queue<Text>.new(journal.queue_size) {
-    sockets.receive_signals(stop_signals, signals => {
-      outcome = tasks.cancel_when(
-        () => worker.run(scheduler, Saver.new(folder, saved), timetable),
-        () => {
-          _ = tasks.all(
-            () => link.maintain(gateway, timeout),
-            () => forward_signals(signals),
-            journal.write_out,
-          )
-        },
-      )
-      journal.flush()
-      outcome
-    })
-  }
+  beside_the_link(gateway, scheduler.timing, is_link_logged: true, () => {
+    worker.run(scheduler, Saver.new(folder, saved), timetable)
+  })
 }
 
-// Closes what an earlier run may have left open, and returns the zones that didn't confirm. As in
-// any shutdown, a signal doesn't cut it short. Only leaks are logged.
-fn close_valves(plan: Farm, saved: Progress, timing: Timing, gateway: settings.Peer) -> List<Text> {
+// Closes what an earlier run may have left open, going by what's `known` of its progress. The
+// reason is only reported after that, since writing to standard error can block.
+fn refuse(
+  reason: LogLine,
+  plan: Farm,
+  known: Progress,
+  timing: Timing,
+  gateway: settings.Peer,
+) -> Outcome {
   proved require farm.has_distinct_names(plan.zones)
 
-  scheduler = Scheduler.new(plan.budget, timing, saved.zones_to_close(plan))
-  with Inbox = Queue<Arrival>.new(link.inbox_size),
-      Outbox = Queue<Text>.new(link.outbox_size),
-      Journal = Queue<Text>.new(journal.queue_size) {
-    unconfirmed = sockets.receive_signals(stop_signals, _ => {
-      still_open = tasks.cancel_when(
-        () => worker.shut_down(scheduler),
-        () => {
-          _ = tasks.all(() => maintain_quietly(gateway, timing.valve_timeout), journal.write_out)
-        },
-      )
-      journal.flush()
-      still_open
-    })
+  scheduler = Scheduler.new(plan.budget, timing, known.zones_to_close(plan))
+  unconfirmed =
+    beside_the_link(gateway, timing, is_link_logged: false, () => worker.shut_down(scheduler))
 
-    unconfirmed.map(name => Text(name)) + saved.misnamed_zones()
-  }
-}
-
-// Gives the link a journal of its own, which is never written out.
-fn maintain_quietly(gateway: settings.Peer, timeout: Duration) {
-  with Journal = Queue<Text>.new(1) { link.maintain(gateway, timeout) }
-}
-
-fn forward_signals(signals: sockets.SignalQueue) {
-  while signals.next() is not none { link.post(:shutdown) }
+  Outcome { unconfirmed: unconfirmed + known.misnamed_zones(), refusal: reason }
 }
 
 // Reports what went wrong, if anything, and returns the exit code.
 fn report(outcome: Outcome) -> u8 {
-  claim (result == 0) == (outcome.unconfirmed.is_empty() and outcome.save_failure is none)
+  spec is_safe = outcome.unconfirmed.is_empty() and outcome.save_failure is none
+  claim (result == 0) == (is_safe and outcome.refusal is none)
+  claim (result == 1) == not is_safe
 
-  for name in outcome.unconfirmed { report_unconfirmed(name) }
+  if outcome.refusal is some(reason) { Log.line("irrigate: {reason}") }
+  for name in outcome.unconfirmed {
+    Log.line("irrigate: zone {name} MAY STILL BE OPEN, as its valve never confirmed closing")
+  }
+
   if outcome.save_failure is some(reason) {
     Log.line("irrigate: can't save the progress: {reason}")
   }
 
   for warning in outcome.jump_warnings { Log.line("irrigate: {warning}") }
-  if outcome.unconfirmed.is_empty() and outcome.save_failure is none { 0 } else { 1 }
-}
-
-fn report_unconfirmed(name: Str) {
-  Log.line("irrigate: zone {name} MAY STILL BE OPEN, as its valve never confirmed closing")
+  if not outcome.unconfirmed.is_empty() or outcome.save_failure is not none { return 1 }
+  if outcome.refusal is none { 0 } else { 2 }
 }
 
 fn print_calendar(plan: Farm, first: Date) -> u8 {
@@ -175,18 +170,15 @@ fn main() -> u8 {
   }
 
   folder = state.lock(state_path) catch e { return io.report(2, "irrigate: {e}") }
-  saved = folder.load(plan) catch e {
-    // The valves come first, since writing to standard error can block.
-    unconfirmed: List<Text> = match e {
-      json.Error(_) | io.Error(_) => close_valves(plan, Progress.new(plan), timing, gateway)
-      RemovedWhileOpen(removed) => close_valves(plan, removed.saved, timing, gateway)
+  with Inbox = Queue<Arrival>.new(link.inbox_size),
+      Outbox = Queue<Text>.new(link.outbox_size),
+      Journal = Queue<Text>.new(journal.queue_size) {
+    saved = folder.load(plan) catch e {
+      known = if e is RemovedWhileOpen(removed) { removed.saved } else { Progress.new(plan) }
+      return report(refuse("{folder.file().display()}: {e}", plan, known, timing, gateway))
     }
 
-    Log.line("irrigate: {folder.file().display()}: {e}")
-    for name in unconfirmed { report_unconfirmed(name) }
-    return if unconfirmed.is_empty() { 2 } else { 1 }
+    scheduler = Scheduler.new(plan.budget, timing, saved.restore(plan))
+    report(water(scheduler, saved, folder, gateway, plan.hours.map(Timetable.new)))
   }
-
-  scheduler = Scheduler.new(plan.budget, timing, saved.restore(plan))
-  report(water(scheduler, saved, folder, gateway, plan.hours.map(Timetable.new)))
 }

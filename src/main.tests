@@ -1,5 +1,6 @@
 // What the scenes in scenes/ share. Each runs the real main against the fake field, with a
 // simulated network, disk and clock. The field itself checks the flow budget at every command.
+import json
 import server/scenarios {
   HostProcess, becomes_true, consistently, main_host, move_clock, read_file, start_command, wait,
   write_file,

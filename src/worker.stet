@@ -1,6 +1,5 @@
 // The loop that owns the scheduler. It feeds it events and the time, decides when to save, and
 // sends its orders.
-import ./farm { Name }
 import ./hours { ClockTime, Timetable }
 import ./link { Arrival }
 import ./progress { Progress }
@@ -37,9 +36,10 @@ spec fn is_saved(opening: Order, progress: Progress) -> Bool {
 }
 
 pub data Outcome {
-  unconfirmed: List<Name>,  // the zones that may still be open
-  save_failure: LogLine?,
-  jump_warnings: List<LogLine>,
+  unconfirmed: List<Text>,   // the zones that may still be open
+  refusal: LogLine? = none,  // why the worker wouldn't start
+  save_failure: LogLine? = none,
+  jump_warnings: List<LogLine> = [],
 }
 
 // Runs until a shutdown has ended, or with no timetable until every zone is watered.
@@ -106,7 +106,7 @@ fn Worker.follow_clock(edit self, moment: Moment, now: Duration) {
 
 // A shutdown by itself, which saves nothing and logs only leaks. Returns the zones that may still
 // be open.
-pub fn shut_down(take scheduler: Scheduler) -> List<Name> {
+pub fn shut_down(take scheduler: Scheduler) -> List<Text> {
   claim before link.send(sent) {
     every order in sent { order.command is :close(_) }
   }
@@ -195,8 +195,8 @@ fn Worker.save(edit self) -> Bool {
 }
 
 // Returns the zones whose valves haven't confirmed closing.
-fn unconfirmed_zones(scheduler: Scheduler) -> List<Name> {
+fn unconfirmed_zones(scheduler: Scheduler) -> List<Text> {
   claim result.is_empty() == every zone in scheduler.zones { zone.valve is :closed }
 
-  scheduler.zones.filter(zone => zone.counts_as_open()).map(zone => zone.plan.name)
+  scheduler.zones.filter(zone => zone.counts_as_open()).map(zone => Text(zone.plan.name))
 }
