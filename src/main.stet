@@ -28,16 +28,19 @@ claim never uses Progress.update except [Saver.save]
 // So the claims of `Saver.save` about the state folder cover all that's written there.
 claim never uses StateFolder.write except [Saver.save]
 
+const usual = Timing {}
+
 // Waters a farm's zones within its flow budget. It needs --gateway and --state, or else --calendar.
 data Options {
-  farm: cli.File,                // the JSON file that lists the zones
-  gateway: settings.Peer?,       // where the valves, meters and alarms are reached
-  state: cli.File?,              // the folder in which progress is kept
-  calendar: Date?,               // only print a week's windows, starting with this date
-  valve_timeout: Timeout = 10s,  // how long a device may take to answer
-  meter_timeout: Timeout = 2m,   // how long an open zone's meter may stand still
-  alarm_timeout: Timeout = 60s,  // how long an alarm may be silent before its zones stop
-  rest: Timeout = 1m,            // how long a zone rests after its first fault
+  farm: cli.File,  // the JSON file that lists the zones
+  gateway: settings.Peer?,  // where the valves, meters and alarms are reached
+  state: cli.File?,  // the folder in which progress is kept
+  calendar: Date?,  // only print a week's windows, starting with this date
+  valve_timeout: Timeout = usual.valve_timeout,  // how long a device may take to answer
+  meter_timeout: Timeout = usual.meter_timeout,  // how long an open zone's meter may stand still
+  // how long an alarm may be silent before its zones stop
+  alarm_timeout: Timeout = usual.alarm_timeout,
+  rest: Timeout = usual.rest,  // how long a zone rests after its first fault
 }
   where calendar is not none or gateway is not none, "--gateway is needed",
     calendar is not none or state is not none, "--state is needed"
