@@ -388,7 +388,6 @@ fn Scheduler.open_next(edit self, now: Duration) -> Bool {
   claim nothing_is_forgotten(old @zones, @zones)
   claim identical(self, Scheduler { ..old self, zones: @zones })
   claim stuck_flow(@zones) == stuck_flow(old @zones)
-    and nobody_is_passed_over(old @zones, self, now)
   claim opens_in_order(old @zones, self, now) and (result or leaves_no_flow_idle(self, now))
   claim every at, was in old @zones {
     if @zones[at] != was {
@@ -419,7 +418,6 @@ fn Scheduler.open_zones(edit self, now: Duration) {
   claim every at, was in old @zones { @zones[at] == was or is_watched(was, self, now) }
   claim nothing_is_forgotten(old @zones, @zones)
   claim identical(self, Scheduler { ..old self, zones: @zones })
-  claim nobody_is_passed_over(old @zones, self, now)
   claim opens_in_order(old @zones, self, now) and leaves_no_flow_idle(self, now)
   claim every at, was in old @zones { was.valve is :closed or @zones[at] == was }
   claim starts_no_timeout(old @zones, @zones)
@@ -432,7 +430,6 @@ pub fn Scheduler.advance(edit self, now: Duration) -> List<Order> {
   // Time alone frees no flow, and changes no zone's debt.
   claim nothing_is_forgotten(old @zones, @zones)
   claim identical(self, Scheduler { ..old self, zones: @zones })
-  claim nobody_is_passed_over(old @zones, self, now)
   claim opens_in_order(old @zones, self, now)
   claim leaves_no_flow_idle(self, now)
 

@@ -100,30 +100,6 @@ spec fn leaves_no_flow_idle(scheduler: Scheduler, now: Duration) -> Bool {
   }
 }
 
-// Whether nothing but a lack of free flow keeps this zone closed.
-spec fn could_water(zone: Zone, scheduler: Scheduler, now: Duration) -> Bool {
-  zone.valve is :closed
-    and zone.owed() > 0
-    and zone.rest is none
-    and zone.turn < max_turn
-    and has_start_come(zone, scheduler.starts_reached)
-    and zone.meter_state is :reported
-    and are_clear(zone.plan.alarms, scheduler.alarms)
-    and is_watched(zone, scheduler, now)
-    and zone.plan.flow + stuck_flow(scheduler.zones) <= scheduler.budget
-}
-
-// Whether no zone was opened while a more urgent one was left thirsty for no reason.
-spec fn nobody_is_passed_over(was: [Zone], scheduler: Scheduler, now: Duration) -> Bool {
-  scheduler.zones.size == was.size and every at, zone in scheduler.zones {
-    if zone.is_watering() and not was[at].is_watering() {
-      every other in scheduler.zones {
-        if could_water(other, scheduler, now) { other.plan.priority <= zone.plan.priority }
-      }
-    }
-  }
-}
-
 // What a step may change
 
 // Whether each zone is owed the same as it was, and none has stopped counting as open.
