@@ -12,12 +12,13 @@ pub type Event =
   | opened(Name, Turn)
   | closed(Name, Turn)
   | meter(Name, Liters)
-  | alarm(Name, Alarm)
+  | alarm(Name, AlarmWord)
   | connected
   | disconnected
   | shutdown
 
-pub type Alarm = leak | clear
+// What an alarm says. An `alarm` is always its name.
+pub type AlarmWord = leak | clear
 
 pub data Order { zone: Name, command: Command }
 
@@ -33,7 +34,7 @@ pub type Scheduler {
   pub readonly starts_reached: Set<Text> = Set(),  // the start times that have come in this period
   positions: Map<Text, Size>,
   // What each alarm last said on this connection. One that hasn't spoken can't be taken as clear.
-  alarms: Map<Text, Alarm> = Map(),
+  last_words: Map<Text, AlarmWord> = Map(),
   spoke_at: Map<Text, Duration> = Map(),  // when each alarm last spoke, on any connection
 }
   // The valves that count as open are within the budget, or else all of them are being closed.
@@ -41,9 +42,9 @@ pub type Scheduler {
   claim counted_flow(@zones) <= @budget or none_watering(@zones)
   // No zone waters unless each of its alarms last said that it's clear.
   claim every zone in @zones {
-    if zone.is_watering() { are_clear(zone.plan.alarms, @alarms) }
+    if zone.is_watering() { are_clear(zone.plan.alarms, @last_words) }
   }
-  claim every name, _ in @alarms { @spoke_at.has(name) }
+  claim every alarm, _ in @last_words { @spoke_at.has(alarm) }
   claim if @is_stopping or @connected_at is none { none_watering(@zones) }
   claim if @period is some(period) and not period.is_in_window { none_watering(@zones) }
   claim every zone in @zones {
@@ -69,7 +70,7 @@ pub fn Scheduler.new(budget: Flow, timing: Timing, take zones: List<Zone>) -> Sc
   claim result.budget == budget and result.timing == timing and result.zones == old zones
 
   // Nothing can open until there's a connection, and the alarms have spoken.
-  claim result.connected_at is none and result.alarms.is_empty() and not result.is_stopping
+  claim result.connected_at is none and result.last_words.is_empty() and not result.is_stopping
   claim result.period is none and result.starts_reached.is_empty()
 
   var positions = Map<Text, Size>()
@@ -136,20 +137,20 @@ pub fn Scheduler.hear(edit self, event: Event, now: Duration, age: Duration = 0s
     if event is :opened(name, _) and name == was.plan.name { @zones[at].valve is not :closed }
   }
 
-  claim if event is :alarm(name, alarm) { @alarms.get(name) == alarm }
-  claim every name: Text {
-    if @alarms.get(name) == :clear and (old @alarms).get(name) != :clear {
-      event is :alarm(cleared, :clear) and cleared == name
+  claim if event is :alarm(alarm, word) { @last_words.get(alarm) == word }
+  claim every alarm: Text {
+    if @last_words.get(alarm) == :clear and (old @last_words).get(alarm) != :clear {
+      event is :alarm(cleared, :clear) and cleared == alarm
     }
   }
 
   // An alarm's silence is timed from when its own last report arrived.
-  claim every name: Text {
-    has_spoken = event is :alarm(speaker, _) and speaker == name
-    @spoke_at.get(name) == if has_spoken { now - age } else { (old @spoke_at).get(name) }
+  claim every alarm: Text {
+    has_spoken = event is :alarm(speaker, _) and speaker == alarm
+    @spoke_at.get(alarm) == if has_spoken { now - age } else { (old @spoke_at).get(alarm) }
   }
 
-  claim if event is :disconnected { @connected_at is none and @alarms.is_empty() }
+  claim if event is :disconnected { @connected_at is none and @last_words.is_empty() }
   claim if event is :connected { @connected_at == now }
   claim @is_stopping == (old @is_stopping or event is :shutdown)
   claim @period == old @period and identical(@starts_reached, old @starts_reached)
@@ -167,7 +168,7 @@ pub fn Scheduler.hear(edit self, event: Event, now: Duration, age: Duration = 0s
       @zones[at].watch_for_jump(total, now - age)
       @zones[at].hear_meter(total, now, @timing)
     }
-    :alarm(name, alarm) => @hear_alarm(name, alarm, now, age)
+    :alarm(alarm, word) => @hear_alarm(alarm, word, now, age)
     :connected => {
       @connected_at = now
       for edit zone in @zones { zone.resume_closing() }
@@ -176,7 +177,7 @@ pub fn Scheduler.hear(edit self, event: Event, now: Duration, age: Duration = 0s
       // A leak could now go unheard. The valves are closed as soon as they can be reached.
       close_all(edit @zones, now)
       @connected_at = none
-      @alarms.clear()
+      @last_words.clear()
     }
     :shutdown => {
       close_all(edit @zones, now)
@@ -185,11 +186,11 @@ pub fn Scheduler.hear(edit self, event: Event, now: Duration, age: Duration = 0s
   }
 }
 
-fn Scheduler.hear_alarm(edit self, name: Name, alarm: Alarm, now: Duration, age: Duration) {
-  @spoke_at[name] = now - age
-  if @alarms.get(name) == alarm { return }  // Every poll repeats it.
-  if alarm is :leak { close_under_alarm(edit @zones, name, now) }
-  @alarms[name] = alarm
+fn Scheduler.hear_alarm(edit self, alarm: Name, word: AlarmWord, now: Duration, age: Duration) {
+  @spoke_at[alarm] = now - age
+  if @last_words.get(alarm) == word { return }  // Every poll repeats it.
+  if word is :leak { close_under_alarm(edit @zones, alarm, now) }
+  @last_words[alarm] = word
 }
 
 fn close_under_alarm(edit zones: List<Zone>, alarm: Name, now: Duration) {
@@ -295,7 +296,7 @@ pub fn Scheduler.is_between_windows(self) -> Bool {
 }
 
 pub fn Scheduler.has_leak(self, zone: Zone) -> Bool {
-  zone.plan.alarms.any(name => @alarms.get(name) == :leak)
+  zone.plan.alarms.any(alarm => @last_words.get(alarm) == :leak)
 }
 
 // Whether the alarm has said nothing for the alarm timeout. One that last said `leak` remains a
@@ -303,14 +304,14 @@ pub fn Scheduler.has_leak(self, zone: Zone) -> Bool {
 pub fn Scheduler.is_silent(self, alarm: Name, now: Duration) -> Bool {
   connected_at = @connected_at else return false
   if now < (@spoke_at.get(alarm) else 0s) + @timing.alarm_timeout { return false }
-  if @alarms.get(alarm) is some(last_word) { return last_word is :clear }
+  if @last_words.get(alarm) is some(last_word) { return last_word is :clear }
 
   // After an outage every alarm is overdue, and the order of their reports mustn't choose a zone.
   now >= connected_at + min(@timing.valve_timeout, @timing.alarm_timeout)
 }
 
 pub fn Scheduler.has_silent_alarm(self, zone: Zone, now: Duration) -> Bool {
-  zone.plan.alarms.any(name => @is_silent(name, now))
+  zone.plan.alarms.any(alarm => @is_silent(alarm, now))
 }
 
 fn Scheduler.close_under_silent_alarms(edit self, now: Duration) {
@@ -331,7 +332,7 @@ fn Scheduler.close_under_silent_alarms(edit self, now: Duration) {
 
 // Whether the zone's devices have said all that's needed to open it.
 pub fn Scheduler.is_ready(self, zone: Zone) -> Bool {
-  zone.meter_state is :reported and zone.plan.alarms.all(name => @alarms.get(name) == :clear)
+  zone.meter_state is :reported and zone.plan.alarms.all(alarm => @last_words.get(alarm) == :clear)
 }
 
 // A zone keeps its place while its devices still have time to report. Otherwise the order of their
@@ -465,7 +466,7 @@ pub fn Scheduler.advance(edit self, now: Duration) -> List<Order> {
   // A zone under a leak or a silent alarm, outside a window, before its start time or in a
   // shutdown, is told to close, or was less than a timeout ago.
   claim every at, zone in @zones {
-    is_safe = are_clear(zone.plan.alarms, @alarms) and is_watched(zone, self, now)
+    is_safe = are_clear(zone.plan.alarms, @last_words) and is_watched(zone, self, now)
     is_outside = @period is some(period) and not period.is_in_window
     is_early = not has_start_come(zone, @starts_reached)
     if zone.valve is not :closed and (@is_stopping or is_outside or is_early or not is_safe) {

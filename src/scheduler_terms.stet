@@ -18,14 +18,14 @@ spec fn none_watering(zones: [Zone]) -> Bool {
 
 // What a zone needs before it may water
 
-spec fn are_clear(names: [Name], alarms: Map<Text, Alarm>) -> Bool {
-  every name in names { alarms.get(name) == :clear }
+spec fn are_clear(alarms: [Name], last_words: Map<Text, AlarmWord>) -> Bool {
+  every alarm in alarms { last_words.get(alarm) == :clear }
 }
 
 // Whether each of the zone's alarms has spoken within the alarm timeout.
 spec fn is_watched(zone: Zone, scheduler: Scheduler, now: Duration) -> Bool {
-  every name in zone.plan.alarms {
-    scheduler.spoke_at.get(name) is some(time) and now < time + scheduler.timing.alarm_timeout
+  every alarm in zone.plan.alarms {
+    scheduler.spoke_at.get(alarm) is some(time) and now < time + scheduler.timing.alarm_timeout
   }
 }
 
@@ -35,7 +35,7 @@ spec fn has_start_come(zone: Zone, starts_reached: Set<Text>) -> Bool {
 }
 
 spec fn has_reported(zone: Zone, scheduler: Scheduler) -> Bool {
-  zone.meter_state is :reported and are_clear(zone.plan.alarms, scheduler.alarms)
+  zone.meter_state is :reported and are_clear(zone.plan.alarms, scheduler.last_words)
 }
 
 // The line for flow
@@ -45,7 +45,7 @@ spec fn has_time_to_speak(alarm: Name, scheduler: Scheduler, now: Duration) -> B
   since = scheduler.connected_at else return true
   timing = scheduler.timing
   now < (scheduler.spoke_at.get(alarm) else 0s) + timing.alarm_timeout
-    or (not scheduler.alarms.has(alarm)
+    or (not scheduler.last_words.has(alarm)
       and now < since + timing.valve_timeout
       and now < since + timing.alarm_timeout)
 }
@@ -62,8 +62,8 @@ spec fn has_a_place(zone: Zone, scheduler: Scheduler, now: Duration) -> Bool {
     and has_start_come(zone, scheduler.starts_reached)
     and zone.plan.flow + stuck_flow(scheduler.zones) <= scheduler.budget
     and (has_reported(zone, scheduler) or has_time_to_report)
-    and every name in zone.plan.alarms { scheduler.alarms.get(name) != :leak }
-    and every name in zone.plan.alarms { has_time_to_speak(name, scheduler, now) }
+    and every alarm in zone.plan.alarms { scheduler.last_words.get(alarm) != :leak }
+    and every alarm in zone.plan.alarms { has_time_to_speak(alarm, scheduler, now) }
 }
 
 // Whether no zone in the line has a higher priority than this one, or the same and is listed first.
@@ -103,12 +103,12 @@ spec fn leaves_no_flow_idle(scheduler: Scheduler, now: Duration) -> Bool {
 // What a step may change
 
 // Whether each zone is owed the same as it was, and none has stopped counting as open.
-spec fn nothing_is_forgotten(was: [Zone], now: [Zone]) -> Bool {
-  now.size == was.size and every at in 0..now.size {
-    now[at].plan == was[at].plan
-      and now[at].readings == was[at].readings
-      and now[at].started_over == was[at].started_over
-      and (now[at].counts_as_open() or not was[at].counts_as_open())
+spec fn nothing_is_forgotten(was: [Zone], zones: [Zone]) -> Bool {
+  zones.size == was.size and every at in 0..zones.size {
+    zones[at].plan == was[at].plan
+      and zones[at].readings == was[at].readings
+      and zones[at].started_over == was[at].started_over
+      and (zones[at].counts_as_open() or not was[at].counts_as_open())
   }
 }
 
@@ -129,7 +129,7 @@ spec fn is_reason_to_stop(event: Event, zone: Zone, scheduler: Scheduler) -> Boo
     :meter(name, total) => name == zone.plan.name
       and zone.readings is some(readings)
       and (total < readings.latest or total - readings.first >= zone.plan.volume)
-    :alarm(name, alarm) => alarm is :leak and zone.plan.alarms.has(name)
+    :alarm(alarm, word) => word is :leak and zone.plan.alarms.has(alarm)
     :connected => false
     :disconnected | :shutdown => true
   }
@@ -150,9 +150,9 @@ spec fn has_timed_out(zone: Zone, now: Duration) -> Bool {
 }
 
 // Whether no valve has been taken for asked, without an order to go with that.
-spec fn starts_no_timeout(was: [Zone], now: [Zone]) -> Bool {
-  now.size == was.size
-    and every at, zone in now { reply_due(zone) is none or has_same_valve(was[at], zone) }
+spec fn starts_no_timeout(was: [Zone], zones: [Zone]) -> Bool {
+  zones.size == was.size
+    and every at, zone in zones { reply_due(zone) is none or has_same_valve(was[at], zone) }
 }
 
 spec fn is_ordered(zone: Zone, command: Command, orders: [Order]) -> Bool {

@@ -5,7 +5,7 @@ import ./farm { Name }
 import ./hours { Period, Timetable }
 import ./journal
 import ./link { Arrival }
-import ./scheduler { Alarm, Scheduler, Shortfall }
+import ./scheduler { AlarmWord, Scheduler, Shortfall }
 import ./zone { Zone }
 
 table Status          | message: LogLine {
@@ -72,7 +72,7 @@ pub type Board {
 data ShownZone { status: Status = :closing, warning_count: Size = 0 }
 
 // Its last word may have come on an earlier connection.
-data ShownAlarm { last_word: Alarm = :clear, is_silent: Bool = false }
+data ShownAlarm { last_word: AlarmWord = :clear, is_silent: Bool = false }
 
 pub fn Board.new(zones: [Zone]) -> Board {
   Board {
