@@ -32,15 +32,22 @@ const usual = Timing {}
 
 // Waters a farm's zones within its flow budget. It needs --gateway and --state, or else --calendar.
 data Options {
-  farm: cli.File,  // the JSON file that lists the zones
-  gateway: settings.Peer?,  // where the valves, meters and alarms are reached
-  state: cli.File?,  // the folder in which progress is kept
-  calendar: Date?,  // only print a week's windows, starting with this date
-  valve_timeout: Timeout = usual.valve_timeout,  // how long a device may take to answer
-  meter_timeout: Timeout = usual.meter_timeout,  // how long an open zone's meter may stand still
+  // the JSON file that lists the zones
+  farm: cli.File,
+  // where the valves, meters and alarms are reached
+  gateway: settings.Peer?,
+  // the folder in which progress is kept
+  state: cli.File?,
+  // only print a week's windows, starting with this date
+  calendar: Date?,
+  // how long a device may take to answer
+  valve_timeout: Timeout = usual.valve_timeout,
+  // how long an open zone's meter may stand still
+  meter_timeout: Timeout = usual.meter_timeout,
   // how long an alarm may be silent before its zones stop
   alarm_timeout: Timeout = usual.alarm_timeout,
-  rest: Timeout = usual.rest,  // how long a zone rests after its first fault
+  // how long a zone rests after its first fault
+  rest: Timeout = usual.rest,
 }
   where calendar is not none or gateway is not none, "--gateway is needed",
     calendar is not none or state is not none, "--state is needed"
