@@ -165,8 +165,7 @@ pub fn Scheduler.hear(edit self, event: Event, now: Duration, age: Duration = 0s
       @zones[at].hear_closed(turn, now, @timing)
     }
     :meter(name, total) => if @positions.get(name) is some(at) {
-      @zones[at].watch_for_jump(total, now - age)
-      @zones[at].hear_meter(total, now, @timing)
+      @zones[at].hear_meter(total, now, @timing, age)
     }
     :alarm(alarm, word) => @hear_alarm(alarm, word, now, age)
     :connected => {

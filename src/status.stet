@@ -106,9 +106,9 @@ pub fn Board.log_changes(edit self, scheduler: Scheduler, now: Duration) {
 
   for at, zone in scheduler.zones {
     edit shown = @zones[at]
-    if shown.warning_count < zone.warning_count and jump_warning(zone) is some(warning) {
+    if shown.warning_count < zone.jumps.warning_count and jump_warning(zone) is some(warning) {
       journal.note(warning)
-      shown.warning_count = zone.warning_count
+      shown.warning_count = zone.jumps.warning_count
     }
 
     status = status_of(scheduler, zone, now)
@@ -126,7 +126,7 @@ pub fn log_shortfall(shortfall: Shortfall) {
 }
 
 pub fn jump_warning(zone: Zone) -> LogLine? {
-  jump = try zone.latest_warning
+  jump = try zone.jumps.latest_warning
   name = system.unquoted_line(zone.plan.name)
   "{name}: check its meter, which jumped from {jump.from} to {jump.to}"
 }

@@ -3,7 +3,7 @@
 // Times here are how long the worker has been running, so setting the date changes nothing.
 import time { Date }
 import ./farm { Liters, ZonePlan }
-import ./meter { Jump, Readings }
+import ./meter { JumpWatch, Readings }
 
 pub data Timing {
   valve_timeout: Duration = 10s,
@@ -43,11 +43,7 @@ pub type Zone {
   pub readonly valve: Valve,
   pub readonly meter_state: MeterState = :awaited(0s),
   pub readonly rest: Rest? = none,
-  // Only the first jump since the run began or the zone started over gets a warning.
-  pub readonly latest_warning: Jump? = none,
-  pub readonly warning_count: Size = 0,
-  has_jumped: Bool = false,
-  reported_at: Duration? = none,  // when the meter's last report in this run arrived
+  pub readonly jumps: JumpWatch = JumpWatch.new(),
   rest_doublings: Doublings = 0,
   // What the last turn left of the meter's timeout, unless it has since moved or the zone rested.
   meter_time_left: Duration? = none,
@@ -189,7 +185,14 @@ pub fn Zone.hear_closed(edit self, turn: Turn, now: Duration, timing: Timing) {
   @meter_state = :awaited(now + timing.valve_timeout)  // Water may have flowed since it reported.
 }
 
-pub fn Zone.hear_meter(edit self, total: Liters, now: Duration, timing: Timing) {
+// `age` is how long ago the report arrived.
+pub fn Zone.hear_meter(
+  edit self,
+  total: Liters,
+  now: Duration,
+  timing: Timing,
+  age: Duration = 0s,
+) {
   claim @readings == meter.record(old @readings, total) and @plan == old @plan
   claim if old @readings is some(earlier) and total < earlier.latest {
     not @is_watering() and @meter_state is :went_back
@@ -197,6 +200,7 @@ pub fn Zone.hear_meter(edit self, total: Liters, now: Duration, timing: Timing) 
     @meter_state is :reported
   }
 
+  @jumps.hear(@readings, total, @plan.flow, arrived_at: now - age)
   readings = meter.record(@readings, total)
   has_moved = @readings is some(earlier) and total > earlier.latest
   if meter.owed(@plan.volume, readings) == 0 {
@@ -252,30 +256,8 @@ pub fn Zone.start_over_if_due(edit self, date: Date, now: Duration, timing: Timi
   @started_over = day
   @meter_state = :awaited(now + timing.valve_timeout)  // It keeps its place in line meanwhile.
   @readings = none
-  @has_jumped = false
+  @jumps.start_over()
   shortfall
-}
-
-// Call this before `hear_meter` records the total. A jump is only for the grower to know about.
-pub fn Zone.watch_for_jump(edit self, total: Liters, arrived_at: Duration) {
-  claim identical(self, Zone {
-    ..old self,
-    latest_warning: @latest_warning,
-    warning_count: @warning_count,
-    has_jumped: @has_jumped,
-    reported_at: arrived_at,
-  })
-
-  if not @has_jumped
-      and @reported_at is some(previous)
-      and @readings is some(readings)
-      and meter.is_jump(readings.latest, total, @plan.flow, arrived_at - previous) {
-    @latest_warning = Jump { from: readings.latest, to: total }
-    @warning_count += 1
-    @has_jumped = true
-  }
-
-  @reported_at = arrived_at
 }
 
 fn Pending.is_overdue(self, now: Duration) -> Bool { @deadline is some(due) and now >= due }

@@ -1,4 +1,5 @@
 import ./farm { Liters }
+import ./meter { Jump }
 
 const timing = Timing {}
 
@@ -155,12 +156,11 @@ test "a run's first report is never a jump, and later ones are measured from the
   (first_report, highest) = each((48001, 48001), (0, 100))
   var zone = Zone.new(new_zone().plan, 7, Readings { first: 90, latest: 100 })
   for total in [first_report, 99000] {
-    expect zone.latest_warning is none
-    zone.watch_for_jump(total, 1s)
+    expect zone.jumps.latest_warning is none
     zone.hear_meter(total, 1s, timing)
   }
 
-  expect zone.latest_warning == Jump { from: highest, to: 99000 }
+  expect zone.jumps.latest_warning == Jump { from: highest, to: 99000 }
 }
 
 test "starting over ends no rest, and gives a stuck meter no more time" {
