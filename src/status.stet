@@ -53,7 +53,7 @@ fn reason_for_being_closed(scheduler: Scheduler, zone: Zone, now: Duration) -> S
       :silent_valve => :silent_valve
       :valve_closed_itself => :valve_closed_itself
       :no_flow => :no_flow
-      :meter_went_back => :meter_dipped
+      :meter_dipped => :meter_dipped
     }
   }
 

@@ -26,13 +26,25 @@ pub data Pending { timeouts: Timeouts = 0, deadline: Duration? = none }
 pub type Timeouts = Int where 0 <= it <= max_attempts
 
 pub type Valve = closed | opening(Pending) | open(dry_at: Duration) | closing(Pending)
-pub type Fault = silent_valve | valve_closed_itself | no_flow | meter_went_back
+pub type Fault = silent_valve | valve_closed_itself | no_flow | meter_dipped
 
 // What the meter has said since the valve last confirmed closing. It's due to report by a deadline.
+// While it `went_back`, the zone is on hold. If it was watering, it also rests for `meter_dipped`.
 pub type MeterState = awaited(deadline: Duration) | reported | went_back
 
 // A zone that has had a fault gives up its place for a while, so that others can use the flow.
 pub data Rest { fault: Fault, until: Duration }
+
+// What's held against a zone from one turn to the next.
+data Strikes {
+  // One for each fault in a row.
+  rest_doublings: Doublings = 0,
+  // The tries to open that earlier turns used up, since the zone last watered or rested.
+  tries_used: Timeouts = 0,
+  // What the last turn left of the meter's timeout, unless it has since moved or the zone rested.
+  meter_time_left: Duration? = none,
+}
+
 type Doublings = Int where 0 <= it <= max_rest_doublings
 
 pub type Zone {
@@ -44,17 +56,13 @@ pub type Zone {
   pub readonly meter_state: MeterState = :awaited(0s),
   pub readonly rest: Rest? = none,
   pub readonly jumps: JumpWatch = JumpWatch.new(),
-  rest_doublings: Doublings = 0,
-  // What the last turn left of the meter's timeout, unless it has since moved or the zone rested.
-  meter_time_left: Duration? = none,
-  // The tries to open that earlier turns used up, since the zone last watered or rested.
-  tries_used: Timeouts = 0,
+  strikes: Strikes = Strikes {},
 }
   // A zone that has had its volume is never left watering.
   claim if @is_watering() { @owed() > 0 }
   // Nor is anything from before that held against it, so its next fault is the first in a row.
   claim if @owed() == 0 {
-    @rest_doublings == 0 and @tries_used == 0 and @meter_time_left is none
+    @strikes.rest_doublings == 0 and @strikes.tries_used == 0 and @strikes.meter_time_left is none
   }
   claim if @meter_state is :reported { @readings is not none }
   // Nothing but the valve's own confirmation makes it count as closed.
@@ -108,7 +116,7 @@ pub fn Zone.is_stuck(self) -> Bool {
 
 // Whether turns that were interrupted have used up the tries to open, or the meter's timeout.
 pub spec fn Zone.is_out_of_chances(self) -> Bool {
-  @tries_used == max_attempts or (@meter_time_left is some(left) and left <= 0s)
+  @strikes.tries_used == max_attempts or (@strikes.meter_time_left is some(left) and left <= 0s)
 }
 
 // Whether the zone would take a turn, as far as its own valve and meter go.
@@ -121,7 +129,7 @@ pub fn Zone.open(edit self) {
   claim @turn == old @turn + 1
 
   @turn += 1
-  @valve = :opening(Pending { timeouts: @tries_used })
+  @valve = :opening(Pending { timeouts: @strikes.tries_used })
 }
 
 pub fn Zone.close(edit self, now: Duration) {
@@ -131,8 +139,8 @@ pub fn Zone.close(edit self, now: Duration) {
 // The tries to open and the meter's timeout only pause. If they began again at each turn, a zone
 // that kept being interrupted could keep its flow for ever, with a silent valve or a stuck meter.
 fn Zone.start_closing(edit self, now: Duration) {
-  if @valve is :opening(pending) { @tries_used = pending.retry().timeouts }
-  if @valve is :open(dry_at) { @meter_time_left = dry_at - now }
+  if @valve is :opening(pending) { @strikes.tries_used = pending.retry().timeouts }
+  if @valve is :open(dry_at) { @strikes.meter_time_left = dry_at - now }
   @valve = :closing(Pending {})
 }
 
@@ -149,11 +157,9 @@ pub fn Zone.resume_closing(edit self) {
 fn Zone.give_up(edit self, fault: Fault, now: Duration, timing: Timing) {
   proved require @owed() > 0
 
-  @rest = Rest { fault, until: now + timing.rest * (1 << @rest_doublings) }
-  if @rest_doublings < max_rest_doublings { @rest_doublings += 1 }
+  @rest = Rest { fault, until: now + timing.rest * (1 << @strikes.rest_doublings) }
   @close(now)
-  @meter_time_left = none
-  @tries_used = 0
+  @strikes = Strikes { rest_doublings: min(@strikes.rest_doublings + 1, max_rest_doublings) }
 }
 
 pub fn Zone.hear_opened(edit self, turn: Turn, now: Duration, timing: Timing) {
@@ -165,8 +171,8 @@ pub fn Zone.hear_opened(edit self, turn: Turn, now: Duration, timing: Timing) {
     @turn = max(@turn, turn)
     @start_closing(now)
   } else if turn == @turn and @valve is :opening(_) {
-    @valve = :open(now + (@meter_time_left else timing.meter_timeout))
-    @tries_used = 0
+    @valve = :open(now + (@strikes.meter_time_left else timing.meter_timeout))
+    @strikes.tries_used = 0
   }
 }
 
@@ -201,26 +207,26 @@ pub fn Zone.hear_meter(
   }
 
   @jumps.hear(@readings, total, @plan.flow, arrived_at: now - age)
-  readings = meter.record(@readings, total)
+  if @readings is some(earlier) and total < earlier.latest {
+    // Water would go unrecorded. Without a rest, a meter that flickers would keep reopening it.
+    if @is_watering() { @give_up(:meter_dipped, now, timing) }
+    @meter_state = :went_back
+    return
+  }
+
   has_moved = @readings is some(earlier) and total > earlier.latest
-  if meter.owed(@plan.volume, readings) == 0 {
-    @close(now)
-    @rest_doublings = 0
-  }
-
-  // Water would go unrecorded. Without a rest, a meter that flickers would keep reopening it.
-  if total < readings.latest and @is_watering() { @give_up(:meter_went_back, now, timing) }
+  readings = meter.record(@readings, total)
+  is_done = meter.owed(@plan.volume, readings) == 0
+  if is_done { @close(now) }
   @readings = readings
-  @meter_state = if total < readings.latest { :went_back } else { :reported }
-  if has_moved {
-    @meter_time_left = none
-    @tries_used = 0
-  }
+  @meter_state = :reported
+  if not has_moved { return }
 
-  if has_moved and @valve is :open(_) {
-    @valve = :open(now + timing.meter_timeout)
-    @rest_doublings = 0
-  }
+  // Any water clears the tries and the meter's timeout. It only ends a row of faults if the valve
+  // is known to be open, or the zone has had its volume.
+  ends_row = is_done or @valve is :open(_)
+  @strikes = Strikes { rest_doublings: if ends_row { 0 } else { @strikes.rest_doublings } }
+  if @valve is :open(_) { @valve = :open(now + timing.meter_timeout) }
 }
 
 // Whether one of its days has come since the zone last started over.
@@ -267,8 +273,10 @@ fn Pending.retry(self) -> Pending { Pending { timeouts: min(@timeouts + 1, max_a
 pub fn Zone.check_timeouts(edit self, now: Duration, timing: Timing, is_connected: Bool) {
   if @rest is some(rest) and now >= rest.until { @rest = none }
   match @valve {
-    :closed if @tries_used == max_attempts => @give_up(:silent_valve, now, timing)
-    :closed => if @meter_time_left is some(left) and left <= 0s { @give_up(:no_flow, now, timing) }
+    :closed if @strikes.tries_used == max_attempts => @give_up(:silent_valve, now, timing)
+    :closed => if @strikes.meter_time_left is some(left) and left <= 0s {
+      @give_up(:no_flow, now, timing)
+    }
     :opening(pending) => if pending.is_overdue(now) {
       retry = pending.retry()
 

@@ -133,7 +133,7 @@ test "a zone is closed as soon as its meter goes back, and is owed the same" {
   zone.hear_meter(5010, 1s, timing)
   zone.hear_meter(each(5009, 3), 2s, timing)
   expect zone.run(2, 2) == [(2, :close(1))]
-  expect zone.owed() == 90 and zone.rest == Rest { fault: :meter_went_back, until: 62s }
+  expect zone.owed() == 90 and zone.rest == Rest { fault: :meter_dipped, until: 62s }
 }
 
 test "rests double with each fault in a row, and start over once water flows" {
@@ -188,7 +188,7 @@ type Turns = List<(Ending, Bool)> where it.size <= 20
 fn Zone.have_fault(edit self, fault: Fault, total: Liters, edit now: Duration) {
   if fault is not :silent_valve { @hear_opened(@turn, now, timing) }
   if fault is :valve_closed_itself { @hear_closed(@turn, now, timing) }
-  if fault is :meter_went_back { @hear_meter(total - 1, now, timing) }
+  if fault is :meter_dipped { @hear_meter(total - 1, now, timing) }
   while @is_watering() {
     _ = @next_command(now, timing)
     now += timing.valve_timeout
