@@ -16,7 +16,7 @@ import ./link { Arrival, Inbox, Outbox }
 import ./progress { Progress, RemovedWhileOpen }
 import ./scheduler { Scheduler }
 import ./state { Saver, StateFolder }
-import ./worker { Outcome }
+import ./worker { Outcome, Refusal }
 import ./zone { Timing }
 
 // So the claims of `carry_out` and `shut_down` cover every order that's sent.
@@ -104,7 +104,7 @@ fn water(
 // Closes what an earlier run may have left open, going by what's `known` of its progress. The
 // reason is only reported after that, since writing to standard error can block.
 fn refuse(
-  reason: LogLine,
+  refusal: Refusal,
   plan: Farm,
   known: Progress,
   timing: Timing,
@@ -116,7 +116,7 @@ fn refuse(
   unconfirmed =
     beside_the_link(gateway, timing, is_link_logged: false, () => worker.shut_down(scheduler))
 
-  Outcome { unconfirmed: unconfirmed + known.misnamed_zones(), refusal: reason }
+  Outcome { unconfirmed: unconfirmed + known.misnamed_zones(), refusal }
 }
 
 // Reports what went wrong, if anything, and returns the exit code.
@@ -125,7 +125,7 @@ fn report(outcome: Outcome) -> u8 {
   claim (result == 0) == (is_safe and outcome.refusal is none)
   claim (result == 1) == not is_safe
 
-  if outcome.refusal is some(reason) { Log.line("irrigate: {reason}") }
+  if outcome.refusal is some(refusal) { Log.line("irrigate: {refusal.file}: {refusal.problem}") }
   for name in outcome.unconfirmed {
     Log.line("irrigate: zone {name} MAY STILL BE OPEN, as its valve never confirmed closing")
   }
@@ -185,7 +185,8 @@ fn main() -> u8 {
       Journal = Queue<Text>.new(journal.queue_size) {
     saved = folder.load(plan) catch e {
       known = if e is RemovedWhileOpen(removed) { removed.saved } else { Progress.new(plan) }
-      return report(refuse("{folder.file().display()}: {e}", plan, known, timing, gateway))
+      refusal = Refusal { file: folder.file().display(), problem: "{e}" }
+      return report(refuse(refusal, plan, known, timing, gateway))
     }
 
     scheduler = Scheduler.new(plan.budget, timing, saved.restore(plan))

@@ -36,11 +36,14 @@ spec fn is_saved(opening: Order, progress: Progress) -> Bool {
 }
 
 pub data Outcome {
-  unconfirmed: List<Text>,   // the zones that may still be open
-  refusal: LogLine? = none,  // why the worker wouldn't start
+  unconfirmed: List<Text>,  // the zones that may still be open
+  refusal: Refusal? = none,
   save_failure: LogLine? = none,
   jump_warnings: List<LogLine> = [],
 }
+
+// The file for which the worker wouldn't start, and what's wrong with it.
+pub data Refusal { file: Text, problem: LogLine }
 
 // Runs until a shutdown has ended, or with no timetable until every zone is watered.
 pub fn run(scheduler: Scheduler, take saver: Saver, timetable: Timetable?) -> Outcome {

@@ -119,7 +119,7 @@ test "a worker that finds its progress damaged closes the valves before it refus
     Land.set_valve("beans", 3, true)
     stderr = expect_refusal(arguments, `{`, exit_code: 2)
     expect Land.look().open_zones() == ""
-    expect stderr.contains("progress.json") and stderr.lines().size == 1
+    expect stderr == "irrigate: state/progress.json: must be JSON, but ends too soon\n"
   })
 }
 
