@@ -190,6 +190,7 @@ fn Worker.carry_out(edit self, orders: [Order], now: Duration) {
 
 fn Worker.save(edit self) -> Bool {
   proved require @saved_openings.is_empty()
+  claim identical(self, Worker { ..old self, saver: @saver, shortfalls: @shortfalls })
 
   if not @saver.save(@scheduler.zones, time_limit: @scheduler.timing.valve_timeout) { return false }
   for shortfall in @shortfalls { status.log_shortfall(shortfall) }
